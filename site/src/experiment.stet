@@ -1,0 +1,105 @@
+// The visitor's network, and two unseen twins to compare it with. All three have the same wires and
+// are offered the very same calls, so any difference between them comes from their policies.
+import ./callers { Attempt, Callers, Demand }
+import ./clock { Tick, ticks_a_second }
+import ./exchanges { Exchange, Link, link_count }
+import ./network { Network, Policy }
+import ./tally { Tally }
+import ./trunk { WireCount, most_wires }
+
+pub const standard_size: WireCount = 16
+const patch_size = 4
+
+// One link starts with no wires, for the visitor to patch.
+pub const missing_link: Link = exchanges.link_between(2, 5)
+
+const news_ticks = 15 * ticks_a_second
+
+pub type Trial { pub readonly network: Network, pub readonly tally: Tally }
+
+fn Trial.new(policy: Policy) -> Trial { Trial { network: Network(policy), tally: Tally() } }
+
+pub type Experiment {
+  pub demand: Demand = callers.calm,
+  pub readonly now: Tick = 0,
+  // The calls whose time isn't up, oldest first, whether or not they got through.
+  pub readonly attempts: List<Attempt> = [],
+  // When each town that has news will be done with sharing it.
+  news_ends: Map<Exchange, Tick> = Map(),
+  people: Callers,
+  trials: [Trial; 3],
+}
+
+// It starts with calls in progress, as if it had been running all along.
+pub fn Experiment.new(seed: Int) -> Experiment {
+  trials = [Trial(Policy {}), Trial(Policy {}), Trial(Policy { allows_detours: false })]
+  var experiment = Experiment { people: Callers(seed), trials }
+  for link in 0..link_count {
+    if link != missing_link { experiment.add_wires(link, standard_size) }
+  }
+
+  for _ in 0..20 * ticks_a_second { experiment.step() }
+  experiment
+}
+
+pub fn Experiment.shown(self) -> read Trial { @trials[0] }
+pub fn Experiment.generous(self) -> read Trial { @trials[1] }
+pub fn Experiment.direct_only(self) -> read Trial { @trials[2] }
+
+pub fn Experiment.policy(self) -> Policy { @shown().network.policy }
+
+pub fn Experiment.set_reserve(edit self, reserve: WireCount) {
+  policy = Policy { ..@policy(), reserve }
+  @trials[0].network.set_policy(policy)
+}
+
+pub fn Experiment.allow_detours(edit self, allows_detours: Bool) {
+  policy = Policy { ..@policy(), allows_detours }
+  @trials[0].network.set_policy(policy)
+}
+
+pub fn Experiment.size_of(self, link: Link) -> WireCount { @shown().network.trunks[link].size }
+
+// A negative count takes wires out. Either way, it stops where the trunk is full or empty.
+pub fn Experiment.add_wires(edit self, link: Link, count: Int) {
+  size = (@size_of(link) + count).clamp(0, most_wires)
+  for edit trial in @trials { trial.network.set_size(link, size) }
+}
+
+// Lays a whole trunk where there's none, and otherwise adds a few wires.
+pub fn Experiment.patch(edit self, link: Link) {
+  @add_wires(link, if @size_of(link) == 0 { standard_size } else { patch_size })
+}
+
+pub fn Experiment.break_news(edit self, town: Exchange) { @news_ends[town] = @now + news_ticks }
+
+pub fn Experiment.has_news(self, town: Exchange) -> Bool { @news_ends.has(town) }
+
+pub fn Experiment.step(edit self) {
+  @now += 1
+  now = @now
+  @news_ends.retain((_, ends) => ends > now)
+  @hang_up_finished_calls()
+  for attempt in @people.dial(now, @demand, @news_ends.keys()) { @offer(attempt) }
+  if now % ticks_a_second == 0 {
+    for edit trial in @trials { trial.tally.end_second() }
+  }
+}
+
+fn Experiment.hang_up_finished_calls(edit self) {
+  now = @now
+  for attempt in @attempts {
+    if attempt.ends > now { continue }
+    for edit trial in @trials { trial.network.hang_up(attempt.id) }
+  }
+
+  @attempts.retain(attempt => attempt.ends > now)
+}
+
+fn Experiment.offer(edit self, attempt: Attempt) {
+  for edit trial in @trials {
+    trial.tally.record(trial.network.connect(attempt.id, attempt.from, attempt.to))
+  }
+
+  @attempts.push(attempt)
+}

@@ -1,0 +1,70 @@
+pub fn run_for(edit experiment: Experiment, seconds: Int) {
+  for _ in 0..seconds * ticks_a_second { experiment.step() }
+}
+
+fn patched(seed: Int, demand: Demand) -> Experiment {
+  var experiment = Experiment(seed)
+  experiment.patch(missing_link)
+  experiment.demand = demand
+  experiment
+}
+
+fn mean_blocked(trial: Trial) -> F64 { trial.tally.history.sum() / F64(trial.tally.history.size) }
+
+test "when it's calm, detours save calls" {
+  var experiment = patched(each(1..=3), callers.calm)
+  run_for(edit experiment, 150)
+  expect mean_blocked(experiment.shown()) < 0.1
+  expect mean_blocked(experiment.direct_only()) > 0.5
+}
+
+test "in a rush, generous detours block far more calls than having none" {
+  var experiment = patched(each(1..=3), callers.rush)
+  run_for(edit experiment, 150)
+  expect mean_blocked(experiment.shown()) > 1.6 * mean_blocked(experiment.direct_only())
+}
+
+test "in a rush, a reserve of two does better than either twin" {
+  var experiment = patched(each(1..=3), callers.rush)
+  experiment.set_reserve(2)
+  run_for(edit experiment, 150)
+  expect mean_blocked(experiment.shown()) < 0.5 * mean_blocked(experiment.generous())
+  expect mean_blocked(experiment.shown()) < mean_blocked(experiment.direct_only())
+}
+
+test "a twin with the same policy carries the same calls on the same wires" {
+  var experiment = patched(1, callers.rush)
+  experiment.add_wires(4, -9)
+  experiment.break_news(3)
+  run_for(edit experiment, 30)
+  expect experiment.shown().network.calls == experiment.generous().network.calls
+  expect experiment.shown().tally.history == experiment.generous().tally.history
+}
+
+test "a call is up until its time is over, and no longer" {
+  var experiment = Experiment(1)
+  call = experiment.attempts.last() else panic("nobody has dialed")
+  while experiment.now < call.ends {
+    expect experiment.shown().network.calls.has(call.id)
+    experiment.step()
+  }
+
+  expect experiment.trials.all(trial => not trial.network.calls.has(call.id))
+}
+
+test "patching lays a trunk, and then adds to it until it's full" {
+  var experiment = Experiment(1)
+  for size in [0, 16, 20, 24, 24] {
+    expect experiment.size_of(missing_link) == size
+    experiment.patch(missing_link)
+  }
+}
+
+test "news goes stale" {
+  var experiment = Experiment(1)
+  experiment.break_news(2)
+  run_for(edit experiment, 14)
+  expect experiment.has_news(2) and not experiment.has_news(1)
+  run_for(edit experiment, 1)
+  expect not experiment.has_news(2)
+}
