@@ -1,0 +1,87 @@
+import shading { Vec2, vec2 }
+import test_tabs { BrowserTab, TestColor, css, open_blank_tab, open_tab, role, wait }
+import ./exchanges { Exchange }
+import ./layout { Layout }
+
+with test_tabs
+
+// The GPU is drawn in software, so these tests have few frames, and draw only those they look at.
+fn open_exhibit(width: Int = 1280, height: Int = 800) -> BrowserTab {
+  tab = open_blank_tab()
+  tab.add_gpu()
+  tab.resize(width, height)
+  tab.set_frame_rate(4)
+  tab.visit("/")
+  look(tab)
+  tab
+}
+
+fn look(tab: BrowserTab) {
+  tab.set_gpu_drawing(true)
+  wait(500ms)
+  tab.set_gpu_drawing(false)
+}
+
+// Finds things on the canvas, in its pixels. `scale` is how many of those make a unit of the map.
+data Survey { map: Layout, scale: F32 }
+
+fn survey(tab: BrowserTab) -> Survey {
+  box = tab.bounding_box(css("canvas"))
+  map = Layout(F32(box.width / box.height))
+  Survey { map, scale: F32(box.width) / map.size.x }
+}
+
+fn Survey.town(self, town: Exchange) -> Vec2 { @map.place(town) * @scale }
+
+fn color(tab: BrowserTab, at: Vec2) -> TestColor {
+  tab.color_at(css("canvas"), F64(at.x), F64(at.y))
+}
+
+// The colors of the pixels along a line.
+fn colors_along(tab: BrowserTab, from: Vec2, to: Vec2) -> List<TestColor> {
+  count = (to - from).length().to_int_clamped(1, 500)
+  List.filled_by(count, k => color(tab, from.mix(to, F32(k) / F32(count))))
+}
+
+fn is_gold(seen: TestColor) -> Bool { seen.r > 110 and seen.r > seen.g > seen.b + 20 }
+
+test "without a GPU, the page says what it needs" {
+  expect open_tab("/").texts(role(:alert)) == ["This exhibit needs a browser with WebGPU."]
+}
+
+test "the island lies in the sea, with a named brass dial for each exchange" {
+  set_time_limit(180s)
+  tab = open_exhibit()
+  canvas = survey(tab)
+  (sea, ground) = (color(tab, vec2(12, 12)), color(tab, canvas.town(0) + vec2(-150, -10)))
+  expect sea.b > sea.g + 8 and ground.g > sea.g and ground.g > ground.r
+
+  plates = tab.bounding_boxes(css(".nameplate"))
+  expect tab.texts(css(".nameplate")).join(" ").lower_ascii()
+    == "klondike juniper butterfield harbor mayfair orchard evergreen"
+  for town, plate in plates {
+    expect is_gold(color(tab, canvas.town(town) + vec2(0, -14) * canvas.scale))
+    middle = vec2(F32(plate.x + plate.width / 2.0), F32(plate.y + plate.height / 2.0))
+    expect (middle - canvas.town(town)).length() < 75
+  }
+}
+
+test "windows are lit around an exchange" {
+  set_time_limit(180s)
+  tab = open_exhibit()
+  town = survey(tab).town(5)
+  street = [-44, -46, -48].flat_map(
+    x => colors_along(tab, town + vec2(F32(x), -20), town + vec2(F32(x), 20))
+  )
+  expect street.any(seen => seen.r > 100 and seen.r > seen.b)
+}
+
+test "the picture comes back after the GPU is lost" {
+  set_time_limit(180s)
+  tab = open_exhibit()
+  tab.lose_gpu(missing_for: 1s)
+  wait(5s)
+  look(tab)
+  canvas = survey(tab)
+  expect is_gold(color(tab, canvas.town(0) + vec2(0, -14) * canvas.scale))
+}

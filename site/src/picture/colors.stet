@@ -1,0 +1,12 @@
+// What each color means. The key on the page has the same ones, in style.css.
+import shading { rgb }
+
+pub const direct = rgb(1, 0.52, 0.1)
+pub const detour = rgb(0.52, 0.16, 1)
+pub const reserved = rgb(0.03, 0.8, 0.62)
+pub const blocked = rgb(1, 0.035, 0.025)
+pub const idle = rgb(0.05, 0.06, 0.07)
+
+pub const brass = rgb(0.62, 0.38, 0.11)
+pub const ivory = rgb(0.9, 0.8, 0.6)
+pub const bakelite = rgb(0.004, 0.004, 0.006)

@@ -1,0 +1,52 @@
+// Draws the world, from the ground up.
+import browser
+import gpu
+import graphics { Frame, RenderPass, Texture }
+import shading
+import ../world { World }
+import ./glow
+import ./land
+import ./towns
+
+// This is all that's kept on the GPU, so the world outlives the loss of one.
+pub type Painter { chart: Texture? = none }
+
+pub fn Painter.new() -> Painter { Painter {} }
+
+pub fn Painter.draw(edit self, world: World, canvas: HTMLCanvasElement) {
+  var frame = Frame.new(canvas)
+  (width, height) = (frame.width, frame.height)
+  chart = match @chart {
+    some(kept) if kept.width == width and kept.height == height => kept
+    else => land.engrave(world.map, width, height)
+  }
+
+  @chart = chart
+  pixel_size = world.map.size.y / F32(height)
+  scene = frame.render_to_texture(width, height, shading.transparent, (edit pass) => {
+    pass.camera = world.map.camera()
+    pass.fill(pixel => pixel.sample(chart, pixel.uv).rgb())
+    draw_houses(edit pass, world)
+    draw_dials(edit pass, world, pixel_size)
+  })
+
+  glow.develop(frame, scene)
+}
+
+fn draw_houses(edit pass: RenderPass, world: World) {
+  pass.draw_quads(
+    gpu.Buffer.of(towns.houses(world.experiment, world.map)),
+    :add,
+    house => house.quad(),
+    (pixel, house) => house.color_at(pixel.position_2d()),
+  )
+}
+
+fn draw_dials(edit pass: RenderPass, world: World, pixel_size: F32) {
+  pass.draw_quads(
+    gpu.Buffer.of(towns.dials(world.experiment, world.map)),
+    :premultiplied,
+    dial => dial.quad(),
+    (pixel, dial) => dial.color_at(pixel.position_2d(), pixel_size),
+  )
+}

@@ -1,0 +1,18 @@
+.stage { position: relative; grid-area: stage; overflow: hidden; background: #06101a; }
+canvas { position: absolute; inset: 0; width: 100%; height: 100%; touch-action: none; }
+.no-gpu { position: absolute; inset: 45% 1rem auto; text-align: center; }
+
+.nameplate {
+  position: absolute;
+  translate: -50% -50%;
+  padding: 0.1em 0.55em;
+  border: 1px solid #8a6d3688;
+  border-radius: 2px;
+  background: #0b0f12dd;
+  color: var(--ivory);
+  font: clamp(8px, 1.5vmin, 15px) / 1.4 var(--font-heading);
+  letter-spacing: 0.1em;
+  text-transform: uppercase;
+  pointer-events: none;
+  user-select: none;
+}

@@ -1,0 +1,72 @@
+// The map: a canvas that the GPU draws, with the exchanges' names over it. It keeps the world's
+// time.
+import browser
+import gpu
+import graphics
+import ./clock
+import ./exchanges
+import ./layout { Layout }
+import ./picture/painter { Painter }
+import ./world { World }
+
+const tick_ms = 1000.0 / F64(clock.ticks_a_second)
+
+// A hidden tab gets no frames, and the world shouldn't race to catch up afterward.
+const longest_frame_ms = 260.0
+
+pub view Stage(edit world: World) {
+  var screen: HTMLCanvasElement? = none
+  var has_gpu: Bool? = none
+  live map = @world.map
+
+  // A browser may take its GPU away, as after a long sleep, and then have none for a while.
+  task find_gpu {
+    loop {
+      @has_gpu = await gpu.start()
+      if @has_gpu == true {
+        await gpu.lost()
+        @has_gpu = none
+      }
+
+      await sleep(2s)
+    }
+  }
+
+  task play {
+    run while @has_gpu == true and @screen is some(canvas)
+
+    var painter = Painter()
+    var last_frame = await Window.next_frame(), unspent = tick_ms / 4.0
+    loop {
+      now = await Window.next_frame()
+      unspent += min(now - last_frame, longest_frame_ms)
+      last_frame = now
+      while unspent >= tick_ms {
+        @world.step()
+        unspent -= tick_ms
+      }
+
+      graphics.resize_to_display(canvas)
+      @world.map = Layout(F32(max(canvas.width, 1)) / F32(max(canvas.height, 1)))
+      painter.draw(@world, canvas)
+    }
+  }
+
+  <div class="stage">
+    <canvas
+      role="img"
+      aria-label="Seven telephone exchanges on an island, joined by bundles of glowing wires."
+      on.mount={@screen = element}
+    ></canvas>
+    if @has_gpu == false {
+      <p class="no-gpu" role="alert">"This exhibit needs a browser with WebGPU."</p>
+    } else {
+      for town in 0..exchanges.exchange_count {
+        at = @map.nameplate(town) * 100
+        <span class="nameplate" style.left="{at.x}%" style.top="{at.y}%">
+          {exchanges.name(town)}
+        </span>
+      }
+    }
+  </div>
+}
