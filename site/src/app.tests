@@ -45,6 +45,16 @@ fn colors_along(tab: BrowserTab, from: Vec2, to: Vec2) -> List<TestColor> {
 
 fn is_gold(seen: TestColor) -> Bool { seen.r > 110 and seen.r > seen.g > seen.b + 20 }
 
+// The colors across the middle of a link.
+fn colors_across(tab: BrowserTab, a: Exchange, b: Exchange, reach: F32 = 14) -> List<TestColor> {
+  canvas = survey(tab)
+  middle = canvas.town(a).mix(canvas.town(b), 0.5)
+  sideways = (canvas.town(b) - middle).normalize_or_zero().perpendicular() * reach
+  colors_along(tab, middle - sideways, middle + sideways)
+}
+
+fn is_steel(seen: TestColor) -> Bool { 45 < seen.b < 90 and seen.b > seen.g > seen.r }
+
 test "without a GPU, the page says what it needs" {
   expect open_tab("/").texts(role(:alert)) == ["This exhibit needs a browser with WebGPU."]
 }
@@ -84,4 +94,24 @@ test "the picture comes back after the GPU is lost" {
   look(tab)
   canvas = survey(tab)
   expect is_gold(color(tab, canvas.town(0) + vec2(0, -14) * canvas.scale))
+}
+
+test "a trunk has gold wires whose pulses move, and idle ones" {
+  set_time_limit(180s)
+  tab = open_exhibit()
+  wires = colors_across(tab, 3, 4)
+  expect wires.count(is_gold) >= 4 and wires.count(is_steel) >= 4
+  look(tab)
+  later = colors_across(tab, 3, 4)
+  expect any k in 0..wires.size {
+    is_gold(wires[k]) and is_gold(later[k]) and (wires[k].g - later[k].g).abs() > 40
+  }
+}
+
+test "the link that has no wires is a dashed line" {
+  set_time_limit(180s)
+  tab = open_exhibit()
+  (from, to) = (survey(tab).town(5), survey(tab).town(2))
+  line = colors_along(tab, from.mix(to, 0.5), from.mix(to, 0.53))
+  expect line.any(seen => seen.g > 130 and seen.b > 110) and line.any(seen => seen.g < 60)
 }

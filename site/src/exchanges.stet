@@ -36,6 +36,12 @@ table higher_end(link: Link) -> Exchange {
   else    => 6
 }
 
+// How many places apart a link's ends are, the short way around the ring.
+pub fn span(link: Link) -> Int {
+  (low, high) = ends(link)
+  min(high - low, exchange_count - (high - low))
+}
+
 // Calls in both directions share a link, and no other pair of exchanges has that one.
 pub proof fn each_pair_has_its_own_link(a: Exchange, b: Exchange) {
   require a != b

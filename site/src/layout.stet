@@ -29,5 +29,5 @@ pub fn Layout.place(self, exchange: Exchange) -> Vec2 { places[exchange] * @size
 pub fn Layout.nameplate(self, exchange: Exchange) -> Vec2 {
   place = places[exchange]
   gap = (dial_radius + 32) / @size.y
-  vec2(place.x, if place.y < 0.5 { place.y - gap } else { place.y + gap })
+  vec2(0.5 + (place.x - 0.5) * 1.05, if place.y < 0.5 { place.y - gap } else { place.y + gap })
 }

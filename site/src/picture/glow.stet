@@ -35,5 +35,5 @@ fn blur(edit frame: Frame, source: Texture, width: graphics.Extent, stride: Vec2
   }))
 }
 
-// Lets bright colors fade gently toward white.
-fn film(light: Rgb) -> Rgb { light.map(amount => 1 - exp(-amount * 1.2)) }
+// Deepens the shadows, and lets bright colors fade gently toward white.
+fn film(light: Rgb) -> Rgb { light.map(amount => max(1 - exp(-amount * 1.4), 0).pow(1.2)) }

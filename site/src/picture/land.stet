@@ -26,8 +26,8 @@ fn color_at(pixel: Fragment, map: Layout) -> Rgb {
   ripples = rule(pixel, abs(height).sqrt() * 16) * exp(-abs(height) * 9)
   grid = max(rule(pixel, at.x / 110), rule(pixel, at.y / 110))
 
-  ground = rgb(0.005, 0.013, 0.013) * (0.5 + saturate(0.4 + slope * 45) + contours * 0.7)
-  sea = rgb(0.0015, 0.0045, 0.013) * (1 + ripples * 4 + exp(-abs(height) * 12))
+  ground = rgb(0.008, 0.021, 0.022) * (0.5 + saturate(0.4 + slope * 45) + contours * 0.7)
+  sea = rgb(0.003, 0.009, 0.022) * (1 + ripples * 4 + exp(-abs(height) * 12))
   shore = rgb(0.05, 0.09, 0.09) * contours * smoothstep(0.02, 0.01, abs(height))
   sea.mix(ground, smoothstep(-0.002, 0.002, height)) * (1 + grid * 0.45) + shore
 }

@@ -4,6 +4,7 @@ import gpu
 import graphics { Frame, RenderPass, Texture }
 import shading
 import ../world { World }
+import ./cables
 import ./glow
 import ./land
 import ./towns
@@ -27,6 +28,7 @@ pub fn Painter.draw(edit self, world: World, canvas: HTMLCanvasElement) {
     pass.camera = world.map.camera()
     pass.fill(pixel => pixel.sample(chart, pixel.uv).rgb())
     draw_houses(edit pass, world)
+    cables.draw(edit pass, world, world.links_from_bottom(), pixel_size)
     draw_dials(edit pass, world, pixel_size)
   })
 
