@@ -11,7 +11,7 @@
 
   /* The map has the same colors, in picture/colors.stet. */
   --direct: #ffc661;
-  --detour: #bf85ff;
+  --detour: #ad8bff;
   --reserved: #3fe0c5;
   --blocked: #ff6352;
   --idle: #596066;

@@ -55,11 +55,23 @@ fn colors_across(tab: BrowserTab, a: Exchange, b: Exchange, reach: F32 = 14) -> 
 
 fn is_steel(seen: TestColor) -> Bool { 45 < seen.b < 90 and seen.b > seen.g > seen.r }
 
+fn is_violet(seen: TestColor) -> Bool { seen.b > 120 and seen.b > seen.g + 30 and seen.r > seen.g }
+
+// The pixels of cord that loop behind the exchanges, on the side that has no trunks.
+fn count_loops(tab: BrowserTab, towns: [Exchange]) -> Int {
+  canvas = survey(tab)
+  towns.sum(town => {
+    outward = (canvas.map.place(town) - canvas.map.size / 2).normalize_or_zero() * canvas.scale
+    colors_along(tab, canvas.town(town) + outward * 34, canvas.town(town) + outward * 54)
+      .count(is_violet)
+  })
+}
+
 test "without a GPU, the page says what it needs" {
   expect open_tab("/").texts(role(:alert)) == ["This exhibit needs a browser with WebGPU."]
 }
 
-test "the island lies in the sea, with a named brass dial for each exchange" {
+test "the island lies in the sea, with lit windows and a named brass dial for each exchange" {
   set_time_limit(180s)
   tab = open_exhibit()
   canvas = survey(tab)
@@ -74,12 +86,8 @@ test "the island lies in the sea, with a named brass dial for each exchange" {
     middle = vec2(F32(plate.x + plate.width / 2.0), F32(plate.y + plate.height / 2.0))
     expect (middle - canvas.town(town)).length() < 75
   }
-}
 
-test "windows are lit around an exchange" {
-  set_time_limit(180s)
-  tab = open_exhibit()
-  town = survey(tab).town(5)
+  town = canvas.town(5)
   street = [-44, -46, -48].flat_map(
     x => colors_along(tab, town + vec2(F32(x), -20), town + vec2(F32(x), 20))
   )
@@ -108,10 +116,16 @@ test "a trunk has gold wires whose pulses move, and idle ones" {
   }
 }
 
-test "the link that has no wires is a dashed line" {
+test "the link that has no wires is a dashed line, and detours loop around the exchanges they pass" {
   set_time_limit(180s)
   tab = open_exhibit()
   (from, to) = (survey(tab).town(5), survey(tab).town(2))
   line = colors_along(tab, from.mix(to, 0.5), from.mix(to, 0.53))
   expect line.any(seen => seen.g > 130 and seen.b > 110) and line.any(seen => seen.g < 60)
+
+  calls = World(1).experiment.shown().network.calls
+  for town in 0..7 {
+    is_relaying = calls.any((_, call) => call.route is :detour(via, _, _) and via == town)
+    expect (count_loops(tab, [town]) > 0) == is_relaying
+  }
 }

@@ -2,7 +2,7 @@
 import shading { rgb }
 
 pub const direct = rgb(1.25, 0.56, 0.08)
-pub const detour = rgb(0.52, 0.16, 1)
+pub const detour = rgb(0.42, 0.2, 1.25)
 pub const reserved = rgb(0.03, 0.8, 0.62)
 pub const blocked = rgb(1, 0.035, 0.025)
 pub const idle = rgb(0.022, 0.048, 0.085)

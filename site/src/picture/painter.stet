@@ -5,8 +5,10 @@ import graphics { Frame, RenderPass, Texture }
 import shading
 import ../world { World }
 import ./cables
+import ./cords
 import ./glow
 import ./land
+import ./sparks
 import ./towns
 
 // This is all that's kept on the GPU, so the world outlives the loss of one.
@@ -29,6 +31,8 @@ pub fn Painter.draw(edit self, world: World, canvas: HTMLCanvasElement) {
     pass.fill(pixel => pixel.sample(chart, pixel.uv).rgb())
     draw_houses(edit pass, world)
     cables.draw(edit pass, world, world.links_from_bottom(), pixel_size)
+    cords.draw(edit pass, world, pixel_size)
+    draw_sparks(edit pass, world)
     draw_dials(edit pass, world, pixel_size)
   })
 
@@ -41,6 +45,15 @@ fn draw_houses(edit pass: RenderPass, world: World) {
     :add,
     house => house.quad(),
     (pixel, house) => house.color_at(pixel.position_2d()),
+  )
+}
+
+fn draw_sparks(edit pass: RenderPass, world: World) {
+  pass.draw_quads(
+    gpu.Buffer.of(sparks.of(world)),
+    :premultiplied,
+    spark => spark.quad(),
+    (pixel, spark) => spark.color_at(pixel.position_2d()),
   )
 }
 
