@@ -1,4 +1,7 @@
 // The exhibit: a map of the network, and a console beside it.
+import widgets/tooltips { Tooltips }
+import ./console/controls { Controls }
+import ./console/scoreboard { Scoreboard }
 import ./stage { Stage }
 import ./world { World }
 
@@ -12,6 +15,9 @@ view Page() {
         <p>"The Telephone Museum"</p>
         <h1>"All Lines Are Busy"</h1>
       </hgroup>
+      <Controls experiment={edit @world.experiment}/>
+      <Scoreboard experiment={@world.experiment}/>
     </aside>
+    <Tooltips/>
   </main>
 }

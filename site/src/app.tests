@@ -67,6 +67,19 @@ fn count_loops(tab: BrowserTab, towns: [Exchange]) -> Int {
   })
 }
 
+fn is_red(seen: TestColor) -> Bool {
+  seen.r > 200 and seen.r > seen.g + 70 and seen.g < seen.b + 30
+}
+
+fn is_teal(seen: TestColor) -> Bool { seen.g > 110 and seen.g > seen.r + 30 and seen.b > seen.r }
+
+// The percentages turned away: the visitor's, the generous twin's, and that of the twin with no
+// detours.
+fn scores(tab: BrowserTab) -> List<Int> {
+  tab.texts(css(".scoreboard dd"))
+    .map(text => text.strip_suffix("%")?.to_int() else panic("no score"))
+}
+
 test "without a GPU, the page says what it needs" {
   expect open_tab("/").texts(role(:alert)) == ["This exhibit needs a browser with WebGPU."]
 }
@@ -128,4 +141,56 @@ test "the link that has no wires is a dashed line, and detours loop around the e
     is_relaying = calls.any((_, call) => call.route is :detour(via, _, _) and via == town)
     expect (count_loops(tab, [town]) > 0) == is_relaying
   }
+}
+
+test "the controls read back what they're set to" {
+  tab = open_tab("/")
+  expect tab.texts(css(".setting")) == ["27 calls a second", "0 wires a link"]
+  tab.click("Start a rush")
+  tab.type("Reserve for direct calls", "1")
+  expect tab.texts(css(".setting")) == ["43 calls a second", "1 wire a link"]
+  tab.type("Callers", "55")
+  expect tab.is_visible("55 calls a second")
+  tab.click("End the rush")
+  expect tab.value("Callers") == "27"
+}
+
+test "a rush tangles the map and lights the busy lamps, and a reserve clears it" {
+  set_time_limit(300s)
+  tab = open_exhibit()
+  (canvas, towns) = (survey(tab), [0, 1, 2, 3, 4, 5, 6].map(town => Exchange(town)))
+  lamp = vec2(0, 7)
+  expect not towns.any(town => is_red(color(tab, canvas.town(town) + lamp)))
+
+  tab.click("Start a rush")
+  wait(30s)
+  look(tab)
+  [yours, generous, direct_only] = scores(tab) else panic("there aren't three scores")
+  expect yours == generous and yours > direct_only + 4
+  expect towns.any(town => is_red(color(tab, canvas.town(town) + lamp)))
+  tangle = count_loops(tab, towns)
+
+  tab.type("Reserve for direct calls", "3")
+  wait(30s)
+  look(tab)
+  expect scores(tab)[0] + 4 < scores(tab)[1]
+  expect count_loops(tab, towns) < tangle / 2
+  expect towns.any(town => colors_across(tab, town, (town + 1) % 7).any(is_teal))
+
+  tab.click("Allow detours")
+  wait(13s)
+  look(tab)
+  expect count_loops(tab, towns) == 0
+
+  // Now every call on the missing link is refused, so sparks fly along it.
+  (from, to) = (canvas.town(5), canvas.town(2))
+  var red_pixels = 0
+  for _ in 0..4 {
+    red_pixels += colors_along(tab, from.mix(to, 0.08), from.mix(to, 0.22)).count(is_red)
+    if red_pixels > 0 { break }
+    wait(1s)
+    look(tab)
+  }
+
+  expect red_pixels > 0
 }

@@ -11,7 +11,7 @@ pub type Demand = Int where least_demand <= it <= most_demand
 
 // On trunks of the standard size, the network tips over at about 36.
 pub const calm: Demand = 27
-pub const rush: Demand = 40
+pub const rush: Demand = 43
 
 // A town with news to share makes this many more calls a second.
 const gossip_demand = 9

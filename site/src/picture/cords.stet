@@ -85,7 +85,7 @@ fn bearing_of(offset: Vec2) -> F32 { offset.y.atan2(offset.x) }
 
 // A dark edge keeps the cord's color clean where it crosses a bright trunk.
 fn Cord.color_at(self, spot: Spot, pixel_size: F32) -> Rgba {
-  light = @voice.light(colors.detour, spot.along) + colors.detour * 0.1
+  light = @voice.light(colors.detour, spot.along)
   (light * strands.coverage(spot.across, 0.6, pixel_size)).with_alpha(
     strands.coverage(spot.across, 1.4, pixel_size)
   ) * @voice.strength()

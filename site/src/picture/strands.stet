@@ -41,6 +41,6 @@ pub fn Voice.light(self, color: Rgb, from_caller: F32) -> Rgb {
   behind = fract((@age * mix(120, 80, @pitch) - from_caller) / spacing) * spacing
   front = smoothstep(0, 2.5, behind)
   flash = exp(-@age * 5)
-  color * (0.3 + flash * 0.5 + front * exp(-behind / 18) * 1.7)
+  color * (0.42 + flash * 0.5 + front * exp(-behind / 18) * 1.7)
     + color.mix(white, 0.4) * (front * exp(-behind / 4) * 4)
 }

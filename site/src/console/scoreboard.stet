@@ -1,0 +1,75 @@
+// How many callers hear the busy signal, in the visitor's network and in its twins.
+import ../experiment { Experiment }
+import ../tally { history_seconds }
+
+const chart_width = 300.0
+const chart_height = 84.0
+
+pub view Scoreboard(experiment: Experiment) {
+  live shown = experiment.shown().tally.history
+  live generous = experiment.generous().tally.history
+  live direct_only = experiment.direct_only().tally.history
+  live top = chart_top(@shown + @generous + @direct_only)
+
+  <section class="scoreboard">
+    <h2>"Calls turned away, last {tally.window_seconds} seconds"</h2>
+    <dl>
+      <Score
+        label="Your network"
+        percent={experiment.shown().tally.percent_blocked()}
+        class="shown"
+      />
+      <Score
+        label="If any call could detour"
+        percent={experiment.generous().tally.percent_blocked()}
+        class="generous"
+        data-tip="An unseen twin with your wires and your callers, and no reserve"
+      />
+      <Score
+        label="If no call could detour"
+        percent={experiment.direct_only().tally.percent_blocked()}
+        class="direct-only"
+        data-tip="An unseen twin with your wires and your callers, and no detours"
+      />
+    </dl>
+    <svg
+      viewBox="0 0 {chart_width} {chart_height}"
+      role="img"
+      aria-label="Those three figures over the last two minutes"
+    >
+      for level in [@top, @top / 2] {
+        y = height_of(F64(level), @top)
+        <line x1="0" x2={chart_width} y1={y} y2={y}/>
+        <text x="0" y={y + 11.0}>"{level}%"</text>
+      }
+      <polyline class="direct-only" points={trace_of(@direct_only, @top)}/>
+      <polyline class="generous" points={trace_of(@generous, @top)}/>
+      <polyline class="shown" points={trace_of(@shown, @top)}/>
+    </svg>
+    <p class="axis"><span>"Two minutes ago"</span><span>"Now"</span></p>
+  </section>
+}
+
+view Score(label: Str, percent: F64, ...div) {
+  <div ...><dt>{label}</dt><dd>"{percent.to_fixed(0)}%"</dd></div>
+}
+
+// The chart's scale goes up in steps of 20%, so that it seldom jumps.
+fn chart_top(percents: [F64]) -> Int {
+  20 * ((percents.max() else 0.0) / 20.0).ceil().to_int_clamped(1, 5)
+}
+
+fn height_of(percent: F64, top: Int) -> F64 { chart_height * (1.0 - percent / F64(top)) }
+
+// The newest figure is at the right edge.
+fn trace_of(history: [F64], top: Int) -> Text {
+  List
+    .filled_by(history.size, k => {
+      x = chart_width * (1.0 - F64(history.size - 1 - k) / F64(history_seconds))
+      "{x.to_fixed(1)},{height_of(history[k], top).to_fixed(1)}"
+    })
+    .join(" ")
+}
+
+expect chart_top([]) == 20 and chart_top([3.0, 20.5]) == 40 and chart_top([100.0]) == 100
+expect trace_of([0.0, 10.0, 40.0], 40) == "295.0,84.0 297.5,63.0 300.0,0.0"
