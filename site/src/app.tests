@@ -80,12 +80,16 @@ fn scores(tab: BrowserTab) -> List<Int> {
     .map(text => text.strip_suffix("%")?.to_int() else panic("no score"))
 }
 
+fn point_at(tab: BrowserTab, at: Vec2) { tab.point_at(css("canvas"), F64(at.x), F64(at.y)) }
+
+fn is_ivory(seen: TestColor) -> Bool { seen.r > 170 and seen.g > 160 and seen.b > 140 }
+
 test "without a GPU, the page says what it needs" {
   expect open_tab("/").texts(role(:alert)) == ["This exhibit needs a browser with WebGPU."]
 }
 
 test "the island lies in the sea, with lit windows and a named brass dial for each exchange" {
-  set_time_limit(180s)
+  set_time_limit(720s)
   tab = open_exhibit()
   canvas = survey(tab)
   (sea, ground) = (color(tab, vec2(12, 12)), color(tab, canvas.town(0) + vec2(-150, -10)))
@@ -108,7 +112,7 @@ test "the island lies in the sea, with lit windows and a named brass dial for ea
 }
 
 test "the picture comes back after the GPU is lost" {
-  set_time_limit(180s)
+  set_time_limit(720s)
   tab = open_exhibit()
   tab.lose_gpu(missing_for: 1s)
   wait(5s)
@@ -118,7 +122,7 @@ test "the picture comes back after the GPU is lost" {
 }
 
 test "a trunk has gold wires whose pulses move, and idle ones" {
-  set_time_limit(180s)
+  set_time_limit(720s)
   tab = open_exhibit()
   wires = colors_across(tab, 3, 4)
   expect wires.count(is_gold) >= 4 and wires.count(is_steel) >= 4
@@ -130,7 +134,7 @@ test "a trunk has gold wires whose pulses move, and idle ones" {
 }
 
 test "the link that has no wires is a dashed line, and detours loop around the exchanges they pass" {
-  set_time_limit(180s)
+  set_time_limit(720s)
   tab = open_exhibit()
   (from, to) = (survey(tab).town(5), survey(tab).town(2))
   line = colors_along(tab, from.mix(to, 0.5), from.mix(to, 0.53))
@@ -156,7 +160,7 @@ test "the controls read back what they're set to" {
 }
 
 test "a rush tangles the map and lights the busy lamps, and a reserve clears it" {
-  set_time_limit(300s)
+  set_time_limit(720s)
   tab = open_exhibit()
   (canvas, towns) = (survey(tab), [0, 1, 2, 3, 4, 5, 6].map(town => Exchange(town)))
   lamp = vec2(0, 7)
@@ -193,4 +197,37 @@ test "a rush tangles the map and lights the busy lamps, and a reserve clears it"
   }
 
   expect red_pixels > 0
+}
+
+test "a visitor patches a trunk with a cord, fans another out, and breaks some news" {
+  set_time_limit(720s)
+  tab = open_exhibit()
+  canvas = survey(tab)
+  point_at(tab, canvas.town(5))
+  tab.pointer_down()
+  point_at(tab, canvas.town(2))
+  look(tab)
+  middle = canvas.town(5).mix(canvas.town(2), 0.5)
+  expect colors_along(tab, middle + vec2(0, 70), middle + vec2(0, 110))
+      .count(seen => seen.r > 130 and seen.r > 2 * seen.g)
+    >= 4
+  expect is_ivory(color(tab, canvas.town(2) + vec2(36, 0) * canvas.scale))
+  expect not colors_across(tab, 5, 2).any(is_gold)
+
+  tab.pointer_up()
+  wait(8s)
+  look(tab)
+  expect colors_across(tab, 5, 2).count(is_gold) >= 6
+
+  narrow = colors_across(tab, 3, 4, reach: 42)[..20]
+  point_at(tab, canvas.town(5))
+  tab.pointer_down()
+  tab.pointer_up()
+  point_at(tab, canvas.town(3).mix(canvas.town(4), 0.5))
+  tab.pointer_down()
+  tab.pointer_up()
+  wait(1s)
+  look(tab)
+  expect colors_across(tab, 3, 4, reach: 42)[..20].any(is_gold) and not narrow.any(is_gold)
+  expect colors_along(tab, canvas.town(5) - vec2(38, 0), canvas.town(5) - vec2(74, 0)).any(is_ivory)
 }

@@ -24,12 +24,19 @@ pub fn Bundle.half_width(self) -> F32 { @wires * @gap() / 2 }
 pub fn Bundle.offset(self, wire: Wire) -> F32 { (F32(wire) + 0.5) * @gap() - @half_width() }
 
 // How much of its width the bundle has. `along` goes from 0 at one end to 1 at the other.
-pub fn Bundle.spread(self, along: F32) -> F32 { neck(min(along, 1 - along) * @length()) }
-
-pub fn neck(from_exchange: F32) -> F32 { mix(0.15, 1, smoothstep(-20, neck_length, from_exchange)) }
+pub fn Bundle.spread(self, along: F32) -> F32 {
+  from_exchange = min(along, 1 - along) * @length()
+  mix(0.15, 1, smoothstep(-20, neck_length, from_exchange))
+}
 
 pub fn Bundle.point(self, along: F32, offset: F32) -> Vec2 {
   @from.mix(@to, along) + @sideways() * (offset * @spread(along))
+}
+
+// Whether a point is on the bundle, or near enough for a finger.
+pub fn Bundle.covers(self, point: Vec2) -> Bool {
+  along = (point - @from).dot(@to - @from) / (@to - @from).length_squared()
+  0 <= along <= 1 and (point - @from).dot(@sideways()).abs() < @half_width() * @spread(along) + 7
 }
 
 test "wires lie evenly on both sides of the middle, and gather under the dials" {

@@ -25,6 +25,11 @@ pub fn Layout.camera(self) -> Camera2d { Camera2d { top_left: Vec2.zero(), size:
 
 pub fn Layout.place(self, exchange: Exchange) -> Vec2 { places[exchange] * @size }
 
+// The exchange whose dial is at this point, or near enough for a finger.
+pub fn Layout.exchange_at(self, point: Vec2) -> Exchange? {
+  Exchange.of(try places.find_where(place => (place * @size - point).length() < dial_radius * 1.7))
+}
+
 // The middle of an exchange's nameplate, from (0, 0) to (1, 1).
 pub fn Layout.nameplate(self, exchange: Exchange) -> Vec2 {
   place = places[exchange]

@@ -1,5 +1,6 @@
 .stage { position: relative; grid-area: stage; overflow: hidden; background: #06101a; }
 canvas { position: absolute; inset: 0; width: 100%; height: 100%; touch-action: none; }
+canvas.touchable { cursor: pointer; }
 .no-gpu { position: absolute; inset: 45% 1rem auto; text-align: center; }
 
 .nameplate {

@@ -3,6 +3,7 @@
 import browser
 import gpu
 import graphics
+import shading { vec2 }
 import ./clock
 import ./exchanges
 import ./layout { Layout }
@@ -17,7 +18,10 @@ const longest_frame_ms = 260.0
 pub view Stage(edit world: World) {
   var screen: HTMLCanvasElement? = none
   var has_gpu: Bool? = none
+  var finger: Int? = none
   live map = @world.map
+  live is_over_something =
+    @world.exchange_under_pointer() is not none or @world.link_under_pointer() is not none
 
   // A browser may take its GPU away, as after a long sleep, and then have none for a while.
   task find_gpu {
@@ -52,11 +56,42 @@ pub view Stage(edit world: World) {
     }
   }
 
+  // While one finger is down, any others are ignored.
+  fn is_followed(event: PointerEvent) -> Bool { @finger is none or @finger == event.id }
+
+  fn follow(event: PointerEvent) {
+    @world.point(vec2(F32(event.x / max(event.width, 1.0)), F32(event.y / max(event.height, 1.0))))
+  }
+
+  fn press(event: PointerEvent) {
+    if event.button != 0 or not is_followed(event) { return }
+    @finger = event.id
+    follow(event)
+    @world.press()
+  }
+
+  fn release(event: PointerEvent) {
+    @finger = none
+    follow(event)
+    @world.release()
+  }
+
+  fn withdraw() {
+    @finger = none
+    @world.withdraw()
+  }
+
   <div class="stage">
     <canvas
       role="img"
       aria-label="Seven telephone exchanges on an island, joined by bundles of glowing wires."
+      class.touchable={@is_over_something}
       on.mount={@screen = element}
+      on.pointerdown={press(event)}
+      on.pointermove={if is_followed(event) { follow(event) }}
+      on.pointerup={if is_followed(event) { release(event) }}
+      on.pointercancel={if is_followed(event) { withdraw() }}
+      on.pointerleave={if is_followed(event) { withdraw() }}
     ></canvas>
     if @has_gpu == false {
       <p class="no-gpu" role="alert">"This exhibit needs a browser with WebGPU."</p>

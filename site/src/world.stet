@@ -1,15 +1,31 @@
-// The experiment, as it's laid out on the map.
-import shading { mix }
+// The experiment as it's laid out on the map, and what a visitor's hand does to it.
+import shading { Vec2, mix }
 import ./bundle { Bundle }
-import ./exchanges { Link, link_count }
-import ./experiment { Experiment }
+import ./exchanges { Exchange, Link, link_count }
+import ./experiment { Experiment, missing_link }
 import ./layout { Layout }
 
 // A shape moves this much of the way to its goal at each tick.
-const easing = 0.12
+const easing = 0.1
 
-// `widths` follow the trunks' sizes smoothly.
-pub type World { pub experiment: Experiment, pub map: Layout = Layout(1.3), widths: List<F32> }
+// A trunk swells this much under the pointer, to show that it can be opened.
+const swell = 0.12
+
+// A press on an exchange is a tap, unless a cord is pulled out of it.
+pub data Grip { exchange: Exchange, is_pulling: Bool = false }
+
+pub type World {
+  pub experiment: Experiment,
+  pub map: Layout = Layout(1.3),
+  // The link that the visitor last chose, and whether its wires are fanned out.
+  pub readonly chosen: Link = missing_link,
+  is_chosen_open: Bool = false,
+  pub readonly pointer: Vec2? = none,
+  pub readonly grip: Grip? = none,
+  // For each link, these follow its size and its openness smoothly.
+  widths: List<F32>,
+  pub readonly openings: List<F32> = List.filled(link_count, F32(0)),
+}
 
 pub fn World.new(seed: Int) -> World {
   running = Experiment(seed)
@@ -22,20 +38,82 @@ pub fn World.new(seed: Int) -> World {
 // Moves the world on by one tick.
 pub fn World.step(edit self) {
   @experiment.step()
+  hovered = @link_under_pointer()
   for link in 0..link_count {
+    opening: F32 = if @is_open(link) { 1 } else if link == hovered { swell } else { 0 }
+    @openings[link] = mix(@openings[link], opening, easing)
     @widths[link] = mix(@widths[link], F32(@experiment.size_of(link)), easing)
   }
 }
 
+// ## The trunks' shapes
+
+fn World.is_open(self, link: Link) -> Bool { @is_chosen_open and link == @chosen }
+
 pub fn World.bundle(self, link: Link) -> Bundle {
   (from, to) = exchanges.ends(link)
-  Bundle { from: @map.place(from), to: @map.place(to), wires: @widths[link] }
+  Bundle {
+    from: @map.place(from),
+    to: @map.place(to),
+    wires: @widths[link],
+    opened: @openings[link],
+  }
 }
+
+// A trunk that's fanned out is lifted above everything else.
+pub fn World.is_lifted(self, link: Link) -> Bool { @openings[link] > 2 * swell }
 
 // The links in the order that they lie on the map. The longest are at the bottom, but an empty one
 // is on top, where it can be seen.
 pub fn World.links_from_bottom(self) -> List<Link> {
   var links = List<Link>()
   for link in 0..link_count { links.push(link) }
-  links.sorted_by(link => (@experiment.size_of(link) == 0, -exchanges.span(link)))
+  links.sorted_by(link => (@is_lifted(link), @experiment.size_of(link) == 0, -exchanges.span(link)))
+}
+
+// ## The visitor's hand
+
+// `at` runs from (0, 0) to (1, 1) across the canvas.
+pub fn World.point(edit self, at: Vec2) {
+  @pointer = at * @map.size
+  under = @exchange_under_pointer()
+  if edit @grip is some(grip) and under != grip.exchange { grip.is_pulling = true }
+}
+
+pub fn World.press(edit self) {
+  if @link_under_pointer() is some(link) and not @is_open(link) {
+    @open(link)
+  } else {
+    @is_chosen_open = false
+    @grip = @exchange_under_pointer().map(exchange => Grip { exchange })
+  }
+}
+
+pub fn World.release(edit self) {
+  grip = @grip.take() else return
+  target = @exchange_under_pointer() else return
+  if target != grip.exchange {
+    @patch(exchanges.link_between(grip.exchange, target))
+  } else if not grip.is_pulling {
+    @experiment.break_news(target)
+  }
+}
+
+// The pointer has gone, and drops whatever it held.
+pub fn World.withdraw(edit self) { (@pointer, @grip) = (none, none) }
+
+pub fn World.open(edit self, link: Link) { (@chosen, @is_chosen_open) = (link, true) }
+
+// The trunk springs open for a moment, to show its new wires.
+fn World.patch(edit self, link: Link) {
+  @experiment.patch(link)
+  (@chosen, @openings[link]) = (link, 1)
+}
+
+pub fn World.exchange_under_pointer(self) -> Exchange? { @map.exchange_at(try @pointer) }
+
+pub fn World.link_under_pointer(self) -> Link? {
+  pointer = try @pointer
+  if @grip is not none or @exchange_under_pointer() is not none { return none }
+  @links_from_bottom().last_where(link => @bundle(link).covers(pointer))
 }

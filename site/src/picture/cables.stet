@@ -50,12 +50,18 @@ fn lines_of(world: World, links: [Link]) -> List<Line> {
     bundle = world.bundle(link)
     lines.push(Line { kind: if bundle.wires < 0.5 { :vacancy } else { :sheath }, bundle })
     for wire, state in wire_states.of(world.experiment.shown().network, link) {
-      plain = Line { kind: :wire, bundle, offset: bundle.offset(wire), color: colors.idle }
+      plain = Line {
+        kind: :wire,
+        bundle,
+        offset: bundle.offset(wire),
+        color: colors.idle * (1 + bundle.opened),
+      }
+
       lines.push(match state {
         :absent => continue
         :idle => plain
         :reserved => Line { ..plain, color: colors.reserved * 0.7 }
-        :detour => Line { ..plain, color: colors.detour * 0.16 }
+        :detour => Line { ..plain, color: colors.detour * mix(0.16, 0.7, bundle.opened) }
         :direct(id, from) => Line {
           ..plain,
           voice: voices[id],

@@ -4,7 +4,9 @@ import gpu
 import graphics { RenderPass }
 import math { pi, tau }
 import shading { Rgba, Vec2, abs, direction, exp, fract, mix, saturate, sign, sin, smoothstep }
+import ../exchanges { Link, link_between }
 import ../layout { dial_radius }
+import ../wire_states
 import ../world { World }
 import ./colors
 import ./strands { Spot, Voice }
@@ -14,7 +16,7 @@ const segments = 110
 // This share of the cord's segments goes to the loop, where it bends the most.
 const loop_share = 0.14
 
-data Cord { from: Vec2, via: Vec2, to: Vec2, voice: Voice }
+data Cord { from: Vec2, via: Vec2, to: Vec2, voice: Voice, opacity: F32 = 1 }
 
 pub fn draw(edit pass: RenderPass, world: World, pixel_size: F32) {
   (cords, camera) = (gpu.Buffer.of(cords_of(world)), pass.camera)
@@ -42,8 +44,15 @@ fn cords_of(world: World) -> List<Cord> {
     call = try calls.get(attempt.id)
     :detour(via, _, _) = call.route else return none
     voice = Voice.of(attempt, world.experiment.now)
-    Cord { from: map.place(call.from), via: map.place(via), to: map.place(call.to), voice }
+    opacity = opacity_of(world, link_between(call.from, via), link_between(via, call.to))
+    Cord { from: map.place(call.from), via: map.place(via), to: map.place(call.to), voice, opacity }
   })
+}
+
+// While a trunk is open, the cords that don't use it fade away.
+fn opacity_of(world: World, first: Link, second: Link) -> F32 {
+  if world.chosen == first or world.chosen == second { return 1 }
+  mix(1, 0.07, smoothstep(0.2, 1, world.openings[world.chosen]))
 }
 
 // `distance` is roughly how much cord lies between the point and the middle of the loop.
@@ -85,10 +94,9 @@ fn bearing_of(offset: Vec2) -> F32 { offset.y.atan2(offset.x) }
 
 // A dark edge keeps the cord's color clean where it crosses a bright trunk.
 fn Cord.color_at(self, spot: Spot, pixel_size: F32) -> Rgba {
-  light = @voice.light(colors.detour, spot.along)
-  (light * strands.coverage(spot.across, 0.6, pixel_size)).with_alpha(
-    strands.coverage(spot.across, 1.4, pixel_size)
-  ) * @voice.strength()
+  light = @voice.light(colors.detour, spot.along) * strands.coverage(spot.across, 0.6, pixel_size)
+  edge = strands.coverage(spot.across, 1.4, pixel_size)
+  light.with_alpha(edge) * (@voice.strength() * @opacity)
 }
 
 test "a cord runs from the caller, around the far side of an exchange, to the other end" {
@@ -100,4 +108,14 @@ test "a cord runs from the caller, around the far side of an exchange, to the ot
   behind = cord.point(0).at - via
   expect dial_radius < behind.length() < 2 * dial_radius
   expect behind.dot(from - via) < 0 and behind.dot(to - via) < 0
+}
+
+test "opening a trunk leaves one cord for each of its wires that a detour holds" {
+  var world = World(1)
+  link = link_between(each(0, 1, 3, 4, 6), 5)
+  world.open(link)
+  for _ in 0..60 { world.step() }
+  states = wire_states.of(world.experiment.shown().network, link)
+  expect cords_of(world).count(cord => cord.opacity > 0.5)
+    == states.count(state => state == :detour)
 }

@@ -7,7 +7,9 @@ import ../world { World }
 import ./cables
 import ./cords
 import ./glow
+import ./halos
 import ./land
+import ./patch_cord
 import ./sparks
 import ./towns
 
@@ -30,10 +32,11 @@ pub fn Painter.draw(edit self, world: World, canvas: HTMLCanvasElement) {
     pass.camera = world.map.camera()
     pass.fill(pixel => pixel.sample(chart, pixel.uv).rgb())
     draw_houses(edit pass, world)
-    cables.draw(edit pass, world, world.links_from_bottom(), pixel_size)
-    cords.draw(edit pass, world, pixel_size)
+    draw_network(edit pass, world, pixel_size)
     draw_sparks(edit pass, world)
     draw_dials(edit pass, world, pixel_size)
+    draw_halos(edit pass, world)
+    draw_patch_cord(edit pass, world)
   })
 
   glow.develop(frame, scene)
@@ -46,6 +49,13 @@ fn draw_houses(edit pass: RenderPass, world: World) {
     house => house.quad(),
     (pixel, house) => house.color_at(pixel.position_2d()),
   )
+}
+
+fn draw_network(edit pass: RenderPass, world: World, pixel_size: F32) {
+  links = world.links_from_bottom()
+  cables.draw(edit pass, world, links.filter(link => not world.is_lifted(link)), pixel_size)
+  cords.draw(edit pass, world, pixel_size)
+  cables.draw(edit pass, world, links.filter(link => world.is_lifted(link)), pixel_size)
 }
 
 fn draw_sparks(edit pass: RenderPass, world: World) {
@@ -63,5 +73,23 @@ fn draw_dials(edit pass: RenderPass, world: World, pixel_size: F32) {
     :premultiplied,
     dial => dial.quad(),
     (pixel, dial) => dial.color_at(pixel.position_2d(), pixel_size),
+  )
+}
+
+fn draw_halos(edit pass: RenderPass, world: World) {
+  pass.draw_quads(
+    gpu.Buffer.of(halos.of(world)),
+    :add,
+    halo => halo.quad(),
+    (pixel, halo) => halo.color_at(pixel.position_2d()),
+  )
+}
+
+fn draw_patch_cord(edit pass: RenderPass, world: World) {
+  pass.draw_quads(
+    gpu.Buffer.of(patch_cord.pieces(world)),
+    :alpha,
+    piece => piece.quad(),
+    (pixel, piece) => piece.color_at(pixel.position_2d()),
   )
 }

@@ -1,0 +1,59 @@
+fn point_between(edit world: World, a: Exchange, b: Exchange) {
+  world.point(world.map.place(a).mix(world.map.place(b), 0.5) / world.map.size)
+}
+
+// Presses on the first exchange, passes over the others, and lets go on the last.
+fn drag_through(edit world: World, stops: [Exchange]) {
+  for k, stop in stops {
+    point_between(edit world, stop, stop)
+    if k == 0 { world.press() }
+  }
+
+  world.release()
+}
+
+fn wire_count(world: World) -> Int {
+  world.experiment.shown().network.trunks.sum(cable => cable.size)
+}
+
+test "a cord from one exchange to another patches that link alone, on any shape of screen" {
+  var world = World(1)
+  world.map = Layout(each(0.6, 2.5))
+  drag_through(edit world, [4, 0, 1])
+  expect world.chosen == exchanges.link_between(1, 4)
+  expect world.experiment.size_of(world.chosen) == 20 and wire_count(world) == 324
+}
+
+test "a tap on an exchange breaks news there, but a cord that's put back doesn't" {
+  var world = World(1)
+  drag_through(edit world, [3])
+  drag_through(edit world, [4, 0, 4])
+  expect world.experiment.has_news(3) and not world.experiment.has_news(4)
+  expect wire_count(world) == 320
+}
+
+test "a cord that's dropped or interrupted patches nothing" {
+  var world = World(1)
+  point_between(edit world, 0, 0)
+  world.press()
+  if each(true, false) {
+    point_between(edit world, 0, 3)
+  } else {
+    world.withdraw()
+    point_between(edit world, 3, 3)
+  }
+
+  world.release()
+  expect wire_count(world) == 320 and world.grip is none
+}
+
+test "a tap opens a trunk, and another closes it" {
+  var world = World(1)
+  point_between(edit world, 3, 4)
+  for is_open in [true, false] {
+    world.press()
+    world.release()
+    for _ in 0..60 { world.step() }
+    expect world.is_lifted(exchanges.link_between(3, 4)) == is_open
+  }
+}
