@@ -14,7 +14,7 @@
   --detour: #ad8bff;
   --reserved: #3fe0c5;
   --blocked: #ff6352;
-  --idle: #596066;
+  --idle: #3a4a60;
 }
 
 body { margin: 0; background: var(--panel); }

@@ -1,6 +1,7 @@
 // The exhibit: a map of the network, and a console beside it.
 import widgets/tooltips { Tooltips }
 import ./console/controls { Controls }
+import ./console/jack_field { JackField }
 import ./console/scoreboard { Scoreboard }
 import ./stage { Stage }
 import ./world { World }
@@ -10,6 +11,7 @@ var world = World(1)
 view Page() {
   <main class="exhibit dark">
     <Stage world={edit @world}/>
+    <JackField world={edit @world}/>
     <aside class="console">
       <hgroup>
         <p>"The Telephone Museum"</p>

@@ -231,3 +231,25 @@ test "a visitor patches a trunk with a cord, fans another out, and breaks some n
   expect colors_across(tab, 3, 4, reach: 42)[..20].any(is_gold) and not narrow.any(is_gold)
   expect colors_along(tab, canvas.town(5) - vec2(38, 0), canvas.town(5) - vec2(74, 0)).any(is_ivory)
 }
+
+test "the jack field counts a trunk's wires, and adds and takes them out" {
+  tab = open_tab("/")
+  expect tab.is_visible("0 wires") and tab.is_disabled("Take out a wire")
+  for _ in 0..24 { tab.click("Add a wire") }
+  expect tab.is_disabled("Add a wire")
+  tab.click("Take out a wire")
+  tab.type("Reserve for direct calls", "2")
+  expect tab.texts(css(".key li")) == ["0 direct", "0 on detours", "2 in reserve", "21 idle"]
+  expect tab.count(css(".lamps .reserved")) == 2 and tab.count(css(".lamps .absent")) == 1
+}
+
+test "the jack field lights a lamp for each call on the trunk that's chosen" {
+  tab = open_tab("/")
+  tab.type("Trunk", "Orchard – Juniper")
+  lines = World(1).experiment.shown().network
+  holders = lines.trunks[exchanges.link_between(5, 1)].holders.filter_map(holder => holder)
+  direct = holders.count(id => lines.calls[id].route is :direct(_))
+  expect 0 < direct < holders.size and tab.is_visible("16 wires")
+  expect tab.texts(css(".key li"))[..2] == ["{direct} direct", "{holders.size - direct} on detours"]
+  expect tab.count(css(".lamps .direct")) == direct
+}

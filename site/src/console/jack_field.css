@@ -1,0 +1,35 @@
+.jacks {
+  grid-area: jacks;
+  display: grid;
+  grid-template-columns: auto minmax(0, 500px) auto;
+  align-items: center;
+  justify-content: space-between;
+  gap: 10px 20px;
+  padding: 10px 20px;
+  border-top: 1px solid var(--rule);
+  background: linear-gradient(#211a12, var(--panel));
+}
+
+.lamps { display: grid; grid-auto-flow: column; grid-auto-columns: 1fr; gap: 4px; }
+.key { display: grid; grid-template-columns: repeat(4, 1fr); margin: 6px 0 0; padding: 0; font-size: 12px; }
+.key li { display: flex; align-items: center; gap: 5px; margin: 0; color: var(--muted-foreground); white-space: nowrap; }
+.key i { flex: none; width: 9px; border: 0; }
+.stepper { display: flex; align-items: center; }
+.size { width: 4.8em; text-align: center; }
+
+i { aspect-ratio: 1; border: 1.5px solid #9c7c40; border-radius: 50%; background: var(--lamp); }
+i.direct { --lamp: var(--direct); }
+i.detour { --lamp: var(--detour); }
+i.reserved { --lamp: var(--reserved); }
+i.idle { --lamp: var(--idle); }
+i.absent { --lamp: #060504; border-color: #352b1a; }
+
+.lamps :is(.direct, .detour, .reserved) {
+  background: radial-gradient(circle at 45% 40%, #fff, var(--lamp) 50%);
+  box-shadow: 0 0 8px -1px var(--lamp);
+}
+
+@media (max-width: 1100px) {
+  .jacks { grid-template-columns: auto auto; }
+  .field { grid-area: 2 / 1 / 3 / 3; }
+}
