@@ -2,6 +2,7 @@
 import widgets/tooltips { Tooltips }
 import ./console/controls { Controls }
 import ./console/jack_field { JackField }
+import ./console/placard { Placard }
 import ./console/scoreboard { Scoreboard }
 import ./stage { Stage }
 import ./world { World }
@@ -17,6 +18,7 @@ view Page() {
         <p>"The Telephone Museum"</p>
         <h1>"All Lines Are Busy"</h1>
       </hgroup>
+      <Placard topic={@world.guide.topic}/>
       <Controls experiment={edit @world.experiment}/>
       <Scoreboard experiment={@world.experiment}/>
     </aside>

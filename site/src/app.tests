@@ -172,12 +172,14 @@ test "a rush tangles the map and lights the busy lamps, and a reserve clears it"
   [yours, generous, direct_only] = scores(tab) else panic("there aren't three scores")
   expect yours == generous and yours > direct_only + 4
   expect towns.any(town => is_red(color(tab, canvas.town(town) + lamp)))
+  expect tab.texts(css(".placard h2")) == ["Tipped into overload"]
   tangle = count_loops(tab, towns)
 
   tab.type("Reserve for direct calls", "3")
   wait(30s)
   look(tab)
   expect scores(tab)[0] + 4 < scores(tab)[1]
+  expect tab.texts(css(".placard h2")) == ["Straight through"]
   expect count_loops(tab, towns) < tangle / 2
   expect towns.any(town => colors_across(tab, town, (town + 1) % 7).any(is_teal))
 
@@ -252,4 +254,9 @@ test "the jack field lights a lamp for each call on the trunk that's chosen" {
   expect 0 < direct < holders.size and tab.is_visible("16 wires")
   expect tab.texts(css(".key li"))[..2] == ["{direct} direct", "{holders.size - direct} on detours"]
   expect tab.count(css(".lamps .direct")) == direct
+}
+
+test "the first placard says what to do" {
+  expect open_tab("/").texts(css(".suggestion"))
+    == ["Drag from Orchard to Butterfield to patch it."]
 }

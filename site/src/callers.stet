@@ -9,8 +9,9 @@ pub const least_demand = 5
 pub const most_demand = 60
 pub type Demand = Int where least_demand <= it <= most_demand
 
-// On trunks of the standard size, the network tips over at about 36.
+// On trunks of the standard size, detours begin to do harm at about the tipping point.
 pub const calm: Demand = 27
+pub const tipping_point: Demand = 36
 pub const rush: Demand = 43
 
 // A town with news to share makes this many more calls a second.

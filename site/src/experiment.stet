@@ -38,7 +38,7 @@ pub fn Experiment.new(seed: Int) -> Experiment {
     if link != missing_link { experiment.add_wires(link, standard_size) }
   }
 
-  for _ in 0..20 * ticks_a_second { experiment.step() }
+  experiment.run_for(20)
   experiment
 }
 
@@ -74,6 +74,10 @@ pub fn Experiment.patch(edit self, link: Link) {
 pub fn Experiment.break_news(edit self, town: Exchange) { @news_ends[town] = @now + news_ticks }
 
 pub fn Experiment.has_news(self, town: Exchange) -> Bool { @news_ends.has(town) }
+
+pub fn Experiment.run_for(edit self, seconds: Int) {
+  for _ in 0..seconds * ticks_a_second { @step() }
+}
 
 pub fn Experiment.step(edit self) {
   @now += 1

@@ -1,7 +1,3 @@
-pub fn run_for(edit experiment: Experiment, seconds: Int) {
-  for _ in 0..seconds * ticks_a_second { experiment.step() }
-}
-
 fn patched(seed: Int, demand: Demand) -> Experiment {
   var experiment = Experiment(seed)
   experiment.patch(missing_link)
@@ -13,21 +9,21 @@ fn mean_blocked(trial: Trial) -> F64 { trial.tally.history.sum() / F64(trial.tal
 
 test "when it's calm, detours save calls" {
   var experiment = patched(each(1..=3), callers.calm)
-  run_for(edit experiment, 150)
+  experiment.run_for(150)
   expect mean_blocked(experiment.shown()) < 0.1
   expect mean_blocked(experiment.direct_only()) > 0.5
 }
 
 test "in a rush, generous detours block far more calls than having none" {
   var experiment = patched(each(1..=3), callers.rush)
-  run_for(edit experiment, 150)
+  experiment.run_for(150)
   expect mean_blocked(experiment.shown()) > 1.6 * mean_blocked(experiment.direct_only())
 }
 
 test "in a rush, a reserve of two does better than either twin" {
   var experiment = patched(each(1..=3), callers.rush)
   experiment.set_reserve(2)
-  run_for(edit experiment, 150)
+  experiment.run_for(150)
   expect mean_blocked(experiment.shown()) < 0.5 * mean_blocked(experiment.generous())
   expect mean_blocked(experiment.shown()) < mean_blocked(experiment.direct_only())
 }
@@ -36,7 +32,7 @@ test "a twin with the same policy carries the same calls on the same wires" {
   var experiment = patched(1, callers.rush)
   experiment.add_wires(4, -9)
   experiment.break_news(3)
-  run_for(edit experiment, 30)
+  experiment.run_for(30)
   expect experiment.shown().network.calls == experiment.generous().network.calls
   expect experiment.shown().tally.history == experiment.generous().tally.history
 }
@@ -63,8 +59,8 @@ test "patching lays a trunk, and then adds to it until it's full" {
 test "news goes stale" {
   var experiment = Experiment(1)
   experiment.break_news(2)
-  run_for(edit experiment, 14)
+  experiment.run_for(14)
   expect experiment.has_news(2) and not experiment.has_news(1)
-  run_for(edit experiment, 1)
+  experiment.run_for(1)
   expect not experiment.has_news(2)
 }

@@ -3,6 +3,7 @@ import shading { Vec2, mix }
 import ./bundle { Bundle }
 import ./exchanges { Exchange, Link, link_count }
 import ./experiment { Experiment, missing_link }
+import ./guide { Guide }
 import ./layout { Layout }
 
 // A shape moves this much of the way to its goal at each tick.
@@ -17,6 +18,7 @@ pub data Grip { exchange: Exchange, is_pulling: Bool = false }
 pub type World {
   pub experiment: Experiment,
   pub map: Layout = Layout(1.3),
+  pub readonly guide: Guide,
   // The link that the visitor last chose, and whether its wires are fanned out.
   pub readonly chosen: Link = missing_link,
   is_chosen_open: Bool = false,
@@ -31,6 +33,7 @@ pub fn World.new(seed: Int) -> World {
   running = Experiment(seed)
   World {
     experiment: running,
+    guide: Guide(running),
     widths: List.filled_by(link_count, link => F32(running.size_of(link))),
   }
 }
@@ -38,6 +41,7 @@ pub fn World.new(seed: Int) -> World {
 // Moves the world on by one tick.
 pub fn World.step(edit self) {
   @experiment.step()
+  @guide.watch(@experiment)
   hovered = @link_under_pointer()
   for link in 0..link_count {
     opening: F32 = if @is_open(link) { 1 } else if link == hovered { swell } else { 0 }

@@ -6,19 +6,19 @@ import ../wire_states { WireState }
 import ../world { World }
 
 table Lamp | class: Literal | meaning: Str {
-  direct | "direct" | "direct"
-  detour | "detour" | "on detours"
-  reserved | "reserved" | "in reserve"
-  idle | "idle" | "idle"
-  absent | "absent" | "not wired"
+  direct   | "direct"       | "direct"
+  detour   | "detour"       | "on detours"
+  reserved | "reserved"     | "in reserve"
+  idle     | "idle"         | "idle"
+  absent   | "absent"       | "not wired"
 }
 
 table lamp_for(state: WireState) -> Lamp {
   :direct(_, _) => :direct
-  :detour => :detour
-  :reserved => :reserved
-  :idle => :idle
-  :absent => :absent
+  :detour       => :detour
+  :reserved     => :reserved
+  :idle         => :idle
+  :absent       => :absent
 }
 
 pub view JackField(edit world: World) {
@@ -50,11 +50,23 @@ pub view JackField(edit world: World) {
       </ul>
     </div>
     <div class="stepper">
-      <button class="icon" aria-label="Take out a wire" data-tip="Take out a wire" disabled={@size == 0} on.click={add_wires(-1)}>
+      <button
+        class="icon"
+        aria-label="Take out a wire"
+        data-tip="Take out a wire"
+        disabled={@size == 0}
+        on.click={add_wires(-1)}
+      >
         <Icon name={icons.minus}/>
       </button>
       <span class="size">{@size.with_noun("wire", "wires")}</span>
-      <button class="icon" aria-label="Add a wire" data-tip="Add a wire" disabled={@size == most_wires} on.click={add_wires(1)}>
+      <button
+        class="icon"
+        aria-label="Add a wire"
+        data-tip="Add a wire"
+        disabled={@size == most_wires}
+        on.click={add_wires(1)}
+      >
         <Icon name={icons.plus}/>
       </button>
     </div>

@@ -1,0 +1,47 @@
+// What the guide says, and what a visitor might try next.
+import ../guide { Topic }
+
+pub view Placard(topic: Topic) {
+  <section class="placard" role="status">
+    <h2>{headline(topic)}</h2>
+    <p>{explanation(topic)}</p>
+    <p class="suggestion">{suggestion(topic)}</p>
+  </section>
+}
+
+table headline(topic: Topic) -> Str {
+  :missing_trunk => "One trunk is missing"
+  :calm          => "A quiet evening"
+  :news          => "Have you heard?"
+  :filling       => "The lines are filling"
+  :jammed        => "Tipped into overload"
+  :untangling    => "Holding a few wires back"
+  :cleared       => "Straight through"
+  :spare_reserve => "A reserve in waiting"
+  :no_detours    => "Direct, or not at all"
+  :swamped       => "Too little copper"
+}
+
+table explanation(topic: Topic) -> Str {
+  :missing_trunk => "Each gold strand is a direct call. Orchard has no line to Butterfield, so their calls detour, in violet, and hold two wires each."
+  :calm          => "With wires to spare, detours are a kindness. A call that finds its own link full just goes around."
+  :news          => "A whole town is on the telephone. When its own links fill, the overflow spills onto everyone else's."
+  :filling       => "Each detour takes a wire from two other links. When those fill up, their own calls have to detour too."
+  :jammed        => "Detours are breeding detours. More callers get the busy signal than if there were no detours at all."
+  :untangling    => "The last free wires on each link, in green, are now for direct calls only. Detours that are already up may finish."
+  :cleared       => "The same wires and the same callers, yet fewer are turned away. Refusing one detour leaves room for two direct calls."
+  :spare_reserve => "While there's room, a small reserve costs almost nothing. A large one refuses detours that would have done no harm."
+  :no_detours    => "A call whose link is full is now refused, even with idle wires all around it. That's wasteful, but it can't tangle."
+  :swamped       => "There are far more calls than their own links can carry, and clever routing is no substitute for wire."
+}
+
+table suggestion(topic: Topic) -> Str {
+  :missing_trunk          => "Drag from Orchard to Butterfield to patch it."
+  :calm or :spare_reserve => "Now start a rush."
+  :news or :filling       => "Tap a trunk to see who holds its wires."
+  :jammed                 => "Reserve two or three wires for direct calls."
+  :untangling             => "Watch the violet give way to gold."
+  :cleared                => "Take the reserve away, and see what returns."
+  :no_detours             => "Allow detours, and try a reserve."
+  :swamped                => "Drag between exchanges to add wires."
+}

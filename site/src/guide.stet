@@ -1,0 +1,60 @@
+// A museum guide, who watches the network and says what's going on.
+import ./callers
+import ./clock { Tick, ticks_a_second }
+import ./exchanges { exchange_count }
+import ./experiment { Experiment, missing_link }
+
+pub type Topic =
+  | missing_trunk
+  | calm
+  | news
+  | filling
+  | jammed
+  | untangling
+  | cleared
+  | spare_reserve
+  | no_detours
+  | swamped
+
+// A topic stays up at least this long, so that it can't flicker.
+const shortest_remark = 3 * ticks_a_second
+
+pub type Guide { pub readonly topic: Topic, since: Tick = 0 }
+
+pub fn Guide.new(experiment: Experiment) -> Guide { Guide { topic: topic_of(experiment) } }
+
+pub fn Guide.watch(edit self, experiment: Experiment) {
+  if experiment.now - @since < shortest_remark { return }
+  topic = topic_of(experiment)
+  if topic != @topic { (@topic, @since) = (topic, experiment.now) }
+}
+
+// The guide only says that one policy beats another when the scoreboard shows it by this much.
+const clear_margin = 3.0
+
+// When this share of calls is lost even without detours, no policy can do much good.
+const hopeless_percent = 40.0
+
+fn topic_of(experiment: Experiment) -> Topic {
+  blocked = experiment.shown().tally.percent_blocked()
+  if_generous = experiment.generous().tally.percent_blocked()
+  if_direct_only = experiment.direct_only().tally.percent_blocked()
+  is_busy = experiment.demand >= callers.tipping_point
+
+  if if_direct_only > hopeless_percent { return :swamped }
+  if not experiment.policy().allows_detours { return :no_detours }
+  if experiment.policy().reserve > 0 {
+    if blocked + clear_margin < if_generous { return :cleared }
+    return if is_busy { :untangling } else { :spare_reserve }
+  }
+
+  if blocked > if_direct_only + clear_margin and is_tangled(experiment) { return :jammed }
+  if is_busy { return :filling }
+  if any town in 0..exchange_count { experiment.has_news(town) } { return :news }
+  if experiment.size_of(missing_link) == 0 { :missing_trunk } else { :calm }
+}
+
+fn is_tangled(experiment: Experiment) -> Bool {
+  calls = experiment.shown().network.calls
+  calls.count((_, call) => call.route is :detour(_, _, _)) > calls.size / 5
+}
