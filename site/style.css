@@ -36,6 +36,10 @@ body { margin: 0; background: var(--panel); }
   border-left: 1px solid var(--rule);
 }
 
+.console footer { display: flex; align-items: center; justify-content: space-between; gap: 10px; margin-top: auto; }
+.console footer button { flex: none; }
+.hint { margin: 0; color: var(--muted-foreground); font-size: 12px; }
+
 hgroup p, h2 {
   margin: 0;
   color: #bfa36c;

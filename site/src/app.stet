@@ -9,8 +9,19 @@ import ./world { World }
 
 var world = World(1)
 
+// This click mustn't reach the page, where it would stop the new world's demonstration.
+fn start_over(event: PointerEvent) {
+  event.stop_propagation()
+  @world = World(1)
+}
+
 view Page() {
-  <main class="exhibit dark">
+  <main
+    class="exhibit dark"
+    on.pointerdown={@world.take_over()}
+    on.click={@world.take_over()}
+    on.input={@world.take_over()}
+  >
     <Stage world={edit @world}/>
     <JackField world={edit @world}/>
     <aside class="console">
@@ -21,6 +32,16 @@ view Page() {
       <Placard topic={@world.guide.topic}/>
       <Controls experiment={edit @world.experiment}/>
       <Scoreboard experiment={@world.experiment}/>
+      <footer>
+        <p class="hint">
+          if @world.is_demonstrating() {
+            "Left alone, the exhibit plays by itself. Touch anything to take over."
+          } else {
+            "Drag between exchanges to add wires. Tap one to spread some news."
+          }
+        </p>
+        <button class="small" on.click={start_over(event)}>"Start over"</button>
+      </footer>
     </aside>
     <Tooltips/>
   </main>

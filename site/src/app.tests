@@ -260,3 +260,12 @@ test "the first placard says what to do" {
   expect open_tab("/").texts(css(".suggestion"))
     == ["Drag from Orchard to Butterfield to patch it."]
 }
+
+test "any control stops the demonstration, and starting over brings it back" {
+  tab = open_tab("/")
+  expect tab.has_text(css(".hint"), "plays by itself")
+  if each(true, false) { tab.click("Start a rush") } else { tab.type("Callers", "9") }
+  expect tab.has_text(css(".hint"), "Drag between exchanges")
+  tab.click("Start over")
+  expect tab.has_text(css(".hint"), "plays by itself") and tab.value("Callers") == "27"
+}

@@ -1,6 +1,7 @@
 // The experiment as it's laid out on the map, and what a visitor's hand does to it.
-import shading { Vec2, mix }
+import shading { Vec2, mix, smoothstep }
 import ./bundle { Bundle }
+import ./demonstration { Demonstration }
 import ./exchanges { Exchange, Link, link_count }
 import ./experiment { Experiment, missing_link }
 import ./guide { Guide }
@@ -13,17 +14,18 @@ const easing = 0.1
 const swell = 0.12
 
 // A press on an exchange is a tap, unless a cord is pulled out of it.
-pub data Grip { exchange: Exchange, is_pulling: Bool = false }
+data Grip { exchange: Exchange, is_pulling: Bool = false }
 
 pub type World {
   pub experiment: Experiment,
   pub map: Layout = Layout(1.3),
   pub readonly guide: Guide,
+  demonstration: Demonstration? = Demonstration(),
   // The link that the visitor last chose, and whether its wires are fanned out.
   pub readonly chosen: Link = missing_link,
   is_chosen_open: Bool = false,
-  pub readonly pointer: Vec2? = none,
-  pub readonly grip: Grip? = none,
+  pointer: Vec2? = none,
+  grip: Grip? = none,
   // For each link, these follow its size and its openness smoothly.
   widths: List<F32>,
   pub readonly openings: List<F32> = List.filled(link_count, F32(0)),
@@ -40,6 +42,7 @@ pub fn World.new(seed: Int) -> World {
 
 // Moves the world on by one tick.
 pub fn World.step(edit self) {
+  if edit @demonstration is some(playing) { playing.step(edit @experiment) }
   @experiment.step()
   @guide.watch(@experiment)
   hovered = @link_under_pointer()
@@ -76,6 +79,10 @@ pub fn World.links_from_bottom(self) -> List<Link> {
 }
 
 // ## The visitor's hand
+
+pub fn World.is_demonstrating(self) -> Bool { @demonstration is not none }
+
+pub fn World.take_over(edit self) { @demonstration = none }
 
 // `at` runs from (0, 0) to (1, 1) across the canvas.
 pub fn World.point(edit self, at: Vec2) {
@@ -120,4 +127,18 @@ pub fn World.link_under_pointer(self) -> Link? {
   pointer = try @pointer
   if @grip is not none or @exchange_under_pointer() is not none { return none }
   @links_from_bottom().last_where(link => @bundle(link).covers(pointer))
+}
+
+// The ends of the cord that the visitor or the demonstration is pulling. The plug snaps to an
+// exchange that it's over.
+pub fn World.pulled_cord(self) -> (Vec2, Vec2)? {
+  if @demonstration?.pull() is some(progress) {
+    gap = @bundle(missing_link)
+    return (gap.to, gap.to.mix(gap.from, smoothstep(-0.15, 0.9, progress)))
+  }
+
+  grip = try @grip
+  if not grip.is_pulling { return none }
+  plug = @exchange_under_pointer().map(town => @map.place(town)) else (try @pointer)
+  (@map.place(grip.exchange), plug)
 }

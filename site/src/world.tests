@@ -57,3 +57,27 @@ test "a tap opens a trunk, and another closes it" {
     expect world.is_lifted(exchanges.link_between(3, 4)) == is_open
   }
 }
+
+fn topics_over(edit world: World, seconds: Int) -> List<guide.Topic> {
+  var topics: List<guide.Topic> = [world.guide.topic]
+  for _ in 0..seconds * 60 {
+    world.step()
+    if topics.last() != world.guide.topic { topics.push(world.guide.topic) }
+  }
+
+  topics
+}
+
+test "left alone, the exhibit tells its story, and then tells it again" {
+  var world = World(1)
+  story: List<guide.Topic> = [
+    :calm, :filling, :jammed, :untangling, :cleared, :spare_reserve, :calm, :news,
+  ]
+  expect topics_over(edit world, 300) == [guide.Topic.missing_trunk] + story + story
+}
+
+test "once a visitor has taken over, the controls stay where they're put" {
+  var world = World(1)
+  world.take_over()
+  expect topics_over(edit world, 200) == [:missing_trunk]
+}

@@ -13,7 +13,7 @@ pub data Halo { at: Vec2, ring: F32, ripples: F32, phase: F32 }
 
 pub fn of(world: World) -> List<Halo> {
   phase = clock.seconds(world.experiment.now % ticks_a_second)
-  invitation: F32 = if world.grip?.is_pulling == true { 0.5 } else { 0 }
+  invitation: F32 = if world.pulled_cord() is not none { 0.5 } else { 0 }
   List
     .filled_by(exchange_count, town => Halo {
       at: world.map.place(town),

@@ -10,12 +10,7 @@ const cloth = rgb(0.75, 0.1, 0.05)
 pub data Piece { from: Vec2, to: Vec2, radius: F32, color: Rgb, braid: F32 = 0 }
 
 pub fn pieces(world: World) -> List<Piece> {
-  (some(grip), some(pointer)) = (world.grip, world.pointer) else return []
-  if not grip.is_pulling { return [] }
-
-  // The plug snaps to an exchange that it's over.
-  start = world.map.place(grip.exchange)
-  tip = world.exchange_under_pointer().map(town => world.map.place(town)) else pointer
+  (start, tip) = world.pulled_cord() else return []
   back = (sag(start, tip, 0.9) - tip).normalize_or_zero()
   heel = tip + back * 46
   cord = List.filled_by(piece_count, k => Piece {
