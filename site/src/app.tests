@@ -84,6 +84,11 @@ fn point_at(tab: BrowserTab, at: Vec2) { tab.point_at(css("canvas"), F64(at.x), 
 
 fn is_ivory(seen: TestColor) -> Bool { seen.r > 170 and seen.g > 160 and seen.b > 140 }
 
+fn is_sea_red(tab: BrowserTab) -> Bool {
+  sea = color(tab, vec2(12, 12))
+  sea.r > 2 * sea.b
+}
+
 test "without a GPU, the page says what it needs" {
   expect open_tab("/").texts(role(:alert)) == ["This exhibit needs a browser with WebGPU."]
 }
@@ -173,6 +178,7 @@ test "a rush tangles the map and lights the busy lamps, and a reserve clears it"
   expect yours == generous and yours > direct_only + 4
   expect towns.any(town => is_red(color(tab, canvas.town(town) + lamp)))
   expect tab.texts(css(".placard h2")) == ["Tipped into overload"]
+  expect is_sea_red(tab)
   tangle = count_loops(tab, towns)
 
   tab.type("Reserve for direct calls", "3")
@@ -180,6 +186,7 @@ test "a rush tangles the map and lights the busy lamps, and a reserve clears it"
   look(tab)
   expect scores(tab)[0] + 4 < scores(tab)[1]
   expect tab.texts(css(".placard h2")) == ["Straight through"]
+  expect not is_sea_red(tab)
   expect count_loops(tab, towns) < tangle / 2
   expect towns.any(town => colors_across(tab, town, (town + 1) % 7).any(is_teal))
 

@@ -29,6 +29,8 @@ pub type World {
   // For each link, these follow its size and its openness smoothly.
   widths: List<F32>,
   pub readonly openings: List<F32> = List.filled(link_count, F32(0)),
+  // This goes from 0 to 1 as the network tips over, and turns the map red.
+  pub readonly overload: F32 = 0,
 }
 
 pub fn World.new(seed: Int) -> World {
@@ -45,6 +47,9 @@ pub fn World.step(edit self) {
   if edit @demonstration is some(playing) { playing.step(edit @experiment) }
   @experiment.step()
   @guide.watch(@experiment)
+  blocked = F32(@experiment.shown().tally.percent_blocked())
+  @overload = mix(@overload, smoothstep(11, 23, blocked), easing / 5)
+
   hovered = @link_under_pointer()
   for link in 0..link_count {
     opening: F32 = if @is_open(link) { 1 } else if link == hovered { swell } else { 0 }

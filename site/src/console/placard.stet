@@ -27,7 +27,7 @@ table explanation(topic: Topic) -> Str {
   :calm          => "With wires to spare, detours are a kindness. A call that finds its own link full just goes around."
   :news          => "A whole town is on the telephone. When its own links fill, the overflow spills onto everyone else's."
   :filling       => "Each detour takes a wire from two other links. When those fill up, their own calls have to detour too."
-  :jammed        => "Detours are breeding detours. More callers get the busy signal than if there were no detours at all."
+  :jammed        => "Detours are breeding detours. Each red cross is a busy signal, and there are more of them than if nobody could detour at all."
   :untangling    => "The last free wires on each link, in green, are now for direct calls only. Detours that are already up may finish."
   :cleared       => "The same wires and the same callers, yet fewer are turned away. Refusing one detour leaves room for two direct calls."
   :spare_reserve => "While there's room, a small reserve costs almost nothing. A large one refuses detours that would have done no harm."
@@ -41,7 +41,7 @@ table suggestion(topic: Topic) -> Str {
   :news or :filling       => "Tap a trunk to see who holds its wires."
   :jammed                 => "Reserve two or three wires for direct calls."
   :untangling             => "Watch the violet give way to gold."
-  :cleared                => "Take the reserve away, and see what returns."
+  :cleared                => "Try taking the reserve away again."
   :no_detours             => "Allow detours, and try a reserve."
   :swamped                => "Drag between exchanges to add wires."
 }

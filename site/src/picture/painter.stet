@@ -30,7 +30,7 @@ pub fn Painter.draw(edit self, world: World, canvas: HTMLCanvasElement) {
   pixel_size = world.map.size.y / F32(height)
   scene = frame.render_to_texture(width, height, shading.transparent, (edit pass) => {
     pass.camera = world.map.camera()
-    pass.fill(pixel => pixel.sample(chart, pixel.uv).rgb())
+    pass.fill(pixel => land.lit(pixel.sample(chart, pixel.uv).rgb(), world.overload))
     draw_houses(edit pass, world)
     draw_network(edit pass, world, pixel_size)
     draw_sparks(edit pass, world)
