@@ -276,3 +276,20 @@ test "any control stops the demonstration, and starting over brings it back" {
   tab.click("Start over")
   expect tab.has_text(css(".hint"), "plays by itself") and tab.value("Callers") == "27"
 }
+
+test "it fits a phone, where a second finger doesn't disturb a cord" {
+  set_time_limit(720s)
+  tab = open_exhibit(width: 390, height: 800)
+  expect not tab.overflows_horizontally(css("html"))
+  expect tab.bounding_boxes(css(".nameplate"))
+    .all(plate => plate.x >= 0.0 and plate.x + plate.width <= 390.0)
+
+  canvas = survey(tab)
+  (from, to, other) = (canvas.town(0).to_f64(), canvas.town(3).to_f64(), canvas.town(6).to_f64())
+  tab.finger_down(css("canvas"), from.x, from.y)
+  tab.finger_down(css("canvas"), other.x, other.y, finger: 2)
+  tab.finger_up(finger: 2)
+  tab.finger_move(css("canvas"), to.x, to.y)
+  tab.finger_up()
+  expect tab.is_visible("20 wires") and tab.value("Trunk") == "{exchanges.link_between(0, 3)}"
+}

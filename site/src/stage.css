@@ -5,6 +5,7 @@ canvas.touchable { cursor: pointer; }
 
 .nameplate {
   position: absolute;
+  left: clamp(5em, var(--across), 100% - 5em);
   translate: -50% -50%;
   padding: 0.1em 0.55em;
   border: 1px solid #8a6d3688;
@@ -16,4 +17,9 @@ canvas.touchable { cursor: pointer; }
   text-transform: uppercase;
   pointer-events: none;
   user-select: none;
+}
+
+/* On a phone the map stays in sight, and the console scrolls under it. */
+@media (max-width: 800px) and (orientation: portrait) {
+  .stage { position: sticky; top: 0; z-index: 1; }
 }

@@ -3,7 +3,7 @@ import ../experiment { Experiment }
 import ../tally { history_seconds }
 
 const chart_width = 300.0
-const chart_height = 84.0
+const chart_height = 110.0
 
 pub view Scoreboard(experiment: Experiment) {
   live shown = experiment.shown().tally.history
@@ -20,13 +20,13 @@ pub view Scoreboard(experiment: Experiment) {
         class="shown"
       />
       <Score
-        label="If any call could detour"
+        label="With generous detours"
         percent={experiment.generous().tally.percent_blocked()}
         class="generous"
         data-tip="An unseen twin with your wires and your callers, and no reserve"
       />
       <Score
-        label="If no call could detour"
+        label="With no detours at all"
         percent={experiment.direct_only().tally.percent_blocked()}
         class="direct-only"
         data-tip="An unseen twin with your wires and your callers, and no detours"
@@ -72,4 +72,4 @@ fn trace_of(history: [F64], top: Int) -> Text {
 }
 
 expect chart_top([]) == 20 and chart_top([3.0, 20.5]) == 40 and chart_top([100.0]) == 100
-expect trace_of([0.0, 10.0, 40.0], 40) == "295.0,84.0 297.5,63.0 300.0,0.0"
+expect trace_of([0.0, 10.0, 40.0], 40) == "295.0,110.0 297.5,82.5 300.0,0.0"
