@@ -150,7 +150,6 @@ fn Network.find_route(self, from: Exchange, to: Exchange) -> Route? {
   require from != to
 
   if @trunks[link_between(from, to)].first_free() is some(wire) { return :direct(wire) }
-  if not @policy.allows_detours { return none }
   via = try @roomiest_detour(from, to)
   first = try @trunks[link_between(from, via)].first_free()
   second = try @trunks[link_between(via, to)].first_free()
@@ -159,8 +158,21 @@ fn Network.find_route(self, from: Exchange, to: Exchange) -> Route? {
 
 // The exchange whose busier link has the most wires free, if that's more than the reserve.
 fn Network.roomiest_detour(self, from: Exchange, to: Exchange) -> Exchange? {
+  claim if result is some(via) { @may_detour(from, via, to) }
+  claim if result is none {
+    every via: Exchange { not @may_detour(from, via, to) }
+  }
+
+  if not @policy.allows_detours { return none }
   var best: Exchange? = none, most_room: Int = @policy.reserve
   for via in 0..exchange_count {
+    invariant most_room >= @policy.reserve
+    invariant if best is some(found) {
+      @may_detour(from, found, to)
+    } else {
+      most_room == @policy.reserve and every tried in 0..via { not @may_detour(from, tried, to) }
+    }
+
     if via == from or via == to { continue }
     room = min(@free_between(from, via), @free_between(via, to))
     if room > most_room { (best, most_room) = (via, room) }

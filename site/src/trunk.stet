@@ -12,6 +12,7 @@ pub data Trunk { size: WireCount = 0, holders: [CallId?; most_wires] = [none; mo
 pub fn Trunk.is_free(self, wire: Wire) -> Bool { wire < @size and @holders[wire] is none }
 
 pub fn Trunk.free_count(self) -> Int {
+  claim result == range_list(0, @size).count(wire => @holders[wire] is none)
   claim (result == 0) == (every wire: Wire { not @is_free(wire) })
 
   @holders[..@size].count(holder => holder is none)
