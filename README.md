@@ -11,7 +11,7 @@ last two or three wires of each link for direct calls undoes the tangle.
 - **Drag** from one exchange to another to lay a trunk of 16 wires, or to add 4 to one, up to 24.
 - **Start a rush,** or raise the callers slowly to find where the network tips.
 - **Reserve wires** for direct calls, or forbid detours altogether.
-- **Tap a trunk** to fan it out. The strip under the map has a lamp for each of its wires, and adds or
+- **Tap a trunk** to fan it out for a while. The strip under the map has a lamp for each of its wires, and adds or
   takes out one at a time, by keyboard too.
 - **Tap an exchange** to give its town some news to share.
 - **Leave it alone** from the start, or after "Start over", and it tells the story by itself.

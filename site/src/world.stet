@@ -1,6 +1,7 @@
 // The experiment as it's laid out on the map, and what a visitor's hand does to it.
 import shading { Vec2, mix, smoothstep }
 import ./bundle { Bundle }
+import ./clock { Tick, ticks_a_second }
 import ./demonstration { Demonstration }
 import ./exchanges { Exchange, Link, link_count }
 import ./experiment { Experiment, missing_link }
@@ -13,6 +14,9 @@ const easing = 0.1
 // A trunk swells this much under the pointer, to show that it can be opened.
 const swell = 0.12
 
+// An open trunk hides the other trunks' detours, so it closes by itself.
+const open_ticks = 10 * ticks_a_second
+
 // A press on an exchange is a tap, unless a cord is pulled out of it.
 data Grip { exchange: Exchange, is_pulling: Bool = false }
 
@@ -21,9 +25,9 @@ pub type World {
   pub map: Layout = Layout(1.3),
   pub readonly guide: Guide,
   demonstration: Demonstration? = Demonstration(),
-  // The link that the visitor last chose, and whether its wires are fanned out.
+  // The link that the visitor last chose, and until when its wires are fanned out.
   pub readonly chosen: Link = missing_link,
-  is_chosen_open: Bool = false,
+  open_until: Tick = 0,
   pointer: Vec2? = none,
   grip: Grip? = none,
   // For each link, these follow its size and its openness smoothly.
@@ -60,7 +64,7 @@ pub fn World.step(edit self) {
 
 // ## The trunks' shapes
 
-fn World.is_open(self, link: Link) -> Bool { @is_chosen_open and link == @chosen }
+fn World.is_open(self, link: Link) -> Bool { link == @chosen and @experiment.now < @open_until }
 
 pub fn World.bundle(self, link: Link) -> Bundle {
   (from, to) = exchanges.ends(link)
@@ -100,7 +104,7 @@ pub fn World.press(edit self) {
   if @link_under_pointer() is some(link) and not @is_open(link) {
     @open(link)
   } else {
-    @is_chosen_open = false
+    @open_until = 0
     @grip = @exchange_under_pointer().map(exchange => Grip { exchange })
   }
 }
@@ -118,7 +122,9 @@ pub fn World.release(edit self) {
 // The pointer has gone, and drops whatever it held.
 pub fn World.withdraw(edit self) { (@pointer, @grip) = (none, none) }
 
-pub fn World.open(edit self, link: Link) { (@chosen, @is_chosen_open) = (link, true) }
+pub fn World.open(edit self, link: Link) {
+  (@chosen, @open_until) = (link, @experiment.now + open_ticks)
+}
 
 // The trunk springs open for a moment, to show its new wires.
 fn World.patch(edit self, link: Link) {

@@ -58,6 +58,15 @@ test "a tap opens a trunk, and another closes it" {
   }
 }
 
+test "an open trunk closes by itself" {
+  var world = World(1)
+  world.open(3)
+  for _ in 0..open_ticks - 1 { world.step() }
+  expect world.is_lifted(3)
+  for _ in 0..ticks_a_second { world.step() }
+  expect not world.is_lifted(3)
+}
+
 fn topics_over(edit world: World, seconds: Int) -> List<guide.Topic> {
   var topics: List<guide.Topic> = [world.guide.topic]
   for _ in 0..seconds * 60 {

@@ -16,7 +16,7 @@ const segments = 110
 // This share of the cord's segments goes to the loop, where it bends the most.
 const loop_share = 0.14
 
-data Cord { from: Vec2, via: Vec2, to: Vec2, voice: Voice, opacity: F32 = 1 }
+data Cord { from: Vec2, via: Vec2, to: Vec2, voice: Voice, emphasis: F32 = 1 }
 
 pub fn draw(edit pass: RenderPass, world: World, pixel_size: F32) {
   (cords, camera) = (gpu.Buffer.of(cords_of(world)), pass.camera)
@@ -44,15 +44,21 @@ fn cords_of(world: World) -> List<Cord> {
     call = try calls.get(attempt.id)
     :detour(via, _, _) = call.route else return none
     voice = Voice.of(attempt, world.experiment.now)
-    opacity = opacity_of(world, link_between(call.from, via), link_between(via, call.to))
-    Cord { from: map.place(call.from), via: map.place(via), to: map.place(call.to), voice, opacity }
+    emphasis = emphasis_of(world, link_between(call.from, via), link_between(via, call.to))
+    Cord {
+      from: map.place(call.from),
+      via: map.place(via),
+      to: map.place(call.to),
+      voice,
+      emphasis,
+    }
   })
 }
 
-// While a trunk is open, the cords that don't use it fade away.
-fn opacity_of(world: World, first: Link, second: Link) -> F32 {
-  if world.chosen == first or world.chosen == second { return 1 }
-  mix(1, 0.07, smoothstep(0.2, 1, world.openings[world.chosen]))
+// While a trunk is open, the cords that use it shine and the others fade.
+fn emphasis_of(world: World, first: Link, second: Link) -> F32 {
+  is_user = world.chosen == first or world.chosen == second
+  mix(1, if is_user { 3 } else { 0.04 }, smoothstep(0.2, 1, world.openings[world.chosen]))
 }
 
 // `distance` is roughly how much cord lies between the point and the middle of the loop.
@@ -96,7 +102,7 @@ fn bearing_of(offset: Vec2) -> F32 { offset.y.atan2(offset.x) }
 fn Cord.color_at(self, spot: Spot, pixel_size: F32) -> Rgba {
   light = @voice.light(colors.detour, spot.along) * strands.coverage(spot.across, 0.6, pixel_size)
   edge = strands.coverage(spot.across, 1.4, pixel_size)
-  light.with_alpha(edge) * (@voice.strength() * @opacity)
+  (light * @emphasis).with_alpha(edge * saturate(@emphasis)) * @voice.strength()
 }
 
 test "a cord runs from the caller, around the far side of an exchange, to the other end" {
@@ -116,6 +122,6 @@ test "opening a trunk leaves one cord for each of its wires that a detour holds"
   world.open(link)
   for _ in 0..60 { world.step() }
   states = wire_states.of(world.experiment.shown().network, link)
-  expect cords_of(world).count(cord => cord.opacity > 0.5)
+  expect cords_of(world).count(cord => cord.emphasis > 0.5)
     == states.count(state => state == :detour)
 }
