@@ -50,6 +50,11 @@ hgroup p, h2 {
 
 h1 { margin: 0; color: var(--ivory); font-size: 30px; font-weight: 400; }
 
+@media (max-height: 760px) {
+  .console { gap: 7px; padding-block: 8px; }
+  hgroup p { display: none; }
+}
+
 @media (max-width: 800px) and (orientation: portrait) {
   .exhibit { grid-template: "stage" min(110vw, 50dvh) "jacks" auto "console" auto / minmax(0, 1fr); height: auto; }
   .console { border-left: 0; }

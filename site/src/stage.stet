@@ -98,7 +98,7 @@ pub view Stage(edit world: World) {
     } else {
       for town in 0..exchanges.exchange_count {
         at = @map.nameplate(town) * 100
-        <span class="nameplate" style.--across="{at.x}%" style.top="{at.y}%">
+        <span class="nameplate" style.--across="{at.x}%" style.--down="{at.y}%">
           {exchanges.name(town)}
         </span>
       }

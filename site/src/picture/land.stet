@@ -19,7 +19,7 @@ pub fn engrave(map: Layout, width: graphics.Extent, height: graphics.Extent) -> 
 }
 
 // In an overload, the chart is lit as if by a warning lamp.
-pub fn lit(color: Rgb, overload: F32) -> Rgb { color.mix(rgb(2.3, 0.2, 0.3) * color.b, overload) }
+pub fn lit(color: Rgb, overload: F32) -> Rgb { color.mix(rgb(1.6, 0.14, 0.22) * color.b, overload) }
 
 fn color_at(pixel: Fragment, map: Layout) -> Rgb {
   at = pixel.position_2d()
