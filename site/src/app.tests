@@ -150,6 +150,14 @@ test "the link that has no wires is a dashed line, and detours loop around the e
     is_relaying = calls.any((_, call) => call.route is :detour(via, _, _) and via == town)
     expect (count_loops(tab, [town]) > 0) == is_relaying
   }
+
+  // No cord uses this link, so opening it fades them all.
+  point_at(tab, from.mix(to, 0.5))
+  tab.pointer_down()
+  tab.pointer_up()
+  wait(1s)
+  look(tab)
+  expect count_loops(tab, [0, 1, 2, 3, 4, 5, 6]) == 0
 }
 
 test "the controls read back what they're set to" {

@@ -2,9 +2,9 @@
 // other.
 import gpu
 import graphics { RenderPass }
-import shading { Rgb, Rgba, abs, black, fract, mix, smoothstep, transparent }
+import shading { Rgb, Rgba, abs, black, fract, mix, smoothstep }
 import ../bundle { Bundle }
-import ../exchanges { Link, link_count }
+import ../exchanges { Link }
 import ../wire_states
 import ../world { World }
 import ./colors
@@ -105,4 +105,16 @@ fn Line.wire_color(self, spot: Spot, pixel_size: F32) -> Rgba {
 fn dashes(spot: Spot, pixel_size: F32) -> Rgba {
   dash = smoothstep(0.3, 0.24, abs(fract(spot.along / 14) - 0.5))
   (colors.ivory * 0.7).opaque() * (dash * strands.coverage(spot.across, 1.1, pixel_size))
+}
+
+test "each direct call lights one wire, whose pulses start at the caller" {
+  world = World(1)
+  (from, to) = (each(0, 3, 6), each(1, 4))
+  lit = lines_of(world, [exchanges.link_between(from, to)]).filter(line => line.voice.remaining > 0)
+  starts = lit.map(line => if line.runs_backward { line.bundle.to } else { line.bundle.from })
+  dialed = world.experiment.shown().network.calls
+    .values()
+    .filter(call => call.from == from and call.to == to)
+  expect starts.count(start => start == world.map.place(from))
+    == dialed.count(call => call.route is :direct(_))
 }

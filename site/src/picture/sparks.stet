@@ -1,5 +1,5 @@
 // A call that's turned away is a red spark, which starts down its trunk and bursts.
-import shading { Quad, Rgba, Vec2, abs, exp, saturate, smoothstep, white }
+import shading { Quad, Rgba, Vec2, abs, exp, saturate, smoothstep }
 import ../callers
 import ../clock
 import ../exchanges { Exchange }
