@@ -40,9 +40,18 @@ pub type Network {
       if @trunks[link].holders[wire] is some(id) { @calls.has(id) }
     }
   }
+  // Each kind of change has just one method, and these hold for any method that's added later.
+  claim every method except [set_policy] { @policy == old @policy }
+  claim every method except [set_size] {
+    every link: Link { @trunks[link].size == (old @trunks)[link].size }
+  }
+  claim every method except [connect, hang_up] { identical(@calls, old @calls) }
 
 // A network with no wires yet.
 pub fn Network.new(policy: Policy) -> Network {
+  claim result.policy == policy and result.calls.is_empty()
+  claim every link: Link { result.trunks[link].size == 0 }
+
   Network { trunks: [Trunk {}; link_count], calls: Map(), policy }
 }
 
@@ -55,7 +64,6 @@ pub fn Network.set_policy(edit self, policy: Policy) {
 
 // Taking a wire out of service cuts nobody off. Its call goes on, and it's given no other.
 pub fn Network.set_size(edit self, link: Link, size: WireCount) {
-  claim identical(@calls, old @calls)
   claim every other: Link {
     @trunks[other].size == if other == link { size } else { (old @trunks)[other].size }
   }
@@ -87,8 +95,6 @@ pub fn Network.connect(edit self, id: CallId, from: Exchange, to: Exchange) -> B
     == (before.free_between(from, to) > 0 or any via: Exchange { before.may_detour(from, via, to) })
   claim if result { @calls.has(id) } else { identical(self, before) }
   claim every other: CallId { other == id or @calls.get(other) == before.calls.get(other) }
-  claim @policy == before.policy
-  claim every link: Link { @trunks[link].size == before.trunks[link].size }
 
   // It joins the right exchanges, over wires that were free.
   claim if @calls.get(id) is some(call) {
@@ -125,8 +131,6 @@ pub fn Network.hang_up(edit self, id: CallId) {
   spec before = old self
   claim not @calls.has(id)
   claim every other: CallId { other == id or @calls.get(other) == before.calls.get(other) }
-  claim @policy == before.policy
-  claim every link: Link { @trunks[link].size == before.trunks[link].size }
 
   // It returns exactly the wires that it held.
   claim every link: Link {

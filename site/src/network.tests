@@ -60,6 +60,14 @@ test "a wire that's taken out finishes its call, and gets no other" {
   expect not network.connect(2, 0, 1)
 }
 
+test "the reserve still stands after a wire is added or taken out" {
+  var network = mesh(0, policy: Policy { reserve: 2 })
+  network.set_size(link_between(2, 1), 9)
+  network.set_size(link_between(0, 2), each(1, 3))
+  network.set_size(link_between(0, 2), 2)
+  expect not network.connect(1, 0, 1)
+}
+
 // With few exchanges and few wires, the steps often compete.
 type Few = Int where 0 <= it <= 3
 type Step = dial(Few, Few) | end(Few) | resize(Few, Few) | reserve(Few)
