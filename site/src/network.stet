@@ -85,6 +85,12 @@ spec fn Network.may_detour(self, from: Exchange, via: Exchange, to: Exchange) ->
     and @free_between(via, to) > @policy.reserve
 }
 
+// The number of wires that are free on the busier of a detour's two links.
+spec fn Network.room(self, from: Exchange, via: Exchange, to: Exchange) -> Int {
+  if via == from or via == to { return 0 }
+  min(@free_between(from, via), @free_between(via, to))
+}
+
 // Connects a call, or returns false if all lines are busy.
 pub fn Network.connect(edit self, id: CallId, from: Exchange, to: Exchange) -> Bool {
   require from != to and not @calls.has(id)
@@ -111,6 +117,11 @@ pub fn Network.connect(edit self, id: CallId, from: Exchange, to: Exchange) -> B
       and before.free_between(from, to) == 0
       and @free_between(from, via) >= @policy.reserve
       and @free_between(via, to) >= @policy.reserve
+  }
+
+  // No other detour had more room.
+  claim if @calls.get(id)?.route is some(:detour(via, _, _)) {
+    every other: Exchange { before.room(from, other, to) <= before.room(from, via, to) }
   }
 
   route = @find_route(from, to) else return false
@@ -163,6 +174,10 @@ fn Network.find_route(self, from: Exchange, to: Exchange) -> Route? {
 // The exchange whose busier link has the most wires free, if that's more than the reserve.
 fn Network.roomiest_detour(self, from: Exchange, to: Exchange) -> Exchange? {
   claim if result is some(via) { @may_detour(from, via, to) }
+  claim if result is some(via) {
+    every other: Exchange { @room(from, other, to) <= @room(from, via, to) }
+  }
+
   claim if result is none {
     every via: Exchange { not @may_detour(from, via, to) }
   }
@@ -171,8 +186,9 @@ fn Network.roomiest_detour(self, from: Exchange, to: Exchange) -> Exchange? {
   var best: Exchange? = none, most_room: Int = @policy.reserve
   for via in 0..exchange_count {
     invariant most_room >= @policy.reserve
+    invariant every tried in 0..via { @room(from, tried, to) <= most_room }
     invariant if best is some(found) {
-      @may_detour(from, found, to)
+      @may_detour(from, found, to) and @room(from, found, to) == most_room
     } else {
       most_room == @policy.reserve and every tried in 0..via { not @may_detour(from, tried, to) }
     }
