@@ -172,6 +172,23 @@ test "the controls read back what they're set to" {
   expect tab.value("Callers") == "27"
 }
 
+test "each control leaves the others where they were put" {
+  tab = open_tab("/")
+  tab.type("Callers", "50")
+  tab.type("Reserve for direct calls", "3")
+  tab.click("Allow detours")
+  expect tab.texts(css(".setting")) == ["50 calls a second", "3 wires a link"]
+
+  tab.type("Reserve for direct calls", "2")
+  for button in ["Add a wire", "Add a wire", "Take out a wire", "End the rush"] { tab.click(button) }
+  expect tab.texts(css(".setting")) == ["27 calls a second", "2 wires a link"]
+  expect not tab.is_checked("Allow detours")
+
+  tab.click("Allow detours")
+  expect tab.texts(css(".setting")) == ["27 calls a second", "2 wires a link"]
+  expect tab.is_checked("Allow detours") and tab.is_visible("1 wire")
+}
+
 test "a rush tangles the map and lights the busy lamps, and a reserve clears it" {
   set_time_limit(720s)
   tab = open_exhibit()

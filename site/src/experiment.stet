@@ -19,6 +19,12 @@ pub type Trial { pub readonly network: Network, pub readonly tally: Tally }
 
 fn Trial.new(policy: Policy) -> Trial { Trial { network: Network(policy), tally: Tally() } }
 
+spec fn Trial.has_wires_of(self, other: Trial) -> Bool {
+  every link: Link {
+    @network.trunks[link].size == other.network.trunks[link].size
+  }
+}
+
 pub type Experiment {
   pub demand: Demand = callers.calm,
   pub readonly now: Tick = 0,
@@ -29,6 +35,18 @@ pub type Experiment {
   people: Callers,
   trials: [Trial; 3],
 }
+  // The comparison is fair: the twins always have their own policies, and the visitor's wires.
+  claim @trials[1].network.policy == Policy { allows_detours: true, reserve: 0 }
+  claim not @trials[2].network.policy.allows_detours
+  claim every trial in @trials { trial.has_wires_of(@trials[0]) }
+  // What the visitor has set stays as it is, until its own control changes it.
+  claim every method except [set_reserve] {
+    @trials[0].network.policy.reserve == (old @trials)[0].network.policy.reserve
+  }
+  claim every method except [allow_detours] {
+    @trials[0].network.policy.allows_detours == (old @trials)[0].network.policy.allows_detours
+  }
+  claim every method except [add_wires, patch] { @trials[0].has_wires_of((old @trials)[0]) }
 
 // It starts with calls in progress, as if it had been running all along.
 pub fn Experiment.new(seed: Int) -> Experiment {
@@ -43,17 +61,31 @@ pub fn Experiment.new(seed: Int) -> Experiment {
 }
 
 pub fn Experiment.shown(self) -> read Trial { @trials[0] }
-pub fn Experiment.generous(self) -> read Trial { @trials[1] }
-pub fn Experiment.direct_only(self) -> read Trial { @trials[2] }
+
+pub fn Experiment.generous(self) -> read Trial {
+  claim result.network.policy.allows_detours and result.network.policy.reserve == 0
+
+  @trials[1]
+}
+
+pub fn Experiment.direct_only(self) -> read Trial {
+  claim not result.network.policy.allows_detours
+
+  @trials[2]
+}
 
 pub fn Experiment.policy(self) -> Policy { @shown().network.policy }
 
 pub fn Experiment.set_reserve(edit self, reserve: WireCount) {
+  claim @shown().network.policy.reserve == reserve
+
   policy = Policy { ..@policy(), reserve }
   @trials[0].network.set_policy(policy)
 }
 
 pub fn Experiment.allow_detours(edit self, allows_detours: Bool) {
+  claim @shown().network.policy.allows_detours == allows_detours
+
   policy = Policy { ..@policy(), allows_detours }
   @trials[0].network.set_policy(policy)
 }
@@ -62,6 +94,11 @@ pub fn Experiment.size_of(self, link: Link) -> WireCount { @shown().network.trun
 
 // A negative count takes wires out. Either way, it stops where the trunk is full or empty.
 pub fn Experiment.add_wires(edit self, link: Link, count: Int) {
+  claim @size_of(link) == max(0, min(old @size_of(link) + count, most_wires))
+  claim every other: Link {
+    other == link or @size_of(other) == (old self).size_of(other)
+  }
+
   size = (@size_of(link) + count).clamp(0, most_wires)
   for edit trial in @trials { trial.network.set_size(link, size) }
 }

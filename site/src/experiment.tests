@@ -37,6 +37,32 @@ test "a twin with the same policy carries the same calls on the same wires" {
   expect experiment.shown().tally.history == experiment.generous().tally.history
 }
 
+test "the reserve, the detour switch and the wires leave each other alone" {
+  var experiment = Experiment(1)
+  experiment.set_reserve(3)
+  experiment.allow_detours(false)
+  expect experiment.policy() == Policy { allows_detours: false, reserve: 3 }
+  experiment.set_reserve(2)
+  experiment.add_wires(4, -1)
+  experiment.patch(missing_link)
+  expect experiment.policy() == Policy { allows_detours: false, reserve: 2 }
+  experiment.allow_detours(true)
+  expect experiment.policy() == Policy { allows_detours: true, reserve: 2 }
+}
+
+test "the twins carry the same calls, whatever the visitor does with the routing controls" {
+  var touched = patched(1, callers.rush), untouched = patched(1, callers.rush)
+  for (reserve, allows_detours) in [(3, true), (3, false), (0, false), (8, true), (0, true)] {
+    touched.set_reserve(reserve)
+    touched.allow_detours(allows_detours)
+    touched.run_for(6)
+    untouched.run_for(6)
+    expect touched.shown().network.calls != untouched.shown().network.calls
+    expect touched.generous() == untouched.generous()
+    expect touched.direct_only() == untouched.direct_only()
+  }
+}
+
 test "a call is up until its time is over, and no longer" {
   var experiment = Experiment(1)
   call = experiment.attempts.last() else panic("nobody has dialed")
