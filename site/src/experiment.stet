@@ -3,8 +3,8 @@
 import ./callers { Attempt, Callers, Demand }
 import ./clock { Tick, ticks_a_second }
 import ./exchanges { Exchange, Link, link_count }
-import ./network { Network, Policy }
-import ./tally { Tally }
+import ./network { Policy }
+import ./trial { Trial }
 import ./trunk { WireCount, most_wires }
 
 pub const standard_size: WireCount = 16
@@ -14,16 +14,6 @@ const patch_size = 4
 pub const missing_link: Link = exchanges.link_between(2, 5)
 
 const news_ticks = 15 * ticks_a_second
-
-pub type Trial { pub readonly network: Network, pub readonly tally: Tally }
-
-fn Trial.new(policy: Policy) -> Trial { Trial { network: Network(policy), tally: Tally() } }
-
-spec fn Trial.has_wires_of(self, other: Trial) -> Bool {
-  every link: Link {
-    @network.trunks[link].size == other.network.trunks[link].size
-  }
-}
 
 pub type Experiment {
   pub demand: Demand = callers.calm,
@@ -120,27 +110,8 @@ pub fn Experiment.step(edit self) {
   @now += 1
   now = @now
   @news_ends.retain((_, ends) => ends > now)
-  @hang_up_finished_calls()
-  for attempt in @people.dial(now, @demand, @news_ends.keys()) { @offer(attempt) }
-  if now % ticks_a_second == 0 {
-    for edit trial in @trials { trial.tally.end_second() }
-  }
-}
-
-fn Experiment.hang_up_finished_calls(edit self) {
-  now = @now
-  for attempt in @attempts {
-    if attempt.ends > now { continue }
-    for edit trial in @trials { trial.network.hang_up(attempt.id) }
-  }
-
+  dialed = @people.dial(now, @demand, @news_ends.keys())
+  for edit trial in @trials { trial.step(now, @attempts, dialed) }
   @attempts.retain(attempt => attempt.ends > now)
-}
-
-fn Experiment.offer(edit self, attempt: Attempt) {
-  for edit trial in @trials {
-    trial.tally.record(trial.network.connect(attempt.id, attempt.from, attempt.to))
-  }
-
-  @attempts.push(attempt)
+  @attempts.append(dialed)
 }

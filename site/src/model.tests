@@ -3,7 +3,8 @@
 import ./callers { Attempt, Callers, Demand }
 import ./clock { Tick }
 import ./exchanges { Exchange, Link, link_between }
-import ./experiment { Experiment, Trial }
+import ./experiment { Experiment }
+import ./trial { Trial }
 import ./trunk { CallId, WireCount }
 
 data PlainNetwork {
