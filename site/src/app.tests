@@ -180,7 +180,10 @@ test "each control leaves the others where they were put" {
   expect tab.texts(css(".setting")) == ["50 calls a second", "3 wires a link"]
 
   tab.type("Reserve for direct calls", "2")
-  for button in ["Add a wire", "Add a wire", "Take out a wire", "End the rush"] { tab.click(button) }
+  for button in ["Add a wire", "Add a wire", "Take out a wire", "End the rush"] {
+    tab.click(button)
+  }
+
   expect tab.texts(css(".setting")) == ["27 calls a second", "2 wires a link"]
   expect not tab.is_checked("Allow detours")
 

@@ -22,14 +22,24 @@ const shortest_call = 2 * ticks_a_second
 const longest_call = 12 * ticks_a_second
 
 pub data Attempt { id: CallId, from: Exchange, to: Exchange, starts: Tick, ends: Tick }
-  where from != to
+  where from != to and shortest_call <= ends - starts <= longest_call
 
-pub type Callers { rng: random.Rng, next_id: CallId = 0 }
+// Each has a higher id than those before it, so no two share one.
+pub spec fn are_in_order(attempts: [Attempt]) -> Bool {
+  every later in 0..attempts.size {
+    every earlier in 0..later { attempts[earlier].id < attempts[later].id }
+  }
+}
+
+pub type Callers { rng: random.Rng, pub readonly last_id: CallId = 0 }
 
 pub fn Callers.new(seed: Int) -> Callers { Callers { rng: random.new(seed) } }
 
 // The calls that are dialed in one tick.
 pub fn Callers.dial(edit self, now: Tick, demand: Demand, gossiping: [Exchange]) -> List<Attempt> {
+  claim @last_id == old @last_id + result.size
+  claim every k, attempt in result { attempt.id == old @last_id + k + 1 and attempt.starts == now }
+
   var attempts = List<Attempt>()
   for from in 0..exchange_count {
     extra = if gossiping.has(from) { gossip_demand } else { 0 }
@@ -43,6 +53,6 @@ pub fn Callers.dial(edit self, now: Tick, demand: Demand, gossiping: [Exchange])
 fn Callers.dial_from(edit self, from: Exchange, now: Tick) -> Attempt {
   to = (from + @rng.between(1, exchange_count - 1)) % exchange_count
   ends = now + @rng.between(shortest_call, longest_call)
-  @next_id += 1
-  Attempt { id: @next_id, from, to, starts: now, ends }
+  @last_id += 1
+  Attempt { id: @last_id, from, to, starts: now, ends }
 }

@@ -1,6 +1,6 @@
 // The visitor's network, and two unseen twins to compare it with. All three have the same wires and
 // are offered the very same calls, so any difference between them comes from their policies.
-import ./callers { Attempt, Callers, Demand }
+import ./callers { Attempt, Callers, Demand, are_in_order }
 import ./clock { Tick, ticks_a_second }
 import ./exchanges { Exchange, Link, link_count }
 import ./network { Policy }
@@ -25,6 +25,22 @@ pub type Experiment {
   people: Callers,
   trials: [Trial; 3],
 }
+  // No call outlasts its time, in any of the networks.
+  claim every trial in @trials { trial.carries_only(@attempts) }
+  claim every attempt in @attempts { attempt.starts <= @now < attempt.ends }
+  // Until its time is over, a call keeps the very same wires, and one that was refused gets none.
+  claim every method {
+    every attempt in old @attempts {
+      if @now < attempt.ends {
+        @attempts.has(attempt) and every k in 0..3 {
+          @trials[k].network.calls.get(attempt.id) == (old @trials)[k].network.calls.get(attempt.id)
+        }
+      }
+    }
+  }
+  claim every method except [step, run_for] { @now == old @now }
+  // No id is used twice.
+  claim are_in_order(@attempts) and every attempt in @attempts { attempt.id <= @people.last_id }
   // The comparison is fair: the twins always have their own policies, and the visitor's wires.
   claim @trials[1].network.policy == Policy { allows_detours: true, reserve: 0 }
   claim not @trials[2].network.policy.allows_detours
@@ -107,6 +123,8 @@ pub fn Experiment.run_for(edit self, seconds: Int) {
 }
 
 pub fn Experiment.step(edit self) {
+  claim @now == old @now + 1
+
   @now += 1
   now = @now
   @news_ends.retain((_, ends) => ends > now)
