@@ -125,6 +125,13 @@ pub fn Experiment.run_for(edit self, seconds: Int) {
 pub fn Experiment.step(edit self) {
   claim @now == old @now + 1
 
+  // Each new call is offered to all three networks, and only one that has no way for it refuses.
+  claim every attempt in @attempts {
+    if attempt.starts == @now {
+      every trial in @trials { trial.has_answered(attempt) }
+    }
+  }
+
   @now += 1
   now = @now
   @news_ends.retain((_, ends) => ends > now)

@@ -85,6 +85,10 @@ spec fn Network.may_detour(self, from: Exchange, via: Exchange, to: Exchange) ->
     and @free_between(via, to) > @policy.reserve
 }
 
+pub spec fn Network.has_way_through(self, from: Exchange, to: Exchange) -> Bool {
+  @free_between(from, to) > 0 or any via: Exchange { @may_detour(from, via, to) }
+}
+
 // The number of wires that are free on the busier of a detour's two links.
 spec fn Network.room(self, from: Exchange, via: Exchange, to: Exchange) -> Int {
   if via == from or via == to { return 0 }
@@ -93,14 +97,17 @@ spec fn Network.room(self, from: Exchange, via: Exchange, to: Exchange) -> Int {
 
 // Connects a call, or returns false if all lines are busy.
 pub fn Network.connect(edit self, id: CallId, from: Exchange, to: Exchange) -> Bool {
-  require from != to and not @calls.has(id)
+  require from != to
+  proved require not @calls.has(id)
   spec before = old self
 
   // A call is turned away only if it has no way through, and then it takes nothing.
-  claim result
-    == (before.free_between(from, to) > 0 or any via: Exchange { before.may_detour(from, via, to) })
+  claim result == before.has_way_through(from, to)
   claim if result { @calls.has(id) } else { identical(self, before) }
   claim every other: CallId { other == id or @calls.get(other) == before.calls.get(other) }
+  claim every link: Link {
+    @trunks[link].free_count() <= before.trunks[link].free_count()
+  }
 
   // It joins the right exchanges, over wires that were free.
   claim if @calls.get(id) is some(call) {

@@ -25,6 +25,11 @@ pub spec fn Trial.carries_only(self, attempts: [Attempt]) -> Bool {
   }
 }
 
+// Whether this call is up, or else has no way through.
+pub spec fn Trial.has_answered(self, attempt: Attempt) -> Bool {
+  @network.calls.has(attempt.id) or not @network.has_way_through(attempt.from, attempt.to)
+}
+
 spec fn has_id(attempts: [Attempt], id: CallId) -> Bool {
   any attempt in attempts { attempt.id == id }
 }
@@ -36,6 +41,7 @@ spec fn is_over(attempts: [Attempt], id: CallId, now: Tick) -> Bool {
 // Ends the earlier calls whose time is over, and then offers those that have just been dialed.
 pub fn Trial.step(edit self, now: Tick, earlier: [Attempt], dialed: [Attempt]) {
   proved require are_in_order(dialed)
+  proved require every attempt in dialed { not @network.calls.has(attempt.id) }
   spec before = old self
   claim @network.policy == before.network.policy and @has_wires_of(before)
 
@@ -47,6 +53,7 @@ pub fn Trial.step(edit self, now: Tick, earlier: [Attempt], dialed: [Attempt]) {
     }
   }
 
+  claim every attempt in dialed { @has_answered(attempt) }
   claim every attempt in dialed {
     if @network.calls.get(attempt.id) is some(call) {
       call.from == attempt.from and call.to == attempt.to
@@ -57,7 +64,10 @@ pub fn Trial.step(edit self, now: Tick, earlier: [Attempt], dialed: [Attempt]) {
     if attempt.ends <= now { @network.hang_up(attempt.id) }
   }
 
-  for attempt in dialed {
+  for at, attempt in dialed {
+    invariant every k in 0..at { @has_answered(dialed[k]) }
+    invariant every k in at..dialed.size { not @network.calls.has(dialed[k].id) }
+
     @tally.record(@network.connect(attempt.id, attempt.from, attempt.to))
   }
 
