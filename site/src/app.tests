@@ -126,6 +126,18 @@ test "the picture comes back after the GPU is lost" {
   expect is_gold(color(tab, canvas.town(0) + vec2(0, -14) * canvas.scale))
 }
 
+// The demonstration's story takes 150 seconds, so both measures are from the same point in it.
+test "the page and the GPU keep nothing from frame to frame that piles up" {
+  set_time_limit(720s)
+  tab = open_exhibit(width: 390, height: 800)
+  wait(150s)
+  look(tab)
+  at_first = tab.memory()
+  wait(150s)
+  look(tab)
+  expect tab.memory() < at_first + 60_000
+}
+
 test "a trunk has gold wires whose pulses move, and idle ones" {
   set_time_limit(720s)
   tab = open_exhibit()

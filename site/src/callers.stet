@@ -37,7 +37,7 @@ pub fn Callers.new(seed: Int) -> Callers { Callers { rng: random.new(seed) } }
 
 // The calls that are dialed in one tick.
 pub fn Callers.dial(edit self, now: Tick, demand: Demand, gossiping: [Exchange]) -> List<Attempt> {
-  claim @last_id == old @last_id + result.size
+  claim result.size <= exchange_count and @last_id == old @last_id + result.size
   claim every k, attempt in result { attempt.id == old @last_id + k + 1 and attempt.starts == now }
 
   var attempts = List<Attempt>()

@@ -2,7 +2,7 @@
 // are offered the very same calls, so any difference between them comes from their policies.
 import ./callers { Attempt, Callers, Demand, are_in_order }
 import ./clock { Tick, ticks_a_second }
-import ./exchanges { Exchange, Link, link_count }
+import ./exchanges { Exchange, Link, exchange_count, link_count }
 import ./network { Policy }
 import ./trial { Trial }
 import ./trunk { WireCount, most_wires }
@@ -41,6 +41,10 @@ pub type Experiment {
   claim every method except [step, run_for] { @now == old @now }
   // No id is used twice.
   claim are_in_order(@attempts) and every attempt in @attempts { attempt.id <= @people.last_id }
+  // Each town dials at most once a tick, so a recent call has a recent id.
+  claim every attempt in @attempts {
+    @people.last_id - attempt.id < exchange_count * (@now - attempt.starts + 1)
+  }
   // The comparison is fair: the twins always have their own policies, and the visitor's wires.
   claim @trials[1].network.policy == Policy { allows_detours: true, reserve: 0 }
   claim not @trials[2].network.policy.allows_detours
@@ -139,4 +143,21 @@ pub fn Experiment.step(edit self) {
   for edit trial in @trials { trial.step(now, @attempts, dialed) }
   @attempts.retain(attempt => attempt.ends > now)
   @attempts.append(dialed)
+}
+
+// However long it has been running, it remembers only the calls of the last twelve seconds.
+pub proof fn keeps_only_recent_calls(experiment: Experiment) {
+  spec most_calls = 12 * ticks_a_second * exchange_count
+  claim every attempt in experiment.attempts {
+    experiment.now - attempt.starts < 12 * ticks_a_second
+  }
+
+  claim experiment.attempts.size <= most_calls
+  claim every trial in experiment.trials { trial.network.calls.size <= most_calls }
+
+  next_id = experiment.people.last_id + 1
+  pigeonhole_in_range(experiment.attempts, attempt => attempt.id, next_id - most_calls, next_id)
+  prove every trial in experiment.trials { trial.network.calls.size <= most_calls } by {
+    pigeonhole_in_range(trial.network.calls.keys(), id => id, next_id - most_calls, next_id)
+  }
 }

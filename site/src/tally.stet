@@ -12,6 +12,7 @@ pub type Tally {
   window: List<Second> = [],
   pub readonly history: List<F64> = [],
 }
+  claim @window.size <= window_seconds and @history.size <= history_seconds
 
 pub fn Tally.new() -> Tally { Tally {} }
 

@@ -1,3 +1,5 @@
+import sim
+
 fn point_between(edit world: World, a: Exchange, b: Exchange) {
   world.point(world.map.place(a).mix(world.map.place(b), 0.5) / world.map.size)
 }
@@ -89,4 +91,29 @@ test "once a visitor has taken over, the controls stay where they're put" {
   var world = World(1)
   world.take_over()
   expect topics_over(edit world, 200) == [:missing_trunk]
+}
+
+// A copy has to allocate all that the world holds, so this counts any field that's added later.
+fn bytes_held(world: World) -> Int {
+  var copies = List<World>()
+  sim.bytes_allocated(() => copies.push(copy world))
+}
+
+fn most_bytes_over(edit world: World, minutes: Int) -> Int {
+  var most = 0
+  for _ in 0..minutes * 60 {
+    for _ in 0..ticks_a_second { world.step() }
+    most = max(most, bytes_held(world))
+  }
+
+  most
+}
+
+// The busiest of a day's rushes is a little busier than the first two.
+test "left on all day, the exhibit holds within a tenth of what it did in its first five minutes" {
+  set_time_limit(10m)
+  var world = World(1)
+  at_first = most_bytes_over(edit world, 5)
+  expect at_first > 50_000
+  expect most_bytes_over(edit world, 24 * 60) < at_first * 11 / 10
 }
