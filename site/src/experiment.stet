@@ -38,7 +38,11 @@ pub type Experiment {
       }
     }
   }
-  claim every method except [step, run_for] { @now == old @now }
+  // No control touches the clock, the callers or a score.
+  claim every method except [step, run_for] {
+    identical((@now, @people, @attempts), old (@now, @people, @attempts))
+      and every k in 0..3 { identical(@trials[k].tally, (old @trials)[k].tally) }
+  }
   // No id is used twice.
   claim are_in_order(@attempts) and every attempt in @attempts { attempt.id <= @people.last_id }
   // Each town dials at most once a tick, so a recent call has a recent id.
@@ -88,6 +92,7 @@ pub fn Experiment.policy(self) -> Policy { @shown().network.policy }
 
 pub fn Experiment.set_reserve(edit self, reserve: WireCount) {
   claim @shown().network.policy.reserve == reserve
+  claim differ_only_in_shown(self, old self)
 
   policy = Policy { ..@policy(), reserve }
   @trials[0].network.set_policy(policy)
@@ -95,6 +100,7 @@ pub fn Experiment.set_reserve(edit self, reserve: WireCount) {
 
 pub fn Experiment.allow_detours(edit self, allows_detours: Bool) {
   claim @shown().network.policy.allows_detours == allows_detours
+  claim differ_only_in_shown(self, old self)
 
   policy = Policy { ..@policy(), allows_detours }
   @trials[0].network.set_policy(policy)
@@ -140,7 +146,12 @@ pub fn Experiment.step(edit self) {
   now = @now
   @news_ends.retain((_, ends) => ends > now)
   dialed = @people.dial(now, @demand, @news_ends.keys())
-  for edit trial in @trials { trial.step(now, @attempts, dialed) }
+
+  // With a loop here, the prover can't compare two runs, as twins_ignore_the_shown_network does.
+  @trials[0].step(now, @attempts, dialed)
+  @trials[1].step(now, @attempts, dialed)
+  @trials[2].step(now, @attempts, dialed)
+
   @attempts.retain(attempt => attempt.ends > now)
   @attempts.append(dialed)
 }
@@ -160,4 +171,24 @@ pub proof fn keeps_only_recent_calls(experiment: Experiment) {
   prove every trial in experiment.trials { trial.network.calls.size <= most_calls } by {
     pigeonhole_in_range(trial.network.calls.keys(), id => id, next_id - most_calls, next_id)
   }
+}
+
+// Whether two experiments are the same in everything but the visitor's own network and its score.
+spec fn differ_only_in_shown(a: Experiment, b: Experiment) -> Bool {
+  identical(
+    (a.demand, a.now, a.attempts, a.news_ends, a.people),
+    (b.demand, b.now, b.attempts, b.news_ends, b.people),
+  )
+    and identical(a.trials[1], b.trials[1])
+    and identical(a.trials[2], b.trials[2])
+}
+
+// Nothing in the visitor's network ever affects who dials, or what becomes of a call in a twin.
+// This is only here to be proved.
+pub fn twins_ignore_the_shown_network(edit a: Experiment, edit b: Experiment) {
+  proved require differ_only_in_shown(a, b)
+  claim differ_only_in_shown(a, b)
+
+  a.step()
+  b.step()
 }
