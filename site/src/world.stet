@@ -48,6 +48,17 @@ pub fn World.new(seed: Int) -> World {
 
 // Moves the world on by one tick.
 pub fn World.step(edit self) {
+  spec before = old @experiment
+  claim @experiment.now == before.now + 1
+
+  // Once a visitor has taken over, the controls stay where they're put.
+  claim if old @demonstration is none {
+    @demonstration is none
+      and @experiment.policy() == before.policy()
+      and @experiment.demand == before.demand
+      and @experiment.shown().has_wires_of(before.shown())
+  }
+
   if edit @demonstration is some(playing) { playing.step(edit @experiment) }
   @experiment.step()
   @guide.watch(@experiment)
@@ -110,6 +121,8 @@ pub fn World.press(edit self) {
 }
 
 pub fn World.release(edit self) {
+  claim @experiment.policy() == old @experiment.policy()
+
   grip = @grip.take() else return
   target = @exchange_under_pointer() else return
   if target != grip.exchange {

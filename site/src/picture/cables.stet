@@ -4,6 +4,7 @@ import gpu
 import graphics { RenderPass }
 import shading { Rgb, Rgba, abs, black, fract, mix, smoothstep }
 import ../bundle { Bundle }
+import ../callers
 import ../exchanges { Link }
 import ../wire_states
 import ../world { World }
@@ -117,4 +118,17 @@ test "each direct call lights one wire, whose pulses start at the caller" {
     .filter(call => call.from == from and call.to == to)
   expect starts.count(start => start == world.map.place(from))
     == dialed.count(call => call.route is :direct(_))
+}
+
+test "in a rush, every direct call has a strand, even on a wire that's been taken out" {
+  var world = World(1)
+  world.experiment.demand = callers.rush
+  world.experiment.set_reserve(1)
+  world.experiment.run_for(10)
+  world.experiment.add_wires(4, -9)
+  world.experiment.add_wires(7, -16)
+  for _ in 0..60 { world.step() }
+
+  lit = lines_of(world, world.links_from_bottom()).count(line => line.voice.strength() > 0)
+  expect lit == world.experiment.shown().network.calls.count((_, call) => call.route is :direct(_))
 }

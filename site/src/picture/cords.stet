@@ -4,6 +4,7 @@ import gpu
 import graphics { RenderPass }
 import math { pi, tau }
 import shading { Rgba, Vec2, abs, direction, exp, fract, mix, saturate, sign, sin, smoothstep }
+import ../callers
 import ../exchanges { Link, link_between }
 import ../layout { dial_radius }
 import ../wire_states
@@ -124,4 +125,21 @@ test "opening a trunk leaves one cord for each of its wires that a detour holds"
   states = wire_states.of(world.experiment.shown().network, link)
   expect cords_of(world).count(cord => cord.emphasis > 0.5)
     == states.count(state => state == :detour)
+}
+
+test "in a rush, every detour has one cord, from its caller and by way of its own exchange" {
+  var world = World(1)
+  world.experiment.demand = callers.rush
+  world.experiment.set_reserve(1)
+  world.experiment.run_for(10)
+
+  var paths = cords_of(world).map(cord => [cord.from, cord.via, cord.to])
+  expect paths.size > 10
+  for _, call in world.experiment.shown().network.calls {
+    :detour(via, _, _) = call.route else continue
+    path = [world.map.place(call.from), world.map.place(via), world.map.place(call.to)]
+    _ = paths.remove(paths.find(path) else panic("a detour has no cord"))
+  }
+
+  expect paths.is_empty()
 }
