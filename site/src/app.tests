@@ -1,6 +1,7 @@
 import shading { Vec2, vec2 }
 import test_tabs { BrowserTab, TestColor, css, open_blank_tab, open_tab, role, wait }
 import ./exchanges { Exchange }
+import ./experiment { Experiment }
 import ./layout { Layout }
 
 with test_tabs
@@ -78,6 +79,14 @@ fn is_teal(seen: TestColor) -> Bool { seen.g > 110 and seen.g > seen.r + 30 and 
 fn scores(tab: BrowserTab) -> List<Int> {
   tab.texts(css(".scoreboard dd"))
     .map(text => text.strip_suffix("%")?.to_int() else panic("no score"))
+}
+
+// The percentage at which one of the chart's lines ends, read off its scale.
+fn charted(tab: BrowserTab, line: Str) -> F64 {
+  points = tab.attribute(css("polyline.{line}"), "points") else panic("no line")
+  y = points.cut_last(',').1?.to_float() else panic("no point")
+  top = tab.texts(css(".scoreboard text"))[0].strip_suffix("%")?.to_float() else panic("no scale")
+  top * (1.0 - y / 110.0)
 }
 
 fn point_at(tab: BrowserTab, at: Vec2) { tab.point_at(css("canvas"), F64(at.x), F64(at.y)) }
@@ -246,6 +255,32 @@ test "a rush tangles the map and lights the busy lamps, and a reserve clears it"
   }
 
   expect red_pixels > 0
+}
+
+test "after twenty seconds of a rush, each score and each line of the chart is its own network's" {
+  set_time_limit(720s)
+  tab = open_exhibit()
+
+  // Time passes only in a wait, so the controls are set before the new world's first tick.
+  tab.click("Start over")
+  tab.click("Start a rush")
+  tab.type("Reserve for direct calls", "2")
+  wait(20500ms)
+
+  var same = Experiment(1)
+  same.demand = 43
+  same.set_reserve(2)
+  same.run_for(20)
+  percents =
+    [same.shown(), same.generous(), same.direct_only()].map(trial => trial.tally.percent_blocked())
+  expect Set.of(scores(tab)).size == 3
+  expect tab.texts(css(".scoreboard dt"))
+    == ["Your network", "With generous detours", "With no detours at all"]
+  for k, name in ["shown", "generous", "direct-only"] {
+    expect F64(scores(tab)[k]) == percents[k].round()
+    expect tab.texts(css(".{name} dd")) == ["{scores(tab)[k]}%"]
+    expect (charted(tab, name) - percents[k]).abs() < 0.05
+  }
 }
 
 test "a visitor patches a trunk with a cord, fans another out, and breaks some news" {
