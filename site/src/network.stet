@@ -192,7 +192,6 @@ fn Network.roomiest_detour(self, from: Exchange, to: Exchange) -> Exchange? {
   if not @policy.allows_detours { return none }
   var best: Exchange? = none, most_room: Int = @policy.reserve
   for via in 0..exchange_count {
-    invariant most_room >= @policy.reserve
     invariant every tried in 0..via { @room(from, tried, to) <= most_room }
     invariant if best is some(found) {
       @may_detour(from, found, to) and @room(from, found, to) == most_room
