@@ -31,28 +31,53 @@ These are **proved** in site/src/network.stet, for any order of calls, hang-ups 
   other call shares them.
 - Hanging up returns exactly those wires. No wire is ever held by a call that isn't up.
 - A call detours only when its direct link is full, and only if detours are allowed.
-- When a detour connects, both of its links still have their whole reserve free.
+- When a detour connects, both of its links still have their whole reserve free, and no other
+  detour had more room.
 - A call is turned away only if its direct link is full and no detour is open to it.
 - Nobody is cut off by another call, a change of policy, or a wire's being taken out. So a detour that's
   already up when the reserve is raised may finish, and so may the call on a wire that's taken out.
+- No call, hang-up or change of wires alters the policy.
+
+These are **proved** in experiment.stet, of all three networks, whatever is done with the controls:
+
+- A call keeps the same wires until its time is over, and is gone at that tick.
+- The reserve, the detour switch and the wires each change only by their own control.
+- The twins always have their own policies and your wires. Each new call is offered to all three, and a
+  network that refuses it has no way through for it.
+- Nothing in your network, including your reserve and your detour switch, changes who dials or what
+  happens in a twin.
+- However long it runs, it keeps only the calls of the last 12 seconds, and (in tally.stet) the last 120
+  scores.
+
+It's also **proved** that the passing of time never moves a control once the demonstration has stopped
+(world.stet). And in the states that the map and the lamps are drawn from, each wire is marked by what
+really holds it, and as many free wires are marked reserved as the reserve covers (wire_states.stet).
+
+The proofs stop at the page. They don't cover which method a button calls, what a view or a shader draws,
+or how ticks follow the clock. They're about functions that return, so they don't rule out a panic. Indexes
+and sums that the compiler couldn't prove safe are checked at run time.
 
 These are **only tested**:
 
-- A call is hung up when its time is over, and a detour goes by the exchange with the most room.
-- The twins get the same wires and calls, and the scoreboard's sums are right.
+- That calls are dialed at the rate that's asked for, and that the scoreboard's sums are right. In
+  model.tests, a plain model follows every wire of all three networks at every tick, and every score,
+  through rushes with changes of wires and policy.
+- That nothing else piles up. The world's memory is measured over a whole day, and the page's and the
+  GPU's over five minutes.
 - Detours help when it's calm and do harm in a rush, and a reserve mends that. Each is tried on three
   seeds.
-- What the pointer, the controls, the guide and the demonstration do.
-- The picture. The tests look in its pixels for each kind of thing that's drawn. They have never been
-  run on a real GPU.
+- What the pointer, the page's controls, the guide and the demonstration do, and that the scoreboard
+  shows each figure under its own name.
+- The picture. The tests count a strand for each call in a rush, and look in its pixels for each kind of
+  thing that's drawn. They have never been run on a real GPU.
 
 The callers are simple. They dial at random, talk for 2 to 12 seconds, and don't try again.
 
 ## The code
 
-It's all in site/src. network.stet has the rules, experiment.stet offers calls to the three networks,
-and world.stet lays one out on the map and follows the visitor's hand. picture/ draws it, starting from
-painter.stet, and console/ has the panels around it.
+It's all in site/src. network.stet has the rules, trial.stet takes one network through a tick, and
+experiment.stet offers calls to three of them. world.stet lays one out on the map and follows the visitor's
+hand. picture/ draws it, starting from painter.stet, and console/ has the panels around it.
 
 The page uses Stet's look, icons and tooltips. It leaves out extra/zoomable, since the whole map always
 fits and a drag pulls a cord, and toasts, since the guide's remarks have to stay up for as long as
