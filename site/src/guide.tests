@@ -39,3 +39,31 @@ test "a remark stays up long enough not to flicker" {
     expect guide.topic == topic
   }
 }
+
+fn take_out_trunks(edit visit: Experiment, is_taken: fn(exchanges.Link) -> Bool) {
+  for link in 0..exchanges.link_count {
+    if is_taken(link) { visit.add_wires(link, -24) }
+  }
+}
+
+fn is_at_klondike(link: exchanges.Link) -> Bool { exchanges.ends(link).0 == 0 }
+
+test "when detours through one hub carry nearly every call, the guide doesn't call routing useless" {
+  var visit = Experiment(1)
+  visit.demand = callers.least_demand
+  take_out_trunks(edit visit, link => not is_at_klondike(link))
+  visit.run_for(30)
+  expect visit.shown().tally.percent_blocked() < 10.0
+  expect visit.direct_only().tally.percent_blocked() > 60.0
+  expect topic_of(visit) != :swamped
+}
+
+test "when a town is cut off, the guide doesn't say that there's room" {
+  var visit = Experiment(1)
+  if each(true, false) { visit.patch(missing_link) }
+  visit.set_reserve(each(0, 2))
+  take_out_trunks(edit visit, is_at_klondike)
+  visit.run_for(30)
+  expect visit.shown().tally.percent_blocked() > 20.0
+  expect topic_of(visit) is not :calm | :missing_trunk | :spare_reserve
+}
