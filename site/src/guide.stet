@@ -1,7 +1,7 @@
 // A museum guide, who watches the network and says what's going on.
 import ./callers
 import ./clock { Tick, ticks_a_second }
-import ./exchanges { exchange_count }
+import ./exchanges { Exchange, exchange_count }
 import ./experiment { Experiment, missing_link }
 
 pub type Topic =
@@ -16,6 +16,29 @@ pub type Topic =
   | no_detours
   | swamped
 
+// Whether what the placard says of a topic fits the figures and the controls that are beside it.
+spec fn is_borne_out(topic: Topic, experiment: Experiment) -> Bool {
+  yours = experiment.shown().tally.percent_blocked()
+  generous = experiment.generous().tally.percent_blocked()
+  direct_only = experiment.direct_only().tally.percent_blocked()
+  policy = experiment.policy()
+  has_room = not (yours > 10.0 and generous > 10.0)
+  has_reserve = policy.allows_detours and policy.reserve > 0
+
+  match topic {
+    :missing_trunk => has_room and policy.allows_detours and experiment.size_of(missing_link) == 0
+    :calm => has_room and policy.allows_detours
+    :news => any town: Exchange { experiment.has_news(town) }
+    :filling => policy.allows_detours and experiment.demand > callers.calm
+    :jammed => policy.allows_detours and yours > direct_only
+    :untangling => has_reserve
+    :cleared => has_reserve and yours < generous
+    :spare_reserve => has_reserve and has_room
+    :no_detours => not policy.allows_detours
+    :swamped => yours > 40.0 and generous > 40.0 and direct_only > 40.0
+  }
+}
+
 // A topic stays up at least this long, so that it can't flicker.
 const shortest_remark = 3 * ticks_a_second
 
@@ -24,6 +47,11 @@ pub type Guide { pub readonly topic: Topic, since: Tick = 0 }
 pub fn Guide.new(experiment: Experiment) -> Guide { Guide { topic: topic_of(experiment) } }
 
 pub fn Guide.watch(edit self, experiment: Experiment) {
+  // Only in its first three seconds can a remark be out of date.
+  claim is_borne_out(@topic, experiment)
+    or (identical(self, old self) and experiment.now - @since < 3 * ticks_a_second)
+  claim @topic != old @topic or @since == old @since
+
   if experiment.now - @since < shortest_remark { return }
   topic = topic_of(experiment)
   if topic != @topic { (@topic, @since) = (topic, experiment.now) }
@@ -36,6 +64,8 @@ const clear_margin = 3.0
 const hopeless_percent = 40.0
 
 fn topic_of(experiment: Experiment) -> Topic {
+  claim is_borne_out(result, experiment)
+
   blocked = experiment.shown().tally.percent_blocked()
   if_generous = experiment.generous().tally.percent_blocked()
   if_direct_only = experiment.direct_only().tally.percent_blocked()
