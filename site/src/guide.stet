@@ -14,6 +14,7 @@ pub type Topic =
   | cleared
   | spare_reserve
   | no_detours
+  | strained
   | swamped
 
 // Whether what the placard says of a topic fits the figures and the controls that are beside it.
@@ -35,6 +36,7 @@ spec fn is_borne_out(topic: Topic, experiment: Experiment) -> Bool {
     :cleared => has_reserve and yours < generous
     :spare_reserve => has_reserve and has_room
     :no_detours => not policy.allows_detours
+    :strained => policy.allows_detours and not has_room
     :swamped => yours > 40.0 and generous > 40.0 and direct_only > 40.0
   }
 }
@@ -60,7 +62,10 @@ pub fn Guide.watch(edit self, experiment: Experiment) {
 // The guide only says that one policy beats another when the scoreboard shows it by this much.
 const clear_margin = 3.0
 
-// When this share of calls is lost even without detours, no policy can do much good.
+// When this share of calls is lost even with generous detours, the wires are short for the demand.
+const strained_percent = 10.0
+
+// When this share of calls is lost in all three networks, no policy can do much good.
 const hopeless_percent = 40.0
 
 fn topic_of(experiment: Experiment) -> Topic {
@@ -70,17 +75,20 @@ fn topic_of(experiment: Experiment) -> Topic {
   if_generous = experiment.generous().tally.percent_blocked()
   if_direct_only = experiment.direct_only().tally.percent_blocked()
   is_busy = experiment.demand >= callers.tipping_point
+  is_strained = blocked > strained_percent and if_generous > strained_percent
 
-  if if_direct_only > hopeless_percent { return :swamped }
+  if [blocked, if_generous, if_direct_only].all(lost => lost > hopeless_percent) { return :swamped }
   if not experiment.policy().allows_detours { return :no_detours }
   if experiment.policy().reserve > 0 {
     if blocked + clear_margin < if_generous { return :cleared }
-    return if is_busy { :untangling } else { :spare_reserve }
+    if is_busy { return :untangling }
+    return if is_strained { :strained } else { :spare_reserve }
   }
 
   if blocked > if_direct_only + clear_margin and is_tangled(experiment) { return :jammed }
   if is_busy { return :filling }
   if any town in 0..exchange_count { experiment.has_news(town) } { return :news }
+  if is_strained { return :strained }
   if experiment.size_of(missing_link) == 0 { :missing_trunk } else { :calm }
 }
 

@@ -55,7 +55,7 @@ test "when detours through one hub carry nearly every call, the guide doesn't ca
   visit.run_for(30)
   expect visit.shown().tally.percent_blocked() < 10.0
   expect visit.direct_only().tally.percent_blocked() > 60.0
-  expect topic_of(visit) != :swamped
+  expect topic_of(visit) == :missing_trunk
 }
 
 test "when a town is cut off, the guide doesn't say that there's room" {
@@ -65,5 +65,5 @@ test "when a town is cut off, the guide doesn't say that there's room" {
   take_out_trunks(edit visit, is_at_klondike)
   visit.run_for(30)
   expect visit.shown().tally.percent_blocked() > 20.0
-  expect topic_of(visit) is not :calm | :missing_trunk | :spare_reserve
+  expect topic_of(visit) == :strained
 }

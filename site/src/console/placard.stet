@@ -19,6 +19,7 @@ table headline(topic: Topic) -> Str {
   :cleared       => "Straight through"
   :spare_reserve => "A reserve in waiting"
   :no_detours    => "Direct, or not at all"
+  :strained      => "Not everyone gets through"
   :swamped       => "Too little copper"
 }
 
@@ -32,6 +33,7 @@ table explanation(topic: Topic) -> Str {
   :cleared       => "The same wires and the same callers, yet fewer are turned away. Refusing one detour leaves room for two direct calls."
   :spare_reserve => "While there's room, a small reserve costs almost nothing. A large one refuses detours that would have done no harm."
   :no_detours    => "A call whose link is full is now refused, even with idle wires all around it. That's wasteful, but it can't tangle."
+  :strained      => "Even with detours, more than one call in ten has been refused. A detour needs a spare wire on two other links."
   :swamped       => "There are far more calls than their own links can carry, and clever routing is no substitute for wire."
 }
 
@@ -43,5 +45,5 @@ table suggestion(topic: Topic) -> Str {
   :untangling             => "Watch the violet give way to gold."
   :cleared                => "Try taking the reserve away again."
   :no_detours             => "Allow detours, and try a reserve."
-  :swamped                => "Drag between exchanges to add wires."
+  :strained or :swamped   => "Drag between exchanges to add wires."
 }
