@@ -368,3 +368,21 @@ test "it fits a phone, where a second finger doesn't disturb a cord" {
   tab.finger_up()
   expect tab.is_visible("20 wires") and tab.value("Trunk") == "{exchanges.link_between(0, 3)}"
 }
+
+test "with only a keyboard, a visitor can give a town some news" {
+  set_time_limit(720s)
+  tab = open_exhibit(width: 390, height: 800)
+  tab.press_in("Spread some news in Orchard", "enter")
+  wait(1s)
+  expect tab.texts(css(".placard h2")) == ["Have you heard?"]
+  expect tab.has_text(css(".hint"), "Drag between exchanges")
+}
+
+test "with only a keyboard, a visitor can find out what a twin is" {
+  tab = open_tab("/")
+  tab.focus("Allow detours")
+  tab.press("tab")
+  wait(1s)
+  expect tab.texts(role(:tooltip))
+    == ["An unseen twin with your wires and your callers, and no reserve"]
+}
