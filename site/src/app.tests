@@ -386,3 +386,24 @@ test "with only a keyboard, a visitor can find out what a twin is" {
   expect tab.texts(role(:tooltip))
     == ["An unseen twin with your wires and your callers, and no reserve"]
 }
+
+// The map's other uses, choosing a trunk and adding wires, are in the jack field.
+test "the Tab key reaches every control, every tip and every exchange" {
+  set_time_limit(720s)
+  tab = open_exhibit()
+  tab.click("Add a wire")
+  tab.focus("Start over")
+  var names = Set<Text>(), tips = Set<Text>()
+  for _ in 0..40 {
+    tab.press("shift+tab")
+    if tab.count(css(":focus")) == 0 { continue }
+    names.add(tab.name_of(css(":focus")))
+    if tab.attribute(css(":focus"), "data-tip") is some(tip) { tips.add(tip) }
+  }
+
+  expect tips.size == tab.count(css("[data-tip]"))
+  expect names.size == tab.count(css("button, input, select, [data-tip]"))
+  for town in 0..exchanges.exchange_count {
+    expect names.has("Spread some news in {exchanges.name(town)}")
+  }
+}
