@@ -371,9 +371,12 @@ test "it fits a phone, where a second finger doesn't disturb a cord" {
 
 test "with only a keyboard, a visitor can give a town some news" {
   set_time_limit(720s)
-  tab = open_exhibit(width: 390, height: 800)
+  tab = open_exhibit()
   tab.press_in("Spread some news in Orchard", "enter")
   wait(1s)
+  look(tab)
+  orchard = survey(tab).town(5)
+  expect colors_along(tab, orchard - vec2(38, 0), orchard - vec2(74, 0)).any(is_ivory)
   expect tab.texts(css(".placard h2")) == ["Have you heard?"]
   expect tab.has_text(css(".hint"), "Drag between exchanges")
 }

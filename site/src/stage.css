@@ -8,6 +8,8 @@ canvas.touchable { cursor: pointer; }
   left: clamp(5em, var(--across), 100% - 5em);
   top: clamp(1.1em, var(--down), 100% - 1.1em);
   translate: -50% -50%;
+  height: auto;
+  min-height: 0;
   padding: 0.1em 0.55em;
   border: 1px solid #8a6d3688;
   border-radius: 2px;

@@ -96,11 +96,20 @@ pub view Stage(edit world: World) {
     if @has_gpu == false {
       <p class="no-gpu" role="alert">"This exhibit needs a browser with WebGPU."</p>
     } else {
+      // These buttons are for the keyboard. A pointer passes through them to the map.
       for town in 0..exchanges.exchange_count {
         at = @map.nameplate(town) * 100
-        <span class="nameplate" style.--across="{at.x}%" style.--down="{at.y}%">
+        purpose = "Spread some news in {exchanges.name(town)}"
+        <button
+          class="nameplate"
+          aria-label={purpose}
+          data-tip={purpose}
+          style.--across="{at.x}%"
+          style.--down="{at.y}%"
+          on.click={@world.experiment.break_news(town)}
+        >
           {exchanges.name(town)}
-        </span>
+        </button>
       }
     }
   </div>

@@ -23,12 +23,14 @@ pub view Scoreboard(experiment: Experiment) {
         label="With generous detours"
         percent={experiment.generous().tally.percent_blocked()}
         class="generous"
+        tabindex="0"
         data-tip="An unseen twin with your wires and your callers, and no reserve"
       />
       <Score
         label="With no detours at all"
         percent={experiment.direct_only().tally.percent_blocked()}
         class="direct-only"
+        tabindex="0"
         data-tip="An unseen twin with your wires and your callers, and no detours"
       />
     </dl>
