@@ -410,3 +410,17 @@ test "the Tab key reaches every control, every tip and every exchange" {
     expect names.has("Spread some news in {exchanges.name(town)}")
   }
 }
+
+test "on a small phone held sideways, the button that adds a wire isn't under the console" {
+  tab = open_tab("/")
+  tab.resize(568, 320)
+  expect not tab.bounding_box("Add a wire").overlaps(tab.bounding_box(css(".console")))
+}
+
+test "in a narrow window, the control that has the focus isn't under the map" {
+  tab = open_tab("/")
+  tab.resize(390, 700)
+  tab.focus("Start over")
+  while not tab.is_focused("Start a rush") { tab.press("shift+tab") }
+  expect not tab.bounding_box("Start a rush").overlaps(tab.bounding_box(css("canvas")))
+}
