@@ -424,3 +424,33 @@ test "in a narrow window, the control that has the focus isn't under the map" {
   while not tab.is_focused("Start a rush") { tab.press("shift+tab") }
   expect not tab.bounding_box("Start a rush").overlaps(tab.bounding_box(css("canvas")))
 }
+
+const windows = [
+  (320, 568), (390, 700), (480, 320), (568, 320), (640, 360), (667, 375), (800, 1280), (820, 1180),
+  (844, 390), (1101, 700), (1280, 800),
+]
+
+// A touch screen has larger text and controls.
+test "in any window, the panels fit, and each control can be seen when it has the focus" {
+  set_time_limit(720s)
+  tab = open_blank_tab()
+  if each(true, false) { tab.add_touch_screen() }
+  tab.visit("/")
+  tab.type("Trunk", "Orchard – Juniper")
+  stops = tab.count(css("button, input, select, [tabindex]"))
+  for (width, height) in windows {
+    tab.resize(width, height)
+    expect not tab.overflows_horizontally(css("html, .jacks, .key, .console"))
+
+    window = test_tabs.BoundingBox { x: 0.0, y: 0.0, width: F64(width), height: F64(height) }
+    tab.focus("Trunk")
+    for key in ["tab", "shift+tab"] {
+      for _ in 1..stops {
+        tab.press(key)
+        box = tab.bounding_box(css(":focus"))
+        middle = test_tabs.BoundingBox { ..box, y: box.y + box.height / 2.0, height: 1.0 }
+        expect middle.overlaps(window) and not middle.overlaps(tab.bounding_box(css("canvas")))
+      }
+    }
+  }
+}
