@@ -55,7 +55,9 @@ h1 { margin: 0; color: var(--ivory); font-size: 30px; font-weight: 400; }
   hgroup p { display: none; }
 }
 
-@media (max-width: 800px) and (orientation: portrait) {
-  .exhibit { grid-template: "stage" min(110vw, 50dvh) "jacks" auto "console" auto / minmax(0, 1fr); height: auto; }
+@media (max-width: 800px) and (orientation: portrait), (max-width: 639px) {
+  /* The map stays in sight, so a control that gets the focus has to be scrolled clear of it. */
+  :root { --map-height: min(110vw, 50dvh); scroll-padding-top: calc(var(--map-height) + 6px); }
+  .exhibit { grid-template: "stage" var(--map-height) "jacks" auto "console" auto / minmax(0, 1fr); height: auto; }
   .console { border-left: 0; }
 }

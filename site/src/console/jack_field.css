@@ -10,6 +10,7 @@
   background: linear-gradient(#211a12, var(--panel));
 }
 
+.field { container-type: inline-size; }
 .lamps { display: grid; grid-auto-flow: column; grid-auto-columns: 1fr; gap: 4px; }
 .key { display: grid; grid-template-columns: repeat(4, 1fr); margin: 6px 0 0; padding: 0; font-size: 12px; }
 .key li { display: flex; align-items: center; gap: 5px; margin: 0; color: var(--muted-foreground); white-space: nowrap; }
@@ -27,6 +28,10 @@ i.absent { --lamp: #060504; border-color: #352b1a; }
 .lamps :is(.direct, .detour, .reserved) {
   background: radial-gradient(circle at 45% 40%, #fff, var(--lamp) 50%);
   box-shadow: 0 0 8px -1px var(--lamp);
+}
+
+@container (max-width: 310px) {
+  .key { grid-template-columns: 1fr 1fr; }
 }
 
 @media (max-width: 1100px) {
