@@ -454,3 +454,13 @@ test "in any window, the panels fit, and each control can be seen when it has th
     }
   }
 }
+
+test "in the narrowest window, the controls don't move when the guide's remark changes" {
+  set_time_limit(720s)
+  tab = open_exhibit(width: 320, height: 568)
+  height = tab.bounding_box(css(".placard")).height
+  tab.click("Allow detours")
+  wait(1s)
+  expect tab.texts(css(".placard h2")) == ["Direct, or not at all"]
+  expect tab.bounding_box(css(".placard")).height == height
+}
