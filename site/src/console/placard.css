@@ -1,10 +1,6 @@
-/* Every topic gets the same room, so that the controls below don't move under a visitor's hand. */
 .placard {
-  display: flex;
+  display: grid;
   flex: none;
-  flex-direction: column;
-  gap: 6px;
-  min-height: 13.4em;
   padding: 14px 16px;
   border-radius: 2px;
   outline: 1px solid #a98d55;
@@ -13,10 +9,9 @@
   color: #2a2012;
 }
 
+.placard > div { grid-area: 1 / 1; display: flex; flex-direction: column; gap: 6px; }
+.unseen { visibility: hidden; }
+
 h2 { color: inherit; font: 600 20px / 1.2 var(--font-heading); letter-spacing: 0; text-transform: none; }
 p { margin: 0; font: 15px / 1.3 var(--font-heading); }
 .suggestion { margin-top: auto; color: #8c2413; font-style: italic; }
-
-@media (max-width: 800px) and (orientation: portrait) {
-  .placard { min-height: 11.8em; }
-}

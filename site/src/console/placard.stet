@@ -3,10 +3,21 @@ import ../guide { Topic }
 
 pub view Placard(topic: Topic) {
   <section class="placard" role="status">
+    <Remark topic={topic}/>
+    // Every remark lies unseen behind it, so the placard always has the height of the longest, and
+    // the controls below don't move under a visitor's hand.
+    for other in Topic.all {
+      <Remark topic={other} class="unseen" aria-hidden="true"/>
+    }
+  </section>
+}
+
+view Remark(topic: Topic, ...div) {
+  <div ...>
     <h2>{headline(topic)}</h2>
     <p>{explanation(topic)}</p>
     <p class="suggestion">{suggestion(topic)}</p>
-  </section>
+  </div>
 }
 
 table headline(topic: Topic) -> Str {
