@@ -121,6 +121,11 @@ pub fn Experiment.add_wires(edit self, link: Link, count: Int) {
 
 // Lays a whole trunk where there's none, and otherwise adds a few wires.
 pub fn Experiment.patch(edit self, link: Link) {
+  claim @size_of(link) > old @size_of(link) or @size_of(link) == most_wires
+  claim every other: Link {
+    other == link or @size_of(other) == (old self).size_of(other)
+  }
+
   @add_wires(link, if @size_of(link) == 0 { standard_size } else { patch_size })
 }
 
