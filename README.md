@@ -13,7 +13,7 @@ last two or three wires of each link for direct calls undoes the tangle.
 - **Reserve wires** for direct calls, or forbid detours altogether.
 - **Tap a trunk** to fan it out for a while. The strip under the map has a lamp for each of its wires, and adds or
   takes out one at a time, by keyboard too.
-- **Tap an exchange** to give its town some news to share.
+- **Tap an exchange** to give its town some news to share, or Tab to its name and press Enter.
 - **Leave it alone** from the start, or after "Start over", and it tells the story by itself.
 
 The scoreboard compares your network with two unseen twins, which have your wires and are offered the
@@ -22,6 +22,21 @@ very same calls. One allows every detour, and the other none.
     stet run                           # serves it at http://127.0.0.1:8080
     stet prove --thorough
     stet test --thorough --scripts     # takes some minutes, since it draws on a software GPU
+
+## Questions for the owner
+
+SPEC.md doesn't settle these. Each says what the exhibit does today.
+
+- **May a detour that's already up stay in the reserve?** When the reserve is raised, or free wires are
+  taken out, it stays until it ends, for up to 12 seconds. The alternative is to cut its callers off.
+- **Which wire should be taken out?** It's the last one, even if that's busy and others are idle, and its
+  call finishes. So a trunk of "0 wires" can carry calls for up to 12 seconds. It could take an idle one first.
+- **Should the demonstration come back by itself?** After one touch it waits for "Start over", so the next
+  visitor finds what the last one left. It could restart after a few idle minutes.
+- **Should a visitor's wires be kept?** "Start over" and a reload discard them without asking.
+- **Should the guide notice a rush that's been cured by wire alone?** With 24 wires on every link, a rush
+  loses no calls, and it still says "The lines are filling". That would need a remark of its own.
+- **Should refused callers try again?** They don't. Redialing would add to the load in a rush.
 
 ## The rules
 
@@ -41,17 +56,23 @@ These are **proved** in site/src/network.stet, for any order of calls, hang-ups 
 These are **proved** in experiment.stet, of all three networks, whatever is done with the controls:
 
 - A call keeps the same wires until its time is over, and is gone at that tick.
-- The reserve, the detour switch and the wires each change only by their own control.
+- The reserve, the detour switch and the wires each change only by their own control. A patch adds wires
+  to its own link, unless that's full, and changes no other.
 - The twins always have their own policies and your wires. Each new call is offered to all three, and a
   network that refuses it has no way through for it.
 - Nothing in your network, including your reserve and your detour switch, changes who dials or what
   happens in a twin.
-- However long it runs, it keeps only the calls of the last 12 seconds, and (in tally.stet) the last 120
+- However long it runs, it keeps only the calls of the last 12 seconds, and (in tally.stet) at most 120
   scores.
 
 It's also **proved** that the passing of time never moves a control once the demonstration has stopped
 (world.stet). And in the states that the map and the lamps are drawn from, each wire is marked by what
 really holds it, and as many free wires are marked reserved as the reserve covers (wire_states.stet).
+
+The guide's choice of remark is **proved** to fit the scoreboard and the controls, once the remark has been
+up for three seconds (guide.stet). It never says that there's room while your network and the generous twin
+both lose over 10% of their calls, or that routing can't help unless all three lose over 40%. That it picks
+the most helpful remark is only tested.
 
 The proofs stop at the page. They don't cover which method a button calls, what a view or a shader draws,
 or how ticks follow the clock. They're about functions that return, so they don't rule out a panic. Indexes
@@ -68,6 +89,8 @@ These are **only tested**:
   seeds.
 - What the pointer, the page's controls, the guide and the demonstration do, and that the scoreboard
   shows each figure under its own name.
+- That the keyboard reaches every control, tip and exchange, and that the controls can be seen in windows
+  from 320 to 1280 pixels wide.
 - The picture. The tests count a strand for each call in a rush, and look in its pixels for each kind of
   thing that's drawn. They have never been run on a real GPU.
 
