@@ -14,7 +14,8 @@ last two or three wires of each link for direct calls undoes the tangle.
 - **Tap a trunk** to fan it out for a while. The strip under the map has a lamp for each of its wires, and adds or
   takes out one at a time, by keyboard too.
 - **Tap an exchange** to give its town some news to share, or Tab to its name and press Enter.
-- **Leave it alone** from the start, or after "Start over", and it tells the story by itself.
+- **Leave it alone** from the start, or after "Start over", and it tells the story by itself. Two minutes
+  after a visitor's last touch, it starts over for the next one.
 
 The scoreboard compares your network with two unseen twins, which have your wires and are offered the
 very same calls. One allows every detour, and the other none.
@@ -23,22 +24,32 @@ very same calls. One allows every detour, and the other none.
     stet prove --thorough
     stet test --thorough --scripts     # takes some minutes, since it draws on a software GPU
 
-## Questions for the owner
-
-SPEC.md doesn't settle these. Each says what the exhibit does today.
-
-- **May a detour that's already up stay in the reserve?** When the reserve is raised, or free wires are
-  taken out, it stays until it ends, for up to 12 seconds. The alternative is to cut its callers off.
-- **Which wire should be taken out?** It's the last one, even if that's busy and others are idle, and its
-  call finishes. So a trunk of "0 wires" can carry calls for up to 12 seconds. It could take an idle one first.
-- **Should the demonstration come back by itself?** After one touch it waits for "Start over", so the next
-  visitor finds what the last one left. It could restart after a few idle minutes.
-- **Should a visitor's wires be kept?** "Start over" and a reload discard them without asking.
-- **Should the guide notice a rush that's been cured by wire alone?** With 24 wires on every link, a rush
-  loses no calls, and it still says "The lines are filling". That would need a remark of its own.
-- **Should refused callers try again?** They don't. Redialing would add to the load in a rush.
-
 ## The rules
+
+**Between visitors**
+
+- A press of the pointer, a click or a change of any control stops the demonstration, and the visitor
+  takes over. A key that works no control, such as Tab, doesn't stop it.
+- After that, 120 seconds with no touch make the exhibit start over, as "Start over" does. Until then, time
+  alone never changes a control or a wire. Those are the exhibit's own seconds, which stand still while
+  its tab is hidden or it has no GPU.
+- A touch is a press of the pointer or of a key anywhere on the page, or a change of any control. Hovering
+  isn't one. While a finger or the mouse's main button is held down on the map, the time doesn't run, and it
+  begins again when that's let go.
+- For the last 10 seconds, a notice over the map counts down. It moves no control and catches no press. A
+  touch removes it, and does whatever it would have done anyway.
+- When it starts over by itself, nothing of the last visitor's is left. So it also scrolls back to the top,
+  and drops the focus and any selected text.
+- While the demonstration plays, there's no notice and no starting over.
+- Starting over and reloading discard the wires without asking.
+
+**Calls and wires**
+
+- A detour that's already up may finish inside a raised reserve.
+- The last wire is the one that's taken out, even if it's busy and others are idle, and its call finishes.
+- Callers dial at random, and talk for 2 to 12 seconds. Those who are refused don't redial.
+
+## What's proved, and what's tested
 
 These are **proved** in site/src/network.stet, for any order of calls, hang-ups and changes:
 
@@ -93,8 +104,6 @@ These are **only tested**:
   from 320 to 1280 pixels wide.
 - The picture. The tests count a strand for each call in a rush, and look in its pixels for each kind of
   thing that's drawn. They have never been run on a real GPU.
-
-The callers are simple. They dial at random, talk for 2 to 12 seconds, and don't try again.
 
 ## The code
 
