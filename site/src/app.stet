@@ -12,7 +12,7 @@ var world = World(1)
 // This click mustn't reach the page, where it would stop the new world's demonstration.
 fn start_over(event: PointerEvent) {
   event.stop_propagation()
-  @world = World(1)
+  @world.start_over()
 }
 
 view Page() {

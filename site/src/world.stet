@@ -17,14 +17,20 @@ const swell = 0.12
 // An open trunk hides the other trunks' detours, so it closes by itself.
 const open_ticks = 10 * ticks_a_second
 
+// A visitor who touches nothing for this long has gone.
+const patience = 120 * ticks_a_second
+
 // A press on an exchange is a tap, unless a cord is pulled out of it.
 data Grip { exchange: Exchange, is_pulling: Bool = false }
 
 pub type World {
+  seed: Int,
   pub experiment: Experiment,
   pub map: Layout = Layout(1.3),
   pub readonly guide: Guide,
   demonstration: Demonstration? = Demonstration(),
+  // How long it is since the visitor's last touch.
+  idle_ticks: Tick = 0,
   // The link that the visitor last chose, and until when its wires are fanned out.
   pub readonly chosen: Link = missing_link,
   open_until: Tick = 0,
@@ -36,30 +42,51 @@ pub type World {
   // This goes from 0 to 1 as the network tips over, and turns the map red.
   pub readonly overload: F32 = 0,
 }
+  // The wait for a touch always runs out, and only a visitor is waited for.
+  claim 0 <= @idle_ticks < 120 * ticks_a_second and (@demonstration is none or @idle_ticks == 0)
 
 pub fn World.new(seed: Int) -> World {
   running = Experiment(seed)
   World {
+    seed,
     experiment: running,
     guide: Guide(running),
     widths: List.filled_by(link_count, link => F32(running.size_of(link))),
   }
 }
 
+pub fn World.start_over(edit self) { self = World(@seed) }
+
 // Moves the world on by one tick.
 pub fn World.step(edit self) {
   spec before = old @experiment
-  claim @experiment.now == before.now + 1
+  spec is_abandoned = old @demonstration is none and old @idle_ticks + 1 == 120 * ticks_a_second
 
-  // Once a visitor has taken over, the controls stay where they're put.
-  claim if old @demonstration is none {
+  // After 120 seconds without a touch, nothing of the visitor's is left.
+  claim if is_abandoned {
+    identical(self, World(old @seed)) and @demonstration is not none
+  } else {
+    @experiment.now == before.now + 1
+  }
+
+  // Until then, the controls stay where they're put.
+  claim if old @demonstration is none and not is_abandoned {
     @demonstration is none
+      and @idle_ticks == old @idle_ticks + 1
       and @experiment.policy() == before.policy()
       and @experiment.demand == before.demand
       and @experiment.shown().has_wires_of(before.shown())
   }
 
-  if edit @demonstration is some(playing) { playing.step(edit @experiment) }
+  if edit @demonstration is some(playing) {
+    playing.step(edit @experiment)
+  } else if @idle_ticks + 1 < patience {
+    @idle_ticks += 1
+  } else {
+    @start_over()
+    return
+  }
+
   @experiment.step()
   @guide.watch(@experiment)
   blocked = F32(@experiment.shown().tally.percent_blocked())
@@ -102,7 +129,19 @@ pub fn World.links_from_bottom(self) -> List<Link> {
 
 pub fn World.is_demonstrating(self) -> Bool { @demonstration is not none }
 
-pub fn World.take_over(edit self) { @demonstration = none }
+pub fn World.take_over(edit self) {
+  claim @demonstration is none and @idle_ticks == 0
+
+  @demonstration = none
+  @touch()
+}
+
+// Somebody is still there. That alone doesn't stop the demonstration.
+pub fn World.touch(edit self) {
+  claim identical(self, World { ..old self, idle_ticks: 0 })
+
+  @idle_ticks = 0
+}
 
 // `at` runs from (0, 0) to (1, 1) across the canvas.
 pub fn World.point(edit self, at: Vec2) {

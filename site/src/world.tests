@@ -87,10 +87,50 @@ test "left alone, the exhibit tells its story, and then tells it again" {
   expect topics_over(edit world, 300) == [guide.Topic.missing_trunk] + story + story
 }
 
-test "once a visitor has taken over, the controls stay where they're put" {
+test "while a visitor is there, the controls stay where they're put" {
   var world = World(1)
   world.take_over()
-  expect topics_over(edit world, 200) == [:missing_trunk]
+  for _ in 0..2 {
+    expect topics_over(edit world, 100) == [:missing_trunk]
+    world.touch()
+  }
+}
+
+fn run_for(edit world: World, seconds: Int) {
+  for _ in 0..seconds * 60 { world.step() }
+}
+
+test "120 seconds after the last touch, and not a tick sooner, the world is as good as new" {
+  var world = World(7)
+  run_for(edit world, 5)
+  world.take_over()
+  drag_through(edit world, [5, 2])
+  world.experiment.demand = 43
+  world.experiment.set_reserve(3)
+  world.experiment.allow_detours(false)
+  run_for(edit world, 115)
+  if each(true, false) { world.touch() } else { world.take_over() }
+  drag_through(edit world, [3])
+  world.open(3)
+
+  for _ in 0..120 * 60 - 1 { world.step() }
+  expect world.experiment.demand == 43 and world.experiment.policy().reserve == 3
+  expect wire_count(world) == 336 and not world.is_demonstrating()
+  world.step()
+  new = World(7)
+  expect world.is_demonstrating() and world.chosen == missing_link and world.pointer is none
+  expect world.experiment.demand == 27 and not world.experiment.has_news(3)
+  expect world.experiment.shown() == new.experiment.shown() and world.guide == new.guide
+}
+
+test "the demonstration never starts over, and a touch alone doesn't stop it" {
+  var world = World(1)
+  world.touch()
+  run_for(edit world, 18)
+  for _ in 18 * 60..400 * 60 {
+    expect world.is_demonstrating() and world.experiment.size_of(missing_link) == 16
+    world.step()
+  }
 }
 
 // A copy has to allocate all that the world holds, so this counts any field that's added later.
