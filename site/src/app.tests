@@ -464,3 +464,91 @@ test "in the narrowest window, the controls don't move when the guide's remark c
   expect tab.texts(css(".placard h2")) == ["Direct, or not at all"]
   expect tab.bounding_box(css(".placard")).height == height
 }
+
+// ## Between visitors
+
+fn notices(tab: BrowserTab) -> List<Text> { tab.texts(role(:alert)) }
+
+fn is_demonstrating(tab: BrowserTab) -> Bool { tab.has_text(css(".hint"), "plays by itself") }
+
+// Presses on one exchange, and pulls a cord to another without letting go.
+fn pull_cord(tab: BrowserTab, from: Exchange, to: Exchange) {
+  canvas = survey(tab)
+  point_at(tab, canvas.town(from))
+  tab.pointer_down()
+  point_at(tab, canvas.town(to))
+}
+
+// A visitor patches Orchard to Butterfield, starts a rush and reserves three wires.
+fn leave_a_rush() -> BrowserTab {
+  tab = open_exhibit()
+  pull_cord(tab, 5, 2)
+  tab.pointer_up()
+  tab.click("Start a rush")
+  tab.type("Reserve for direct calls", "3")
+  tab
+}
+
+fn is_as_left(tab: BrowserTab) -> Bool {
+  tab.texts(css(".setting, .size")) == ["16 wires", "43 calls a second", "3 wires a link"]
+    and not is_demonstrating(tab)
+}
+
+fn has_started_over(tab: BrowserTab) -> Bool {
+  tab.texts(css(".setting, .size")) == ["0 wires", "27 calls a second", "0 wires a link"]
+    and tab.value("Trunk") == "{exchanges.link_between(5, 2)}"
+    and tab.is_checked("Allow detours")
+    and is_demonstrating(tab)
+    and notices(tab).is_empty()
+}
+
+test "two minutes after a visitor leaves, the exhibit counts down and starts over" {
+  set_time_limit(720s)
+  tab = leave_a_rush()
+  wait(109s)
+  expect notices(tab).is_empty()
+  parts = css("canvas, button, input, select")
+  places = tab.bounding_boxes(parts)
+
+  wait(2s)
+  expect notices(tab) == ["Starting over in 9 seconds. Touch anything to carry on."]
+  expect tab.bounding_box(role(:alert)).overlaps(tab.bounding_box(css("canvas")))
+  expect tab.bounding_boxes(parts) == places
+
+  wait(8s)
+  expect notices(tab) == ["Starting over in 1 second. Touch anything to carry on."]
+  expect is_as_left(tab)
+  wait(2s)
+  expect has_started_over(tab)
+  wait(20s)
+  expect tab.is_visible("16 wires") and is_demonstrating(tab)
+}
+
+test "a mouse that only hovers doesn't keep the exhibit from starting over" {
+  set_time_limit(720s)
+  tab = leave_a_rush()
+  canvas = survey(tab)
+  for k in 0..12 {
+    point_at(tab, canvas.town(k % 7))
+    if k % 2 == 1 { tab.hover("Add a wire") }
+    wait(10s)
+  }
+
+  wait(1s)
+  expect has_started_over(tab)
+}
+
+test "a press on the notice removes it, and opens the trunk that lies under it" {
+  set_time_limit(720s)
+  tab = open_exhibit()
+  tab.click("Start a rush")
+  wait(112s)
+  canvas = survey(tab)
+  spot = canvas.town(6).mix(canvas.town(3), 0.49)
+  expect tab.bounding_box(role(:alert))
+    .overlaps(test_tabs.BoundingBox { x: F64(spot.x), y: F64(spot.y), width: 1.0, height: 1.0 })
+
+  point_at(tab, spot)
+  tab.pointer_down()
+  expect notices(tab).is_empty() and tab.value("Trunk") == "{exchanges.link_between(6, 3)}"
+}

@@ -20,6 +20,7 @@ pub view Stage(edit world: World) {
   var has_gpu: Bool? = none
   var finger: Int? = none
   live map = @world.map
+  live countdown = @world.countdown()
   live is_over_something =
     @world.exchange_under_pointer() is not none or @world.link_under_pointer() is not none
 
@@ -111,6 +112,14 @@ pub view Stage(edit world: World) {
           {exchanges.name(town)}
         </button>
       }
+    }
+    // A screen reader says the whole notice once, and after that only the seconds.
+    if @countdown is some(seconds) {
+      <p class="notice" role="alert" aria-atomic="false">
+        "Starting over in "
+        <strong>{seconds.with_noun("second", "seconds")}</strong>
+        ". Touch anything to carry on."
+      </p>
     }
   </div>
 }

@@ -19,6 +19,7 @@ const open_ticks = 10 * ticks_a_second
 
 // A visitor who touches nothing for this long has gone.
 const patience = 120 * ticks_a_second
+const countdown_seconds = 10
 
 // A press on an exchange is a tap, unless a cord is pulled out of it.
 data Grip { exchange: Exchange, is_pulling: Bool = false }
@@ -141,6 +142,18 @@ pub fn World.touch(edit self) {
   claim identical(self, World { ..old self, idle_ticks: 0 })
 
   @idle_ticks = 0
+}
+
+// How many seconds are left before it starts over, once that's near.
+pub fn World.countdown(self) -> Int? {
+  spec ticks_left = 120 * ticks_a_second - @idle_ticks
+  claim (result is not none) == (@demonstration is none and ticks_left <= 10 * ticks_a_second)
+  claim if result is some(seconds) {
+    (seconds - 1) * ticks_a_second < ticks_left <= seconds * ticks_a_second
+  }
+
+  left = (patience - @idle_ticks).ceil_div(ticks_a_second)
+  if left <= countdown_seconds { left } else { none }
 }
 
 // `at` runs from (0, 0) to (1, 1) across the canvas.

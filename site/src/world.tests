@@ -123,12 +123,26 @@ test "120 seconds after the last touch, and not a tick sooner, the world is as g
   expect world.experiment.shown() == new.experiment.shown() and world.guide == new.guide
 }
 
+test "each of the last ten seconds is counted down for one second" {
+  var world = World(1)
+  world.take_over()
+  var shown = List<Int?>()
+  for _ in 0..121 * 60 {
+    shown.push(world.countdown())
+    world.step()
+  }
+
+  expect shown.filter_map(seconds => seconds) == List.filled_by(600, tick => 10 - tick / 60)
+  expect shown[110 * 60] == 10
+}
+
 test "the demonstration never starts over, and a touch alone doesn't stop it" {
   var world = World(1)
   world.touch()
   run_for(edit world, 18)
   for _ in 18 * 60..400 * 60 {
-    expect world.is_demonstrating() and world.experiment.size_of(missing_link) == 16
+    expect world.is_demonstrating() and world.countdown() is none
+    expect world.experiment.size_of(missing_link) == 16
     world.step()
   }
 }
