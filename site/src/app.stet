@@ -1,4 +1,5 @@
 // The exhibit: a map of the network, and a console beside it.
+import browser
 import widgets/tooltips { Tooltips }
 import ./console/controls { Controls }
 import ./console/jack_field { JackField }
@@ -13,6 +14,12 @@ var world = World(1)
 fn start_over(event: PointerEvent) {
   event.stop_propagation()
   @world.start_over()
+}
+
+// The window hears these first, so they count even outside the exhibit, or if a tip swallows one.
+task hear_touches {
+  window.on_pointerdown(_ => @world.touch(), capture: true)
+  window.on_keydown(_ => @world.touch(), capture: true)
 }
 
 view Page() {

@@ -1,5 +1,5 @@
 import shading { Vec2, vec2 }
-import test_tabs { BrowserTab, TestColor, css, open_blank_tab, open_tab, role, wait }
+import test_tabs { BrowserTab, TestColor, becomes_true, css, open_blank_tab, open_tab, role, wait }
 import ./exchanges { Exchange }
 import ./experiment { Experiment }
 import ./layout { Layout }
@@ -479,9 +479,10 @@ fn pull_cord(tab: BrowserTab, from: Exchange, to: Exchange) {
   point_at(tab, canvas.town(to))
 }
 
-// A visitor patches Orchard to Butterfield, starts a rush and reserves three wires.
+// A visitor patches Orchard to Butterfield, starts a rush and reserves three wires. Time passes
+// faster on a small map.
 fn leave_a_rush() -> BrowserTab {
-  tab = open_exhibit()
+  tab = open_exhibit(width: 390, height: 800)
   pull_cord(tab, 5, 2)
   tab.pointer_up()
   tab.click("Start a rush")
@@ -551,4 +552,96 @@ test "a press on the notice removes it, and opens the trunk that lies under it" 
   point_at(tab, spot)
   tab.pointer_down()
   expect notices(tab).is_empty() and tab.value("Trunk") == "{exchanges.link_between(6, 3)}"
+}
+
+test "a key begins the two minutes again" {
+  set_time_limit(720s)
+  tab = leave_a_rush()
+  wait(115s)
+  expect notices(tab).size == 1
+  tab.press("tab")
+  expect notices(tab).is_empty()
+  wait(109s)
+  expect notices(tab).is_empty()
+  wait(10s)
+  expect is_as_left(tab)
+  wait(2s)
+  expect has_started_over(tab)
+}
+
+test "a key that works no control doesn't stop the demonstration" {
+  tab = open_tab("/")
+  for key in ["tab", "a", "escape"] { tab.press(key) }
+  expect is_demonstrating(tab)
+}
+
+// The touches are 56 seconds apart, so if one went unheard, the notice would be up before the next.
+test "a touch counts wherever it's made" {
+  set_time_limit(720s)
+  tab = open_exhibit(width: 390, height: 1600)
+  tab.click("Start a rush")
+  for touch in Touch.all {
+    wait(56s)
+    expect notices(tab).is_empty()
+    make_touch(tab, touch)
+  }
+
+  wait(56s)
+  expect notices(tab).is_empty() and not is_demonstrating(tab)
+}
+
+type Touch = escape_from_a_tip | disabled_button | below_the_exhibit | slider
+
+fn make_touch(tab: BrowserTab, touch: Touch) {
+  match touch {
+    :escape_from_a_tip => {
+      tab.hover(css(".scoreboard div.generous"))
+      wait(500ms)
+      expect tab.count(role(:tooltip)) == 1
+      tab.press("escape")
+    }
+    :disabled_button => {
+      expect tab.is_disabled("Take out a wire")
+      press_at(tab, css(".stepper"), 10.0, 10.0)
+    }
+    :below_the_exhibit => {
+      expect tab.bounding_box(css(".exhibit")).height < 1590.0
+      press_at(tab, css("html"), 100.0, 1590.0)
+    }
+    :slider => tab.type("Callers", "50")
+  }
+}
+
+fn press_at(tab: BrowserTab, target: Str, x: F64, y: F64) {
+  tab.point_at(target, x, y)
+  tab.pointer_down()
+  tab.pointer_up()
+}
+
+test "the time doesn't run while a cord is held, and begins again when it's let go" {
+  set_time_limit(720s)
+  tab = open_exhibit(width: 390, height: 800)
+  pull_cord(tab, 3, 4)
+  expect not becomes_true(200s, () => not notices(tab).is_empty())
+  tab.pointer_up()
+  expect tab.is_visible("20 wires")
+  wait(119s)
+  expect tab.is_visible("20 wires")
+  wait(2s)
+  tab.type("Trunk", "Mayfair – Harbor")
+  expect tab.is_visible("16 wires")
+}
+
+test "a second finger on the open sea holds the time too, until the touch is interrupted" {
+  set_time_limit(720s)
+  tab = open_exhibit(width: 390, height: 800)
+  tab.finger_down(css("canvas"), 10.0, 10.0)
+  tab.finger_down(css("canvas"), 380.0, 10.0, finger: 2)
+  tab.finger_up()
+  wait(15s)
+  tab.cancel_touch()
+  wait(109s)
+  expect notices(tab).is_empty() and not is_demonstrating(tab)
+  wait(2s)
+  expect notices(tab).size == 1
 }

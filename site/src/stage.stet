@@ -19,6 +19,9 @@ pub view Stage(edit world: World) {
   var screen: HTMLCanvasElement? = none
   var has_gpu: Bool? = none
   var finger: Int? = none
+
+  // Every pointer that's held down on the map, whether or not it's followed.
+  var held = Set<Int>()
   live map = @world.map
   live countdown = @world.countdown()
   live is_over_something =
@@ -48,6 +51,7 @@ pub view Stage(edit world: World) {
       last_frame = now
       while unspent >= tick_ms {
         @world.step()
+        if not @held.is_empty() { @world.touch() }
         unspent -= tick_ms
       }
 
@@ -65,19 +69,25 @@ pub view Stage(edit world: World) {
   }
 
   fn press(event: PointerEvent) {
-    if event.button != 0 or not is_followed(event) { return }
+    if event.button != 0 { return }
+    @held.add(event.id)
+    if not is_followed(event) { return }
     @finger = event.id
     follow(event)
     @world.press()
   }
 
   fn release(event: PointerEvent) {
+    @held.swap_remove(event.id)
+    if not is_followed(event) { return }
     @finger = none
     follow(event)
     @world.release()
   }
 
-  fn withdraw() {
+  fn withdraw(event: PointerEvent) {
+    @held.swap_remove(event.id)
+    if not is_followed(event) { return }
     @finger = none
     @world.withdraw()
   }
@@ -90,9 +100,9 @@ pub view Stage(edit world: World) {
       on.mount={@screen = element}
       on.pointerdown={press(event)}
       on.pointermove={if is_followed(event) { follow(event) }}
-      on.pointerup={if is_followed(event) { release(event) }}
-      on.pointercancel={if is_followed(event) { withdraw() }}
-      on.pointerleave={if is_followed(event) { withdraw() }}
+      on.pointerup={release(event)}
+      on.pointercancel={withdraw(event)}
+      on.pointerleave={withdraw(event)}
     ></canvas>
     if @has_gpu == false {
       <p class="no-gpu" role="alert">"This exhibit needs a browser with WebGPU."</p>
