@@ -22,6 +22,13 @@ task hear_touches {
   window.on_keydown(_ => @world.touch(), capture: true)
 }
 
+// The world has started over by itself, and this is what the browser still has of the visitor's.
+fn tidy_up() {
+  if document.active_element is some(focused) { focused.blur() }
+  if document.get_selection() is some(selection) { selection.remove_all_ranges() }
+  for id in ["html", "console"] { Window.scroll(id, 0, 0) }
+}
+
 view Page() {
   <main
     class="exhibit dark"
@@ -29,9 +36,9 @@ view Page() {
     on.click={@world.take_over()}
     on.input={@world.take_over()}
   >
-    <Stage world={edit @world}/>
+    <Stage world={edit @world} on.abandoned={tidy_up()}/>
     <JackField world={edit @world}/>
-    <aside class="console">
+    <aside id="console" class="console">
       <hgroup>
         <p>"The Telephone Museum"</p>
         <h1>"All Lines Are Busy"</h1>

@@ -645,3 +645,19 @@ test "a second finger on the open sea holds the time too, until the touch is int
   wait(2s)
   expect notices(tab).size == 1
 }
+
+// In the first window the page scrolls, and in the second the console does.
+test "the next visitor doesn't find the last one's scrolling, focus or tip" {
+  set_time_limit(720s)
+  (width, height) = each((320, 568), (667, 375))
+  tab = open_exhibit(width: width, height: height)
+  placard = tab.bounding_box(css(".placard"))
+  tab.click("Allow detours")
+  for key in ["tab", "tab", "tab", "shift+tab"] { tab.press(key) }
+  wait(119s)
+  expect tab.bounding_box(css(".placard")).y < placard.y and tab.count(role(:tooltip)) == 1
+
+  wait(2s)
+  expect has_started_over(tab) and tab.bounding_box(css(".placard")) == placard
+  expect tab.count(css(":focus")) == 0 and tab.count(role(:tooltip)) == 0
+}

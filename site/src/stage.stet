@@ -15,7 +15,7 @@ const tick_ms = 1000.0 / F64(clock.ticks_a_second)
 // A hidden tab gets no frames, and the world shouldn't race to catch up afterward.
 const longest_frame_ms = 260.0
 
-pub view Stage(edit world: World) {
+pub view Stage(edit world: World, on.abandoned) {
   var screen: HTMLCanvasElement? = none
   var has_gpu: Bool? = none
   var finger: Int? = none
@@ -49,12 +49,14 @@ pub view Stage(edit world: World) {
       now = await Window.next_frame()
       unspent += min(now - last_frame, longest_frame_ms)
       last_frame = now
+      had_visitor = not @world.is_demonstrating()
       while unspent >= tick_ms {
         @world.step()
         if not @held.is_empty() { @world.touch() }
         unspent -= tick_ms
       }
 
+      if had_visitor and @world.is_demonstrating() { on.abandoned() }
       graphics.resize_to_display(canvas)
       @world.map = Layout(F32(max(canvas.width, 1)) / F32(max(canvas.height, 1)))
       painter.draw(@world, canvas)
