@@ -67,3 +67,18 @@ test "when a town is cut off, the guide doesn't say that there's room" {
   expect visit.shown().tally.percent_blocked() > 20.0
   expect topic_of(visit) == :strained
 }
+
+fn with_wires_everywhere(seed: Int, size: Int) -> Experiment {
+  var visit = Experiment(seed)
+  for link in 0..exchanges.link_count { visit.add_wires(link, size - visit.size_of(link)) }
+  visit
+}
+
+test "when a rush finds wire enough, the guide doesn't describe a jam" {
+  var visit = with_wires_everywhere(1, 24)
+  visit.set_reserve(each(0, 3))
+  visit.demand = callers.rush
+  visit.run_for(30)
+  expect visit.shown().tally.percent_blocked() == 0.0
+  expect topic_of(visit) is not (:filling | :untangling)
+}
