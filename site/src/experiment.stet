@@ -18,6 +18,8 @@ const news_ticks = 15 * ticks_a_second
 pub type Experiment {
   pub demand: Demand = callers.calm,
   pub readonly now: Tick = 0,
+  // How long the demand has stood at the tipping point or above, without a break.
+  pub readonly busy_ticks: Tick = 0,
   // The calls whose time isn't up, oldest first, whether or not they got through.
   pub readonly attempts: List<Attempt> = [],
   // When each town that has news will be done with sharing it.
@@ -40,7 +42,7 @@ pub type Experiment {
   }
   // No control touches the clock, the callers or a score.
   claim every method except [step, run_for] {
-    identical((@now, @people, @attempts), old (@now, @people, @attempts))
+    identical((@now, @busy_ticks, @people, @attempts), old (@now, @busy_ticks, @people, @attempts))
       and every k in 0..3 { identical(@trials[k].tally, (old @trials)[k].tally) }
   }
   // No id is used twice.
@@ -139,6 +141,7 @@ pub fn Experiment.run_for(edit self, seconds: Int) {
 
 pub fn Experiment.step(edit self) {
   claim @now == old @now + 1
+  claim @busy_ticks == if old @demand >= 36 { old @busy_ticks + 1 } else { 0 }
 
   // Each new call is offered to all three networks, and only one that has no way for it refuses.
   claim every attempt in @attempts {
@@ -149,6 +152,7 @@ pub fn Experiment.step(edit self) {
 
   @now += 1
   now = @now
+  @busy_ticks = if @demand >= callers.tipping_point { @busy_ticks + 1 } else { 0 }
   @news_ends.retain((_, ends) => ends > now)
   dialed = @people.dial(now, @demand, @news_ends.keys())
 
@@ -181,8 +185,8 @@ pub proof fn keeps_only_recent_calls(experiment: Experiment) {
 // Whether two experiments are the same in everything but the visitor's own network and its score.
 spec fn differ_only_in_shown(a: Experiment, b: Experiment) -> Bool {
   identical(
-    (a.demand, a.now, a.attempts, a.news_ends, a.people),
-    (b.demand, b.now, b.attempts, b.news_ends, b.people),
+    (a.demand, a.now, a.busy_ticks, a.attempts, a.news_ends, a.people),
+    (b.demand, b.now, b.busy_ticks, b.attempts, b.news_ends, b.people),
   )
     and identical(a.trials[1], b.trials[1])
     and identical(a.trials[2], b.trials[2])

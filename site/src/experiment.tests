@@ -90,3 +90,14 @@ test "news goes stale" {
   experiment.run_for(1)
   expect not experiment.has_news(2)
 }
+
+test "the callers are busy from 36 a second, and the briefest lull begins the count again" {
+  var experiment = patched(1, 36)
+  experiment.run_for(2)
+  experiment.demand = 60
+  experiment.run_for(1)
+  expect experiment.busy_ticks == 180
+  experiment.demand = 35
+  experiment.step()
+  expect experiment.busy_ticks == 0
+}

@@ -17,6 +17,16 @@ pub type Topic =
   | strained
   | swamped
 
+// Whether the callers have been busy for all of the 15 seconds that the figures cover, and yet next
+// to none were turned away.
+spec fn is_rush_absorbed(experiment: Experiment) -> Bool {
+  experiment.demand >= 36
+    and experiment.busy_ticks >= 15 * ticks_a_second
+    and experiment.shown().tally.percent_blocked() < 3.0
+    and experiment.generous().tally.percent_blocked() < 3.0
+    and experiment.direct_only().tally.percent_blocked() < 3.0
+}
+
 // Whether what the placard says of a topic fits the figures and the controls that are beside it.
 spec fn is_borne_out(topic: Topic, experiment: Experiment) -> Bool {
   yours = experiment.shown().tally.percent_blocked()
@@ -25,15 +35,16 @@ spec fn is_borne_out(topic: Topic, experiment: Experiment) -> Bool {
   policy = experiment.policy()
   has_room = not (yours > 10.0 and generous > 10.0)
   has_reserve = policy.allows_detours and policy.reserve > 0
+  may_be_jammed = not is_rush_absorbed(experiment)
 
   match topic {
     :missing_trunk => has_room and policy.allows_detours and experiment.size_of(missing_link) == 0
     :calm => has_room and policy.allows_detours
     :news => any town: Exchange { experiment.has_news(town) }
-    :filling => policy.allows_detours and experiment.demand > callers.calm
-    :jammed => policy.allows_detours and yours > direct_only
-    :untangling => has_reserve
-    :cleared => has_reserve and yours < generous
+    :filling => may_be_jammed and policy.allows_detours and experiment.demand > callers.calm
+    :jammed => may_be_jammed and policy.allows_detours and yours > direct_only
+    :untangling => may_be_jammed and has_reserve
+    :cleared => may_be_jammed and has_reserve and yours < generous
     :spare_reserve => has_reserve and has_room
     :no_detours => not policy.allows_detours
     :strained => policy.allows_detours and not has_room
