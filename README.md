@@ -43,6 +43,12 @@ very same calls. One allows every detour, and the other none.
 - While the demonstration plays, there's no notice and no starting over.
 - Starting over and reloading discard the wires without asking.
 
+**The guide**
+
+- A remark stays up for at least three seconds. Apart from those, it fits the figures and the controls.
+- "Wire enough, for now" is chosen just when detours are allowed, the callers have stood at 36 a second or
+  more for all of the last 15 seconds, and all three figures are under 3% before rounding.
+
 **Calls and wires**
 
 - A detour that's already up may finish inside a raised reserve.

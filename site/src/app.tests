@@ -465,6 +465,34 @@ test "in the narrowest window, the controls don't move when the guide's remark c
   expect tab.bounding_box(css(".placard")).height == height
 }
 
+test "with 24 wires on every link, the placard says that a rush has wire enough" {
+  set_time_limit(720s)
+  tab = open_exhibit(width: 390, height: 800)
+  for name in tab.texts(css("option")) {
+    tab.type("Trunk", name)
+    while tab.is_enabled("Add a wire") { tab.click("Add a wire") }
+  }
+
+  wait(20s)
+  tab.click("Start a rush")
+  wait(10s)
+  expect tab.texts(css(".placard h2")) == ["The lines are filling"]
+  wait(20s)
+  expect tab.texts(css(".placard :is(h2, p)"))
+    == [
+      "Wire enough, for now",
+      "Even this many callers nearly always find a direct wire, so the routing hardly matters. But all that copper has to be paid for.",
+      "Take some wires out, and see where it tips.",
+    ]
+
+  tab.type("Reserve for direct calls", "3")
+  wait(10s)
+  expect tab.texts(css(".placard h2")) == ["Wire enough, for now"]
+  tab.click("Allow detours")
+  wait(3s)
+  expect tab.texts(css(".placard h2")) == ["Direct, or not at all"]
+}
+
 // ## Between visitors
 
 fn notices(tab: BrowserTab) -> List<Text> { tab.texts(role(:alert)) }

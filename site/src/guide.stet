@@ -3,12 +3,14 @@ import ./callers
 import ./clock { Tick, ticks_a_second }
 import ./exchanges { Exchange, exchange_count }
 import ./experiment { Experiment, missing_link }
+import ./tally
 
 pub type Topic =
   | missing_trunk
   | calm
   | news
   | filling
+  | wire_enough
   | jammed
   | untangling
   | cleared
@@ -42,6 +44,7 @@ spec fn is_borne_out(topic: Topic, experiment: Experiment) -> Bool {
     :calm => has_room and policy.allows_detours
     :news => any town: Exchange { experiment.has_news(town) }
     :filling => may_be_jammed and policy.allows_detours and experiment.demand > callers.calm
+    :wire_enough => policy.allows_detours and is_rush_absorbed(experiment)
     :jammed => may_be_jammed and policy.allows_detours and yours > direct_only
     :untangling => may_be_jammed and has_reserve
     :cleared => may_be_jammed and has_reserve and yours < generous
@@ -79,17 +82,30 @@ const strained_percent = 10.0
 // When this share of calls is lost in all three networks, no policy can do much good.
 const hopeless_percent = 40.0
 
+// When less than this share is lost in all three, the policy hardly matters.
+const negligible_percent = 3.0
+
 fn topic_of(experiment: Experiment) -> Topic {
   claim is_borne_out(result, experiment)
+  claim (result == :wire_enough)
+    == (experiment.policy().allows_detours and is_rush_absorbed(experiment))
 
   blocked = experiment.shown().tally.percent_blocked()
   if_generous = experiment.generous().tally.percent_blocked()
   if_direct_only = experiment.direct_only().tally.percent_blocked()
   is_busy = experiment.demand >= callers.tipping_point
+  figures = [blocked, if_generous, if_direct_only]
   is_strained = blocked > strained_percent and if_generous > strained_percent
 
-  if [blocked, if_generous, if_direct_only].all(lost => lost > hopeless_percent) { return :swamped }
+  if figures.all(lost => lost > hopeless_percent) { return :swamped }
   if not experiment.policy().allows_detours { return :no_detours }
+
+  // Low figures say nothing of a rush until they're all from that rush.
+  has_lasted = experiment.busy_ticks >= tally.window_seconds * ticks_a_second
+  if is_busy and has_lasted and figures.all(lost => lost < negligible_percent) {
+    return :wire_enough
+  }
+
   if experiment.policy().reserve > 0 {
     if blocked + clear_margin < if_generous { return :cleared }
     if is_busy { return :untangling }

@@ -80,5 +80,34 @@ test "when a rush finds wire enough, the guide doesn't describe a jam" {
   visit.demand = callers.rush
   visit.run_for(30)
   expect visit.shown().tally.percent_blocked() == 0.0
-  expect topic_of(visit) is not (:filling | :untangling)
+  expect topic_of(visit) == :wire_enough
+}
+
+test "there's wire enough only after 15 whole seconds of 36 calls or more" {
+  var visit = with_wires_everywhere(1, 24)
+  visit.run_for(20)
+  visit.demand = 36
+  for _ in 0..2 {
+    for _ in 0..15 * 60 {
+      expect topic_of(visit) == :filling
+      visit.step()
+    }
+
+    expect topic_of(visit) == :wire_enough
+    visit.demand = 35
+    expect topic_of(visit) == :calm
+    visit.step()
+    visit.demand = 43
+  }
+}
+
+test "with 16 wires on every link, a rush never finds wire enough" {
+  var visit = with_wires_everywhere(each(1..=3), 16)
+  visit.set_reserve(each(0, 3))
+  visit.run_for(each(0, 20))
+  visit.demand = callers.rush
+  for _ in 0..100 * 60 {
+    visit.step()
+    expect topic_of(visit) != :wire_enough
+  }
 }

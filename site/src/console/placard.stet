@@ -25,6 +25,7 @@ table headline(topic: Topic) -> Str {
   :calm          => "A quiet evening"
   :news          => "Have you heard?"
   :filling       => "The lines are filling"
+  :wire_enough   => "Wire enough, for now"
   :jammed        => "Tipped into overload"
   :untangling    => "Holding a few wires back"
   :cleared       => "Straight through"
@@ -39,6 +40,7 @@ table explanation(topic: Topic) -> Str {
   :calm          => "With wires to spare, detours are a kindness. A call that finds its own link full just goes around."
   :news          => "A whole town is on the telephone. When its own links fill, the overflow spills onto everyone else's."
   :filling       => "Each detour takes a wire from two other links. When those fill up, their own calls have to detour too."
+  :wire_enough   => "Even this many callers nearly always find a direct wire, so the routing hardly matters. But all that copper has to be paid for."
   :jammed        => "Detours are breeding detours. Each red cross is a busy signal, and there are more of them than if nobody could detour at all."
   :untangling    => "The last free wires on each link, in green, are now for direct calls only. Detours that are already up may finish."
   :cleared       => "The same wires and the same callers, yet fewer are turned away. Refusing one detour leaves room for two direct calls."
@@ -52,6 +54,7 @@ table suggestion(topic: Topic) -> Str {
   :missing_trunk          => "Drag from Orchard to Butterfield to patch it."
   :calm or :spare_reserve => "Now start a rush."
   :news or :filling       => "Tap a trunk to see who holds its wires."
+  :wire_enough            => "Take some wires out, and see where it tips."
   :jammed                 => "Reserve two or three wires for direct calls."
   :untangling             => "Watch the violet give way to gold."
   :cleared                => "Try taking the reserve away again."
