@@ -455,6 +455,25 @@ test "in any window, the panels fit, and each control can be seen when it has th
   }
 }
 
+fn open_on_touch_screen(width: Int, height: Int) -> BrowserTab {
+  tab = open_blank_tab()
+  tab.add_touch_screen()
+  tab.resize(width, height)
+  tab.visit("/")
+  tab
+}
+
+// A select doesn't report that it has cut its text short, but given room it's as wide as that
+// needs.
+test "a phone shows the whole of the longest trunk's name" {
+  tab = open_on_touch_screen(1920, 1080)
+  tab.type("Trunk", "Evergreen – Butterfield")
+  needed = tab.bounding_box("Trunk").width
+  (width, height) = each((320, 568), (390, 800))
+  tab.resize(width, height)
+  expect tab.bounding_box("Trunk").width >= needed
+}
+
 test "in the narrowest window, the controls don't move when the guide's remark changes" {
   set_time_limit(720s)
   tab = open_exhibit(width: 320, height: 568)
@@ -478,12 +497,11 @@ test "with 24 wires on every link, the placard says that a rush has wire enough"
   wait(10s)
   expect tab.texts(css(".placard h2")) == ["The lines are filling"]
   wait(20s)
-  expect tab.texts(css(".placard :is(h2, p)"))
-    == [
-      "Wire enough, for now",
-      "Even this many callers nearly always find a direct wire, so the routing hardly matters. But all that copper has to be paid for.",
-      "Take some wires out, and see where it tips.",
-    ]
+  expect tab.texts(css(".placard :is(h2, p)")) == [
+    "Wire enough, for now",
+    "Even this many callers nearly always find a direct wire, so the routing hardly matters. But all that copper has to be paid for.",
+    "Take some wires out, and see where it tips.",
+  ]
 
   tab.type("Reserve for direct calls", "3")
   wait(10s)
