@@ -474,6 +474,29 @@ test "a phone shows the whole of the longest trunk's name" {
   expect tab.bounding_box("Trunk").width >= needed
 }
 
+test "from 320 pixels up, the jack field has room for every trunk's name, and for its other parts" {
+  set_time_limit(720s)
+  tab = open_blank_tab()
+  if each(true, false) { tab.add_touch_screen() }
+  tab.resize(1920, 1080)
+  tab.visit("/")
+  needed = tab.bounding_box("Trunk").width
+  for name in tab.texts(css("option")) {
+    tab.type("Trunk", name)
+    expect tab.bounding_box("Trunk").width == needed
+  }
+
+  for width in 320..=1300 by 10 {
+    for height in [360, 1000] {
+      tab.resize(width, height)
+      expect tab.bounding_box("Trunk").width >= needed
+      expect not tab.overflows_horizontally(css("html, .jacks, .key"))
+      parts = tab.bounding_boxes(css(".jacks :is(select, .field, button, .size)"))
+      expect parts.all(part => parts.count(other => other.overlaps(part)) == 1)
+    }
+  }
+}
+
 test "in the narrowest window, the controls don't move when the guide's remark changes" {
   set_time_limit(720s)
   tab = open_exhibit(width: 320, height: 568)
