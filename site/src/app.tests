@@ -671,7 +671,8 @@ fn make_touch(tab: BrowserTab, touch: Touch) {
     }
     :disabled_button => {
       expect tab.is_disabled("Take out a wire")
-      press_at(tab, css(".stepper"), 10.0, 10.0)
+      button = tab.bounding_box("Take out a wire")
+      press_at(tab, css("html"), button.x + 10.0, button.y + 10.0)
     }
     :below_the_exhibit => {
       expect tab.bounding_box(css(".exhibit")).height < 1590.0

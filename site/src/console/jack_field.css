@@ -10,6 +10,7 @@
   background: linear-gradient(#211a12, var(--panel));
 }
 
+select { min-width: max-content; }
 .field { container-type: inline-size; }
 .lamps { display: grid; grid-auto-flow: column; grid-auto-columns: 1fr; gap: 4px; }
 .key { display: grid; grid-template-columns: repeat(4, 1fr); margin: 6px 0 0; padding: 0; font-size: 12px; }
@@ -31,10 +32,27 @@ i.absent { --lamp: #060504; border-color: #352b1a; }
 }
 
 @container (max-width: 310px) {
+  .lamps { gap: 2px; }
   .key { grid-template-columns: 1fr 1fr; }
 }
 
 @media (max-width: 1100px) {
   .jacks { grid-template-columns: auto auto; }
   .field { grid-area: 2 / 1 / 3 / 3; }
+}
+
+/* The name and the stepper don't fit on one line, so the buttons go on each side of the lamps. */
+@media (max-width: 460px), (min-width: 640px) and (max-width: 800px) and (orientation: landscape) {
+  .jacks {
+    grid-template: "name name size size" "fewer field field more" / auto minmax(0, 1fr) auto auto;
+    gap: 6px;
+    padding: 8px 10px;
+  }
+
+  select { grid-area: name; }
+  .field { grid-area: field; }
+  .stepper { display: contents; }
+  .stepper > :first-child { grid-area: fewer; }
+  .stepper > :last-child { grid-area: more; }
+  .size { grid-area: size; width: 4em; white-space: nowrap; }
 }
