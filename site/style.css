@@ -8,12 +8,12 @@
   --panel: #14110e;
   --rule: #4a3b20;
   --ivory: #f1e4c6;
+  --yours: #8fdcff;
 
   /* The map has the same colors, in picture/colors.stet. */
   --direct: #ffc661;
   --detour: #ad8bff;
   --reserved: #3fe0c5;
-  --blocked: #ff6352;
   --idle: #3a4a60;
 }
 
@@ -60,4 +60,15 @@ h1 { margin: 0; color: var(--ivory); font-size: 30px; font-weight: 400; }
   :root { --map-height: min(110vw, 50dvh); scroll-padding-top: calc(var(--map-height) + 6px); }
   .exhibit { grid-template: "stage" var(--map-height) "jacks" auto "console" auto / minmax(0, 1fr); height: auto; }
   .console { border-left: 0; }
+}
+
+/* On a phone, the figures come before the controls, so that they're in sight as a rush starts. */
+@media (max-width: 460px) {
+  /* The map leaves 470px for everything down to the rush button, unless it would get too small. */
+  :root { --map-height: min(110vw, 50dvh, max(100dvh - 470px, 290px)); }
+  .console { gap: 7px; padding: 2px 10px 12px; }
+  hgroup p { display: none; }
+  h1 { font-size: 24px; }
+  .scoreboard { display: contents; }
+  .controls, .chart, .console footer { order: 1; }
 }

@@ -507,6 +507,17 @@ test "in the narrowest window, the controls don't move when the guide's remark c
   expect tab.bounding_box(css(".placard")).height == height
 }
 
+test "a phone shows the map, the placard, the rush button and the figures without scrolling" {
+  tab = open_on_touch_screen(390, 800)
+  parts = tab.bounding_boxes(css("canvas, .placard, .controls button, .scoreboard dl > div"))
+  expect parts.size == 6 and parts[0].height >= 320.0
+  for part in parts {
+    expect part.x >= 0.0 and part.x + part.width <= 390.0
+    expect part.y >= 0.0 and part.y + part.height <= 800.0
+    expect parts.count(other => other.overlaps(part)) == 1
+  }
+}
+
 test "with 24 wires on every link, the placard says that a rush has wire enough" {
   set_time_limit(720s)
   tab = open_exhibit(width: 390, height: 800)

@@ -1,4 +1,4 @@
-.shown { color: var(--blocked); }
+.shown { color: var(--yours); }
 .generous { color: var(--detour); }
 .direct-only { color: var(--direct); }
 

@@ -12,43 +12,47 @@ pub view Scoreboard(experiment: Experiment) {
   live top = chart_top(@shown + @generous + @direct_only)
 
   <section class="scoreboard">
-    <h2>"Calls turned away, last {tally.window_seconds} seconds"</h2>
-    <dl>
-      <Score
-        label="Your network"
-        percent={experiment.shown().tally.percent_blocked()}
-        class="shown"
-      />
-      <Score
-        label="With generous detours"
-        percent={experiment.generous().tally.percent_blocked()}
-        class="generous"
-        tabindex="0"
-        data-tip="An unseen twin with your wires and your callers, and no reserve"
-      />
-      <Score
-        label="With no detours at all"
-        percent={experiment.direct_only().tally.percent_blocked()}
-        class="direct-only"
-        tabindex="0"
-        data-tip="An unseen twin with your wires and your callers, and no detours"
-      />
-    </dl>
-    <svg
-      viewBox="0 0 {chart_width} {chart_height}"
-      role="img"
-      aria-label="Those three figures over the last two minutes"
-    >
-      for level in [@top, @top / 2] {
-        y = height_of(F64(level), @top)
-        <line x1="0" x2={chart_width} y1={y} y2={y}/>
-        <text x="0" y={y + 11.0}>"{level}%"</text>
-      }
-      <polyline class="direct-only" points={trace_of(@direct_only, @top)}/>
-      <polyline class="generous" points={trace_of(@generous, @top)}/>
-      <polyline class="shown" points={trace_of(@shown, @top)}/>
-    </svg>
-    <p class="axis"><span>"Two minutes ago"</span><span>"Now"</span></p>
+    <div class="figures">
+      <h2>"Calls turned away, last {tally.window_seconds} seconds"</h2>
+      <dl>
+        <Score
+          label="Your network"
+          percent={experiment.shown().tally.percent_blocked()}
+          class="shown"
+        />
+        <Score
+          label="With generous detours"
+          percent={experiment.generous().tally.percent_blocked()}
+          class="generous"
+          tabindex="0"
+          data-tip="An unseen twin with your wires and your callers, and no reserve"
+        />
+        <Score
+          label="With no detours at all"
+          percent={experiment.direct_only().tally.percent_blocked()}
+          class="direct-only"
+          tabindex="0"
+          data-tip="An unseen twin with your wires and your callers, and no detours"
+        />
+      </dl>
+    </div>
+    <div class="chart">
+      <svg
+        viewBox="0 0 {chart_width} {chart_height}"
+        role="img"
+        aria-label="Those three figures over the last two minutes"
+      >
+        for level in [@top, @top / 2] {
+          y = height_of(F64(level), @top)
+          <line x1="0" x2={chart_width} y1={y} y2={y}/>
+          <text x="0" y={y + 11.0}>"{level}%"</text>
+        }
+        <polyline class="direct-only" points={trace_of(@direct_only, @top)}/>
+        <polyline class="generous" points={trace_of(@generous, @top)}/>
+        <polyline class="shown" points={trace_of(@shown, @top)}/>
+      </svg>
+      <p class="axis"><span>"Two minutes ago"</span><span>"Now"</span></p>
+    </div>
   </section>
 }
 
