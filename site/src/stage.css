@@ -42,6 +42,8 @@ canvas.touchable { cursor: pointer; }
   user-select: none;
 }
 
+.notice span { display: block; }
+
 /* On a phone the map stays in sight, and the console scrolls under it. */
 @media (max-width: 800px) and (orientation: portrait), (max-width: 639px) {
   .stage { position: sticky; top: 0; z-index: 1; }

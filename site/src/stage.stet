@@ -130,7 +130,8 @@ pub view Stage(edit world: World, on.abandoned) {
       <p class="notice" role="alert" aria-atomic="false">
         "Starting over in "
         <strong>{seconds.with_noun("second", "seconds")}</strong>
-        ". Touch anything to carry on."
+        ". "
+        <span>"Touch anything to carry on."</span>
       </p>
     }
   </div>
