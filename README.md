@@ -18,11 +18,12 @@ last two or three wires of each link for direct calls undoes the tangle.
   after a visitor's last touch, it starts over for the next one.
 
 The scoreboard compares your network with two unseen twins, which have your wires and are offered the
-very same calls. One allows every detour, and the other none.
+very same calls. One allows every detour, and the other none. Your figure is blue, and theirs are violet
+and gold.
 
     stet run                           # serves it at http://127.0.0.1:8080
     stet prove --thorough
-    stet test --thorough --scripts     # takes some minutes, since it draws on a software GPU
+    stet test --thorough --scripts     # takes ten minutes or so, since it draws on a software GPU
 
 ## The rules
 
@@ -45,7 +46,8 @@ very same calls. One allows every detour, and the other none.
 
 **The guide**
 
-- A remark stays up for at least three seconds. Apart from those, it fits the figures and the controls.
+- A remark stays up for at least three seconds, though the one that the exhibit opens with can go at once.
+  Apart from its first three seconds, each fits the figures and the controls.
 - "Wire enough, for now" is chosen just when detours are allowed, the callers have stood at 36 a second or
   more for all of the last 15 seconds, and all three figures are under 3% before rounding.
 
@@ -82,14 +84,22 @@ These are **proved** in experiment.stet, of all three networks, whatever is done
 - However long it runs, it keeps only the calls of the last 12 seconds, and (in tally.stet) at most 120
   scores.
 
-It's also **proved** that the passing of time never moves a control once the demonstration has stopped
-(world.stet). And in the states that the map and the lamps are drawn from, each wire is marked by what
-really holds it, and as many free wires are marked reserved as the reserve covers (wire_states.stet).
+These are **proved** in world.stet:
+
+- Once a visitor has taken over, the passing of time changes no control and no trunk's size until 120
+  seconds after the last touch that the world was told of. Hearing the touches is only tested.
+- At that tick the world is replaced by one that's identical to a new one, with the demonstration playing.
+- The countdown runs just in the last 10 of those seconds, and gives the time that's left, rounded up.
+- While the demonstration plays, it neither counts down nor starts over.
+
+It's also **proved** that in the states that the map and the lamps are drawn from, each wire is marked by
+what really holds it, and as many free wires are marked reserved as the reserve covers (wire_states.stet).
 
 The guide's choice of remark is **proved** to fit the scoreboard and the controls, once the remark has been
 up for three seconds (guide.stet). It never says that there's room while your network and the generous twin
-both lose over 10% of their calls, or that routing can't help unless all three lose over 40%. That it picks
-the most helpful remark is only tested.
+both lose over 10% of their calls, or that routing can't help unless all three lose over 40%. It picks "Wire
+enough, for now" just when the rule above says, and so describes no jam then. That it otherwise picks the most
+helpful remark is only tested.
 
 The proofs stop at the page. They don't cover which method a button calls, what a view or a shader draws,
 or how ticks follow the clock. They're about functions that return, so they don't rule out a panic. Indexes
@@ -106,8 +116,12 @@ These are **only tested**:
   seeds.
 - What the pointer, the page's controls, the guide and the demonstration do, and that the scoreboard
   shows each figure under its own name.
+- What counts as a touch, that holding the map stops the time, what the notice shows, and that the scrolling
+  and the focus are put back. Dropping selected text has no test.
 - That the keyboard reaches every control, tip and exchange, and that the controls can be seen in windows
   from 320 to 1280 pixels wide.
+- That every trunk's name has room from 320 pixels up, and that a touch screen of 390 by 800 shows the map,
+  the placard, the rush button and the figures without scrolling. Both are measured in Chromium.
 - The picture. The tests count a strand for each call in a rush, and look in its pixels for each kind of
   thing that's drawn. They have never been run on a real GPU.
 
@@ -119,5 +133,5 @@ hand. picture/ draws it, starting from painter.stet, and console/ has the panels
 
 The page uses Stet's look, icons and tooltips. It leaves out extra/zoomable, since the whole map always
 fits and a drag pulls a cord, and toasts, since the guide's remarks have to stay up for as long as
-they're true. It has no table, dialog, tabs or shortcuts. The chart is drawn by hand, since this copy of
-Stet has no part for one.
+they're true, and the countdown has to lie over the map and let a press through. It has no table, dialog,
+tabs or shortcuts. The chart is drawn by hand, since this copy of Stet has no part for one.
