@@ -64,7 +64,7 @@ pub fn Guide.new(experiment: Experiment) -> Guide { Guide { topic: topic_of(expe
 
 pub fn Guide.watch(edit self, experiment: Experiment) {
   // Only in its first three seconds can a remark be out of date.
-  claim is_borne_out(@topic, experiment)
+  claim (@topic == topic_of(experiment) and is_borne_out(@topic, experiment))
     or (identical(self, old self) and experiment.now - @since < 3 * ticks_a_second)
   claim @topic != old @topic or @since == old @since
 

@@ -45,6 +45,8 @@ pub type World {
 }
   // The wait for a touch always runs out, and only a visitor is waited for.
   claim 0 <= @idle_ticks < 120 * ticks_a_second and (@demonstration is none or @idle_ticks == 0)
+  // Nothing else, such as a pointer that hovers or leaves, makes the wait longer or shorter.
+  claim every method except [step, touch, take_over, start_over] { @idle_ticks == old @idle_ticks }
 
 pub fn World.new(seed: Int) -> World {
   running = Experiment(seed)
