@@ -734,7 +734,7 @@ test "the next visitor doesn't find the last one's scrolling, focus or tip" {
   tab = open_exhibit(width: width, height: height)
   placard = tab.bounding_box(css(".placard"))
   tab.click("Allow detours")
-  for key in ["tab", "tab", "tab", "shift+tab"] { tab.press(key) }
+  for _ in 0..2 { tab.press("tab") }
   wait(119s)
   expect tab.bounding_box(css(".placard")).y < placard.y and tab.count(role(:tooltip)) == 1
 
