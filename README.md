@@ -14,6 +14,7 @@ last two or three wires of each link for direct calls undoes the tangle.
 - **Tap a trunk** to fan it out for a while. The strip under the map has a lamp for each of its wires, and adds or
   takes out one at a time, by keyboard too.
 - **Tap an exchange** to give its town some news to share, or Tab to its name and press Enter.
+- **Work a shift:** 90 seconds, one drum of spare wire, and three stars that take both wire and routing.
 - **Leave it alone** from the start, or after "Start over", and it tells the story by itself. Two minutes
   after a visitor's last touch, it starts over for the next one.
 
@@ -32,8 +33,8 @@ and gold.
 - A press of the pointer, a click or a change of any control stops the demonstration, and the visitor
   takes over. A key that works no control, such as Tab, doesn't stop it.
 - After that, 120 seconds with no touch make the exhibit start over, as "Start over" does. Until then, time
-  alone never changes a control or a wire. Those are the exhibit's own seconds, which stand still while
-  its tab is hidden or it has no GPU.
+  alone changes no trunk's size, and no control but a shift's callers. Those are the exhibit's own seconds,
+  which stand still while its tab is hidden or it has no GPU.
 - A touch is a press of the pointer or of a key anywhere on the page, or a change of any control. Hovering
   isn't one. While a finger or the mouse's main button is held down on the map, the time doesn't run, and it
   begins again when that's let go.
@@ -42,12 +43,49 @@ and gold.
 - When it starts over by itself, nothing of the last visitor's is left. So it also scrolls back to the top,
   and drops the focus and any selected text.
 - While the demonstration plays, there's no notice and no starting over.
-- Starting over and reloading discard the wires without asking.
+- Starting over and reloading discard the wires, a shift, its card and the best score without asking.
+
+**A shift**
+
+- "Work a shift" begins a fresh network and twins without asking, with calls in progress, 16 wires on all 21
+  links, detours allowed and no reserve. The demonstration never works one.
+- It lasts 90 of the exhibit's seconds, and holding the map doesn't stop its clock. The callers stand at 27 a
+  second, and at 43 from second 45. Harbor has news from second 15 to second 60, and no other town has any.
+  Every shift has the very same calls.
+- Meanwhile the callers' slider, the rush button and spreading news are locked, and "Work a shift" becomes
+  "Leave the shift", which ends it with no card and no score.
+- After either ending, free play goes on with the wires, reserve, switch and calls as they stand, the callers
+  at 27, no news, and wire free again. Nobody is cut off during a shift, or by its end.
+
+**The drum**
+
+- It starts with 24 wires. In a shift, those in service, waiting and on the drum always add up to 360, and the
+  drum is never below 0. The twins still have your wires.
+- Each wire that's added comes off the drum. One that's taken out goes onto it: at once if it's idle in your
+  network, and otherwise when its call ends. Until then it's waiting, and putting it back costs nothing.
+- A trunk's wires go back in order. So a waiting wire can't be put back while the place before it is empty and
+  the drum has nothing to fill that with.
+- When a trunk's next wire can't be had, "Add a wire" is disabled, and a drag stops there. If the drum is at 0,
+  a drag that lays nothing changes nothing, and shows "The drum is empty" for three seconds, or until it isn't.
+  A drag on a full trunk doesn't say that while the drum has wire.
+
+**The card**
+
+- At 90 seconds it gives the calls dialed in the shift, and how many each network turned away. The calls that
+  were in progress at the start aren't counted.
+- Turning away fewer than the generous twin earns one star, fewer than both twins two, and fewer than both and
+  under 10% before rounding three. A tie isn't fewer. Short of three, the card says what the next one takes.
+- "Your best" is the fewest turned away in any shift finished since the exhibit last started over.
+- It stays, unchanged, until another shift starts, "Close" is pressed or the exhibit starts over. It's in the
+  console, so it hides neither the map nor the countdown, and free play goes on beside it.
 
 **The guide**
 
-- A remark stays up for at least three seconds, though the one that the exhibit opens with can go at once.
-  Apart from its first three seconds, each fits the figures and the controls.
+- A remark stays up for at least three seconds, though a new shift begins with a new remark, and the one that
+  the exhibit or a shift opens with can go at once. Apart from its first three seconds, each fits the figures
+  and the controls.
+- In a shift the headlines and texts are the same, but the suggestion is toward a good score. It follows the
+  controls and the drum at once, and never asks for what's locked or for wire that can't be had.
 - "Wire enough, for now" is chosen just when detours are allowed, the callers have stood at 36 a second or
   more for all of the last 15 seconds, and all three figures are under 3% before rounding.
 
