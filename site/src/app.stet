@@ -44,7 +44,7 @@ view Page() {
         <h1>"All Lines Are Busy"</h1>
       </hgroup>
       <Placard topic={@world.guide.topic}/>
-      <Controls experiment={edit @world.experiment}/>
+      <Controls world={edit @world}/>
       <Scoreboard experiment={@world.experiment}/>
       <footer>
         <p class="hint">

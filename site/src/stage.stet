@@ -119,7 +119,7 @@ pub view Stage(edit world: World, on.abandoned) {
           data-tip={purpose}
           style.--across="{at.x}%"
           style.--down="{at.y}%"
-          on.click={@world.experiment.break_news(town)}
+          on.click={@world.break_news(town)}
         >
           {exchanges.name(town)}
         </button>

@@ -1,12 +1,14 @@
 // The experiment as it's laid out on the map, and what a visitor's hand does to it.
 import shading { Vec2, mix, smoothstep }
 import ./bundle { Bundle }
+import ./callers { Demand }
 import ./clock { Tick, ticks_a_second }
 import ./demonstration { Demonstration }
 import ./exchanges { Exchange, Link, link_count }
 import ./experiment { Experiment, missing_link }
 import ./guide { Guide }
 import ./layout { Layout }
+import ./trunk { WireCount }
 
 // A shape moves this much of the way to its goal at each tick.
 const easing = 0.1
@@ -26,7 +28,7 @@ data Grip { exchange: Exchange, is_pulling: Bool = false }
 
 pub type World {
   seed: Int,
-  pub experiment: Experiment,
+  pub readonly experiment: Experiment,
   pub map: Layout = Layout(1.3),
   pub readonly guide: Guide,
   demonstration: Demonstration? = Demonstration(),
@@ -102,6 +104,19 @@ pub fn World.step(edit self) {
     @widths[link] = mix(@widths[link], F32(@experiment.size_of(link)), easing)
   }
 }
+
+// ## The controls
+
+pub fn World.set_demand(edit self, demand: Demand) { @experiment.demand = demand }
+
+pub fn World.break_news(edit self, town: Exchange) { @experiment.break_news(town) }
+
+pub fn World.set_reserve(edit self, reserve: WireCount) { @experiment.set_reserve(reserve) }
+
+pub fn World.allow_detours(edit self, are_allowed: Bool) { @experiment.allow_detours(are_allowed) }
+
+// A negative count takes wires out.
+pub fn World.add_wires(edit self, link: Link, count: Int) { @experiment.add_wires(link, count) }
 
 // ## The trunks' shapes
 
@@ -182,7 +197,7 @@ pub fn World.release(edit self) {
   if target != grip.exchange {
     @patch(exchanges.link_between(grip.exchange, target))
   } else if not grip.is_pulling {
-    @experiment.break_news(target)
+    @break_news(target)
   }
 }
 

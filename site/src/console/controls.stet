@@ -1,19 +1,19 @@
 // The switches that set how hard people call, and how their calls are routed.
 import icons { Icon }
-import ../callers { Demand }
-import ../experiment { Experiment }
+import ../callers
+import ../world { World }
 
 const largest_reserve = 8
 
-pub view Controls(edit experiment: Experiment) {
-  live demand = @experiment.demand
-  live policy = @experiment.policy()
+pub view Controls(edit world: World) {
+  live demand = @world.experiment.demand
+  live policy = @world.experiment.policy()
   live is_rushing = @demand >= callers.rush
 
   <section class="controls" aria-label="Controls">
     <button
       class="primary"
-      on.click={@experiment.demand = if @is_rushing { callers.calm } else { callers.rush }}
+      on.click={@world.set_demand(if @is_rushing { callers.calm } else { callers.rush })}
     >
       <Icon name={if @is_rushing { icons.moon } else { icons.bell_ring }}/>
       if @is_rushing { "End the rush" } else { "Start a rush" }
@@ -26,7 +26,8 @@ pub view Controls(edit experiment: Experiment) {
         aria-label="Callers"
         min={callers.least_demand}
         max={callers.most_demand}
-        value={edit @experiment.demand}
+        value={@demand}
+        on.input={@world.set_demand(value)}
       />
     </label>
     <label class="slider reserve">
@@ -38,7 +39,7 @@ pub view Controls(edit experiment: Experiment) {
         min="0"
         max={largest_reserve}
         value={@policy.reserve}
-        on.input={@experiment.set_reserve(value)}
+        on.input={@world.set_reserve(value)}
       />
     </label>
     <label>
@@ -46,7 +47,7 @@ pub view Controls(edit experiment: Experiment) {
         type="checkbox"
         role="switch"
         checked={@policy.allows_detours}
-        on.change={@experiment.allow_detours(checked)}
+        on.change={@world.allow_detours(checked)}
       />
       "Allow detours"
     </label>

@@ -27,7 +27,7 @@ pub view JackField(edit world: World) {
 
   fn add_wires(count: Int) {
     link = @world.chosen
-    @world.experiment.add_wires(link, count)
+    @world.add_wires(link, count)
   }
 
   <section class="jacks" aria-label="The chosen trunk">

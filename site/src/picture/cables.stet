@@ -122,11 +122,11 @@ test "each direct call lights one wire, whose pulses start at the caller" {
 
 test "in a rush, every direct call has a strand, even on a wire that's been taken out" {
   var world = World(1)
-  world.experiment.demand = callers.rush
-  world.experiment.set_reserve(1)
-  world.experiment.run_for(10)
-  world.experiment.add_wires(4, -9)
-  world.experiment.add_wires(7, -16)
+  world.set_demand(callers.rush)
+  world.set_reserve(1)
+  for _ in 0..10 * 60 { world.step() }
+  world.add_wires(4, -9)
+  world.add_wires(7, -16)
   for _ in 0..60 { world.step() }
 
   lit = lines_of(world, world.links_from_bottom()).count(line => line.voice.strength() > 0)

@@ -129,9 +129,9 @@ test "opening a trunk leaves one cord for each of its wires that a detour holds"
 
 test "in a rush, every detour has one cord, from its caller and by way of its own exchange" {
   var world = World(1)
-  world.experiment.demand = callers.rush
-  world.experiment.set_reserve(1)
-  world.experiment.run_for(10)
+  world.set_demand(callers.rush)
+  world.set_reserve(1)
+  for _ in 0..10 * 60 { world.step() }
 
   var paths = cords_of(world).map(cord => [cord.from, cord.via, cord.to])
   expect paths.size > 10

@@ -50,8 +50,8 @@ test "sparks fly only for the calls that are turned away" {
   var world = World(1)
   expect of(world).is_empty()
 
-  world.experiment.allow_detours(false)
-  world.experiment.demand = callers.least_demand
+  world.allow_detours(false)
+  world.set_demand(callers.least_demand)
   while of(world).is_empty() { world.step() }
   refused = world.experiment.attempts.last() else panic("nobody has dialed")
   (spark, to) = (of(world)[0], world.map.place(refused.to))
