@@ -23,7 +23,7 @@ pub type Experiment {
   // The calls whose time isn't up, oldest first, whether or not they got through.
   pub readonly attempts: List<Attempt> = [],
   // When each town that has news will be done with sharing it.
-  news_ends: Map<Exchange, Tick> = Map(),
+  pub readonly news_ends: Map<Exchange, Tick> = Map(),
   people: Callers,
   trials: [Trial; 3],
 }
@@ -65,11 +65,11 @@ pub type Experiment {
   claim every method except [add_wires, patch] { @trials[0].has_wires_of((old @trials)[0]) }
 
 // It starts with calls in progress, as if it had been running all along.
-pub fn Experiment.new(seed: Int) -> Experiment {
+pub fn Experiment.new(seed: Int, unwired: Link? = missing_link) -> Experiment {
   trials = [Trial(Policy {}), Trial(Policy {}), Trial(Policy { allows_detours: false })]
   var experiment = Experiment { people: Callers(seed), trials }
   for link in 0..link_count {
-    if link != missing_link { experiment.add_wires(link, standard_size) }
+    if link != unwired { experiment.add_wires(link, standard_size) }
   }
 
   experiment.run_for(20)
@@ -131,7 +131,15 @@ pub fn Experiment.patch(edit self, link: Link) {
   @add_wires(link, if @size_of(link) == 0 { standard_size } else { patch_size })
 }
 
-pub fn Experiment.break_news(edit self, town: Exchange) { @news_ends[town] = @now + news_ticks }
+pub fn Experiment.break_news(edit self, town: Exchange, ticks: Tick = news_ticks) {
+  @news_ends[town] = @now + ticks
+}
+
+// Back to a quiet evening, with no news.
+pub fn Experiment.calm_down(edit self) {
+  @demand = callers.calm
+  @news_ends.clear()
+}
 
 pub fn Experiment.has_news(self, town: Exchange) -> Bool { @news_ends.has(town) }
 

@@ -8,6 +8,7 @@ import ./exchanges { Exchange, Link, link_count }
 import ./experiment { Experiment, missing_link }
 import ./guide { Guide }
 import ./layout { Layout }
+import ./shift { Shift }
 import ./trunk { WireCount }
 
 // A shape moves this much of the way to its goal at each tick.
@@ -32,6 +33,7 @@ pub type World {
   pub map: Layout = Layout(1.3),
   pub readonly guide: Guide,
   demonstration: Demonstration? = Demonstration(),
+  pub readonly shift: Shift? = none,
   // How long it is since the visitor's last touch.
   idle_ticks: Tick = 0,
   // The link that the visitor last chose, and until when its wires are fanned out.
@@ -48,7 +50,15 @@ pub type World {
   // The wait for a touch always runs out, and only a visitor is waited for.
   claim 0 <= @idle_ticks < 120 * ticks_a_second and (@demonstration is none or @idle_ticks == 0)
   // Nothing else, such as a pointer that hovers or leaves, makes the wait longer or shorter.
-  claim every method except [step, touch, take_over, start_over] { @idle_ticks == old @idle_ticks }
+  claim every method except [step, touch, take_over, start_over, start_shift] {
+    @idle_ticks == old @idle_ticks
+  }
+  // The demonstration never works a shift.
+  claim @demonstration is none or @shift is none
+  // Whatever is pressed in a shift, the callers and the news keep to the timetable.
+  claim if @shift is some(working) {
+    0 <= working.time < 90 * ticks_a_second and working.is_on_schedule(@experiment)
+  }
 
 pub fn World.new(seed: Int) -> World {
   running = Experiment(seed)
@@ -74,12 +84,12 @@ pub fn World.step(edit self) {
     @experiment.now == before.now + 1
   }
 
-  // Until then, the controls stay where they're put.
+  // Until then, the controls stay where they're put, apart from a shift's callers.
   claim if old @demonstration is none and not is_abandoned {
     @demonstration is none
       and @idle_ticks == old @idle_ticks + 1
       and @experiment.policy() == before.policy()
-      and @experiment.demand == before.demand
+      and (old @shift is not none or @experiment.demand == before.demand)
       and @experiment.shown().has_wires_of(before.shown())
   }
 
@@ -92,7 +102,16 @@ pub fn World.step(edit self) {
     return
   }
 
-  @experiment.step()
+  if edit @shift is some(working) {
+    working.step(edit @experiment)
+    if working.is_over() {
+      @shift = none
+      @experiment.calm_down()
+    }
+  } else {
+    @experiment.step()
+  }
+
   @guide.watch(@experiment)
   blocked = F32(@experiment.shown().tally.percent_blocked())
   @overload = mix(@overload, smoothstep(11, 23, blocked), easing / 5)
@@ -105,11 +124,32 @@ pub fn World.step(edit self) {
   }
 }
 
+// ## A shift
+
+pub fn World.start_shift(edit self) {
+  @take_over()
+  @experiment = shift.opening()
+  @shift = Shift()
+
+  // These go by the experiment's clock, which has begun again.
+  @guide = Guide(@experiment)
+  @open_until = 0
+}
+
+pub fn World.leave_shift(edit self) {
+  if @shift.take() is not none { @experiment.calm_down() }
+}
+
 // ## The controls
 
-pub fn World.set_demand(edit self, demand: Demand) { @experiment.demand = demand }
+// In a shift, the callers and their news are the timetable's.
+pub fn World.set_demand(edit self, demand: Demand) {
+  if @shift is none { @experiment.demand = demand }
+}
 
-pub fn World.break_news(edit self, town: Exchange) { @experiment.break_news(town) }
+pub fn World.break_news(edit self, town: Exchange) {
+  if @shift is none { @experiment.break_news(town) }
+}
 
 pub fn World.set_reserve(edit self, reserve: WireCount) { @experiment.set_reserve(reserve) }
 

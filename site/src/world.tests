@@ -1,4 +1,5 @@
 import sim
+import ./network
 
 fn point_between(edit world: World, a: Exchange, b: Exchange) {
   world.point(world.map.place(a).mix(world.map.place(b), 0.5) / world.map.size)
@@ -170,4 +171,94 @@ test "left on all day, the exhibit holds within a tenth of what it did in its fi
   at_first = most_bytes_over(edit world, 5)
   expect at_first > 50_000
   expect most_bytes_over(edit world, 24 * 60) < at_first * 11 / 10
+}
+
+// ## A shift
+
+fn in_a_shift() -> World {
+  var world = World(1)
+  world.start_shift()
+  world
+}
+
+fn towns_with_news(world: World) -> List<Int> {
+  [0, 1, 2, 3, 4, 5, 6].filter(town => world.experiment.has_news(Exchange(town)))
+}
+
+// Runs a shift to its end, and gives its calls. `meddle` is called before each tick.
+fn calls_of_shift(edit world: World, meddle: fn(edit World)) -> List<callers.Attempt> {
+  var calls = copy world.experiment.attempts
+  while world.shift is not none {
+    meddle(edit world)
+    world.step()
+    calls.extend(world.experiment.attempts.filter(call => call.starts == world.experiment.now))
+  }
+
+  calls
+}
+
+fn make_a_mess(edit world: World) {
+  world.take_over()
+  world.add_wires(0, 8)
+  world.allow_detours(false)
+  world.set_reserve(5)
+  world.set_demand(60)
+  drag_through(edit world, [1])
+}
+
+test "a shift begins afresh, whatever was going on" {
+  var world = World(7)
+  run_for(edit world, 70)
+  if each(true, false) { make_a_mess(edit world) }
+  world.open(3)
+  world.start_shift()
+  expect not world.is_demonstrating() and not world.is_open(3) and world.guide.topic == :calm
+  for trial in [
+    world.experiment.shown(), world.experiment.generous(), world.experiment.direct_only(),
+  ] {
+    expect trial.network.trunks.all(cable => cable.size == 16) and trial.network.calls.size > 150
+  }
+
+  expect world.experiment.policy() == network.Policy { allows_detours: true, reserve: 0 }
+  expect topics_over(edit world, 16) == [:calm, :news]
+}
+
+test "at every tick of a shift, the callers and the news are the timetable's" {
+  var world = in_a_shift()
+  for tick in 0..90 * 60 {
+    expect world.shift?.seconds_left() == 90 - tick / 60
+    expect world.experiment.demand == if tick < 45 * 60 { 27 } else { 43 }
+    expect towns_with_news(world) == if 15 * 60 <= tick < 60 * 60 { [3] } else { [] }
+    world.step()
+  }
+
+  expect world.shift is none and world.experiment.demand == 27
+}
+
+test "every shift has the very same calls, whatever was done before it or during it" {
+  var plain = in_a_shift(), messy = World(7)
+  make_a_mess(edit messy)
+  run_for(edit messy, 3)
+  messy.start_shift()
+  expect calls_of_shift(edit plain, (edit _) => {})
+    == calls_of_shift(edit messy, (edit world) => make_a_mess(edit world))
+}
+
+test "leaving a shift leaves the network as it stands, and unlocks the callers" {
+  var world = in_a_shift()
+  world.set_reserve(2)
+  world.allow_detours(false)
+  world.add_wires(0, 4)
+  run_for(edit world, 50)
+  before = copy world.experiment.shown()
+  world.leave_shift()
+  expect world.shift is none and world.experiment.shown() == before
+  for _ in 0..2 {
+    expect world.experiment.demand == 27 and towns_with_news(world).is_empty()
+    run_for(edit world, 1)
+  }
+
+  world.set_demand(50)
+  drag_through(edit world, [4])
+  expect world.experiment.demand == 50 and towns_with_news(world) == [4]
 }

@@ -1,0 +1,43 @@
+// A shift is a game: the evening's callers are set, and the wires and routing are the visitor's.
+import ./callers
+import ./clock { Tick, ticks_a_second }
+import ./evening
+import ./exchanges { Exchange }
+import ./experiment { Experiment }
+
+// Every shift has this seed, so that scores can be compared.
+const seed = 1
+
+pub type Shift { pub readonly time: Tick = 0 }
+
+pub fn Shift.new() -> Shift { Shift {} }
+
+// The networks and the callers that every shift begins with.
+pub fn opening() -> Experiment { Experiment(seed, unwired: none) }
+
+// Whether the callers are doing what the timetable says.
+pub spec fn Shift.is_on_schedule(self, running: Experiment) -> Bool {
+  running.demand == (if @time < 45 * ticks_a_second { 27 } else { 43 })
+    and every town: Exchange {
+      running.news_ends.get(town)
+        == if town == 3 and 15 * ticks_a_second <= @time < 60 * ticks_a_second {
+          some(running.now - @time + 60 * ticks_a_second)
+        } else {
+          none
+        }
+    }
+}
+
+// Moves the shift and its experiment on by one tick.
+pub fn Shift.step(edit self, edit running: Experiment) {
+  running.step()
+  @time += 1
+  running.demand = evening.demand_at(@time)
+  if @time == evening.news_starts {
+    running.break_news(evening.harbor, ticks: evening.news_ends - evening.news_starts)
+  }
+}
+
+pub fn Shift.is_over(self) -> Bool { @time >= evening.length }
+
+pub fn Shift.seconds_left(self) -> Int { (evening.length - @time).ceil_div(ticks_a_second) }
