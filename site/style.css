@@ -36,6 +36,9 @@ body { margin: 0; background: var(--panel); }
   border-left: 1px solid var(--rule);
 }
 
+/* A shift's panel comes after the controls, which then don't move as it comes and goes. */
+.shift, .scoreboard, .console footer { order: 1; }
+
 .console footer { display: flex; align-items: center; justify-content: space-between; gap: 10px; margin-top: auto; }
 .console footer button { flex: none; }
 .hint { margin: 0; color: var(--muted-foreground); font-size: 12px; }
@@ -70,5 +73,12 @@ h1 { margin: 0; color: var(--ivory); font-size: 30px; font-weight: 400; }
   hgroup p { display: none; }
   h1 { font-size: 24px; }
   .scoreboard { display: contents; }
-  .controls, .chart, .console footer { order: 1; }
+  .controls, .chart { order: 1; }
+
+  /* In a shift, its panel and the reserve take the place of the title and the figures. */
+  .shift { order: -2; }
+  .shift ~ .controls { display: contents; }
+  .shift ~ .controls .reserve { order: -1; }
+  .console:has(.shift) .placard { order: -1; }
+  .console:has(.shift) hgroup { position: absolute; clip-path: inset(50%); }
 }

@@ -5,6 +5,7 @@ import ./console/controls { Controls }
 import ./console/jack_field { JackField }
 import ./console/placard { Placard }
 import ./console/scoreboard { Scoreboard }
+import ./console/shift_panel { ShiftPanel }
 import ./stage { Stage }
 import ./world { World }
 
@@ -44,12 +45,15 @@ view Page() {
         <h1>"All Lines Are Busy"</h1>
       </hgroup>
       <Placard topic={@world.guide.topic}/>
+      if @world.shift is some(working) { <ShiftPanel working={working}/> }
       <Controls world={edit @world}/>
       <Scoreboard experiment={@world.experiment}/>
       <footer>
         <p class="hint">
           if @world.is_demonstrating() {
             "Left alone, the exhibit plays by itself. Touch anything to take over."
+          } else if @world.shift is not none {
+            "Turn away as few calls as you can. A wire that you take out goes back on the drum."
           } else {
             "Drag between exchanges to add wires. Tap one to spread some news."
           }

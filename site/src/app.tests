@@ -507,10 +507,10 @@ test "in the narrowest window, the controls don't move when the guide's remark c
   expect tab.bounding_box(css(".placard")).height == height
 }
 
-test "a phone shows the map, the placard, the rush button and the figures without scrolling" {
+test "a phone shows the map, the placard, both buttons and the figures without scrolling" {
   tab = open_on_touch_screen(390, 800)
   parts = tab.bounding_boxes(css("canvas, .placard, .controls button, .scoreboard dl > div"))
-  expect parts.size == 6 and parts[0].height >= 320.0
+  expect parts.size == 7 and parts[0].height >= 320.0
   for part in parts {
     expect part.x >= 0.0 and part.x + part.width <= 390.0
     expect part.y >= 0.0 and part.y + part.height <= 800.0
@@ -741,4 +741,81 @@ test "the next visitor doesn't find the last one's scrolling, focus or tip" {
   wait(2s)
   expect has_started_over(tab) and tab.bounding_box(css(".placard")) == placard
   expect tab.count(css(":focus")) == 0 and tab.count(role(:tooltip)) == 0
+}
+
+// ## A shift
+
+// It ends half a second into the shift, so that later waits end in the middle of a second.
+fn start_a_shift(tab: BrowserTab, button: Str = "Work a shift") {
+  tab.click(button)
+  wait(500ms)
+}
+
+// One of the running figures.
+fn figure(tab: BrowserTab, label: Str) -> Text {
+  tab.texts(css(".shift dd"))[tab.texts(css(".shift dt")).find(label) else panic("no {label}")]
+}
+
+// The seconds at which a part of the timetable begins and ends, going by where it's drawn.
+fn seconds_spanned(tab: BrowserTab, part: Str) -> (F64, F64) {
+  (whole, box) = (tab.bounding_box(css(".timetable")), tab.bounding_box(css(".timetable {part}")))
+  from = (box.x - whole.x) / whole.width * 90.0
+  (from.round(), (from + box.width / whole.width * 90.0).round())
+}
+
+test "a shift locks the callers, the rush and the news, until it's left" {
+  set_time_limit(720s)
+  tab = open_exhibit(width: 390, height: 800)
+  locked = ["Callers", "Start a rush", "Spread some news in Mayfair"]
+  tab.type("Callers", "60")
+  tab.click("Allow detours")
+  tab.click("Work a shift")
+  expect locked.all(name => tab.is_disabled(name)) and not tab.has_text(css(".hint"), "news")
+  expect tab.texts(css(".setting, .size")) == ["16 wires", "27 calls a second", "0 wires a link"]
+  expect tab.is_checked("Allow detours") and figure(tab, "Seconds left") == "90"
+
+  tab.type("Reserve for direct calls", "2")
+  tab.click("Leave the shift")
+  expect locked.all(name => tab.is_enabled(name)) and tab.count(css(".shift")) == 0
+  expect tab.texts(css(".setting, .size")) == ["16 wires", "27 calls a second", "2 wires a link"]
+}
+
+test "a shift's timetable shows the whole evening and marks the present, even while the map is held" {
+  set_time_limit(720s)
+  tab = open_exhibit(width: 390, height: 800)
+  start_a_shift(tab)
+  expect tab.texts(css(".timetable p")) == [
+    "27 calls a second from second 0 to 45",
+    "43 calls a second from second 45 to 90",
+    "Harbor has news from second 15 to 60",
+  ]
+
+  expect [".calm", ".rush", ".news"].map(part => seconds_spanned(tab, part))
+    == [(0.0, 45.0), (45.0, 90.0), (15.0, 60.0)]
+  pull_cord(tab, 3, 4)
+  wait(7s)
+  expect figure(tab, "Seconds left") == "83" and seconds_spanned(tab, ".now") == (7.0, 7.0)
+}
+
+fn expect_in_sight_together(tab: BrowserTab, selector: Str, count: Int, width: F64, height: F64) {
+  parts = tab.bounding_boxes(css(selector))
+  expect parts.size == count
+  for part in parts {
+    expect part.x >= 0.0 and part.x + part.width <= width
+    expect part.y >= 0.0 and part.y + part.height <= height
+    expect parts.count(other => other.overlaps(part)) == 1
+  }
+}
+
+test "a phone shows a shift's map, timetable, figures and reserve without scrolling" {
+  tab = open_on_touch_screen(390, 800)
+  if each(true, false) { tab.focus("Start over") }
+  tab.click("Work a shift")
+  expect_in_sight_together(
+    tab,
+    "canvas, .jacks, .timetable, .shift dl, .placard, .reserve",
+    6,
+    390.0,
+    800.0,
+  )
 }

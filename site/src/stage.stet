@@ -117,6 +117,7 @@ pub view Stage(edit world: World, on.abandoned) {
           class="nameplate"
           aria-label={purpose}
           data-tip={purpose}
+          disabled={@world.shift is not none}
           style.--across="{at.x}%"
           style.--down="{at.y}%"
           on.click={@world.break_news(town)}

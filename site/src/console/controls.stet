@@ -9,15 +9,23 @@ pub view Controls(edit world: World) {
   live demand = @world.experiment.demand
   live policy = @world.experiment.policy()
   live is_rushing = @demand >= callers.rush
+  live is_working = @world.shift is not none
 
   <section class="controls" aria-label="Controls">
-    <button
-      class="primary"
-      on.click={@world.set_demand(if @is_rushing { callers.calm } else { callers.rush })}
-    >
-      <Icon name={if @is_rushing { icons.moon } else { icons.bell_ring }}/>
-      if @is_rushing { "End the rush" } else { "Start a rush" }
-    </button>
+    <div class="buttons">
+      <button
+        class="primary"
+        disabled={@is_working}
+        on.click={@world.set_demand(if @is_rushing { callers.calm } else { callers.rush })}
+      >
+        <Icon name={if @is_rushing { icons.moon } else { icons.bell_ring }}/>
+        if @is_rushing { "End the rush" } else { "Start a rush" }
+      </button>
+      <button on.click={if @is_working { @world.leave_shift() } else { @world.start_shift() }}>
+        <Icon name={if @is_working { icons.door_open } else { icons.headset }}/>
+        if @is_working { "Leave the shift" } else { "Work a shift" }
+      </button>
+    </div>
     <label class="slider">
       <span>"Callers"</span>
       <span class="setting">"{@demand} calls a second"</span>
@@ -26,6 +34,7 @@ pub view Controls(edit world: World) {
         aria-label="Callers"
         min={callers.least_demand}
         max={callers.most_demand}
+        disabled={@is_working}
         value={@demand}
         on.input={@world.set_demand(value)}
       />
