@@ -45,7 +45,9 @@ view Page() {
         <h1>"All Lines Are Busy"</h1>
       </hgroup>
       <Placard topic={@world.guide.topic}/>
-      if @world.shift is some(working) { <ShiftPanel working={working}/> }
+      if @world.shift is some(working) {
+        <ShiftPanel working={working} lines={@world.experiment.shown().network}/>
+      }
       <Controls world={edit @world}/>
       <Scoreboard experiment={@world.experiment}/>
       <footer>

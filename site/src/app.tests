@@ -819,3 +819,54 @@ test "a phone shows a shift's map, timetable, figures and reserve without scroll
     800.0,
   )
 }
+
+fn stock(tab: BrowserTab) -> (Text, Text) {
+  (figure(tab, "On the drum"), figure(tab, "Wires waiting"))
+}
+
+fn drag_from_harbor(tab: BrowserTab, towns: [Exchange]) {
+  for town in towns {
+    pull_cord(tab, 3, town)
+    tab.pointer_up()
+  }
+}
+
+fn trunks_that_can_grow(tab: BrowserTab) -> List<Text> {
+  tab.texts(css("option")).filter(name => {
+    tab.type("Trunk", name)
+    tab.is_enabled("Add a wire")
+  })
+}
+
+fn is_last_lamp_lit(tab: BrowserTab, size: Int) -> Bool {
+  tab.count(css(".lamps :nth-child({size}):is(.direct, .detour)")) == 1
+}
+
+test "in a shift, the drum runs out, and a busy wire that's taken out is shown as waiting" {
+  set_time_limit(720s)
+  tab = open_exhibit(width: 390, height: 800)
+  start_a_shift(tab)
+  expect stock(tab) == ("24", "0")
+  tab.type("Trunk", "Juniper – Klondike")
+  tab.click("Add a wire")
+  expect stock(tab) == ("23", "0")
+  drag_from_harbor(tab, [0, 1, 2, 4, 5])
+  expect stock(tab) == ("3", "0")
+  drag_from_harbor(tab, [6])
+  expect stock(tab) == ("0", "0") and tab.is_visible("19 wires") and notices(tab).is_empty()
+  drag_from_harbor(tab, [6])
+  expect tab.is_visible("19 wires") and notices(tab) == ["The drum is empty"]
+  expect trunks_that_can_grow(tab).is_empty()
+
+  tab.type("Trunk", "Orchard – Butterfield")
+  expect becomes_true(60s, () => is_last_lamp_lit(tab, 16))
+  tab.click("Take out a wire")
+  expect stock(tab) == ("0", "1") and tab.count(css(".lamps .waiting")) == 1
+  expect trunks_that_can_grow(tab) == ["Orchard – Butterfield"]
+  tab.type("Trunk", "Orchard – Butterfield")
+  tab.click("Add a wire")
+  expect stock(tab) == ("0", "0") and tab.is_visible("16 wires")
+  tab.click("Take out a wire")
+  wait(12s)
+  expect stock(tab) == ("1", "0") and tab.count(css(".lamps .waiting")) == 0
+}

@@ -8,7 +8,7 @@ import ./trial { Trial }
 import ./trunk { WireCount, most_wires }
 
 pub const standard_size: WireCount = 16
-const patch_size = 4
+const extra_wires = 4
 
 // One link starts with no wires, for the visitor to patch.
 pub const missing_link: Link = exchanges.link_between(2, 5)
@@ -121,14 +121,18 @@ pub fn Experiment.add_wires(edit self, link: Link, count: Int) {
   for edit trial in @trials { trial.network.set_size(link, size) }
 }
 
-// Lays a whole trunk where there's none, and otherwise adds a few wires.
+// A patch lays a whole trunk where there's none, and otherwise adds a few wires.
+pub fn Experiment.patch_size(self, link: Link) -> WireCount {
+  if @size_of(link) == 0 { standard_size } else { extra_wires }
+}
+
 pub fn Experiment.patch(edit self, link: Link) {
   claim @size_of(link) > old @size_of(link) or @size_of(link) == most_wires
   claim every other: Link {
     other == link or @size_of(other) == (old self).size_of(other)
   }
 
-  @add_wires(link, if @size_of(link) == 0 { standard_size } else { patch_size })
+  @add_wires(link, @patch_size(link))
 }
 
 pub fn Experiment.break_news(edit self, town: Exchange, ticks: Tick = news_ticks) {

@@ -126,6 +126,7 @@ pub view Stage(edit world: World, on.abandoned) {
         </button>
       }
     }
+    if @world.warns_of_empty_drum() { <p class="notice" role="alert">"The drum is empty"</p> }
     // A screen reader says the whole notice once, and after that only the seconds.
     if @countdown is some(seconds) {
       <p class="notice" role="alert" aria-atomic="false">

@@ -18,6 +18,11 @@ pub fn Trunk.free_count(self) -> Int {
   @holders[..@size].count(holder => holder is none)
 }
 
+// The wires that have been taken out, but still have a call to finish.
+pub fn Trunk.waiting_count(self) -> Int { @holders[@size..].count(holder => holder is not none) }
+
+pub fn Trunk.laid_count(self) -> Int { @size + @waiting_count() }
+
 pub fn Trunk.first_free(self) -> Wire? {
   claim if result is some(wire) { @is_free(wire) } else { @free_count() == 0 }
 

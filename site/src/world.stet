@@ -4,12 +4,13 @@ import ./bundle { Bundle }
 import ./callers { Demand }
 import ./clock { Tick, ticks_a_second }
 import ./demonstration { Demonstration }
+import ./drum
 import ./exchanges { Exchange, Link, link_count }
 import ./experiment { Experiment, missing_link }
 import ./guide { Guide }
 import ./layout { Layout }
 import ./shift { Shift }
-import ./trunk { WireCount }
+import ./trunk { WireCount, most_wires }
 
 // A shape moves this much of the way to its goal at each tick.
 const easing = 0.1
@@ -19,6 +20,9 @@ const swell = 0.12
 
 // An open trunk hides the other trunks' detours, so it closes by itself.
 const open_ticks = 10 * ticks_a_second
+
+// "The drum is empty" stays up this long after a drag that found it so.
+const warning_ticks = 3 * ticks_a_second
 
 // A visitor who touches nothing for this long has gone.
 const patience = 120 * ticks_a_second
@@ -39,6 +43,7 @@ pub type World {
   // The link that the visitor last chose, and until when its wires are fanned out.
   pub readonly chosen: Link = missing_link,
   open_until: Tick = 0,
+  warns_until: Tick = 0,
   pointer: Vec2? = none,
   grip: Grip? = none,
   // For each link, these follow its size and its openness smoothly.
@@ -59,6 +64,8 @@ pub type World {
   claim if @shift is some(working) {
     0 <= working.time < 90 * ticks_a_second and working.is_on_schedule(@experiment)
   }
+  // A shift never uses wire that it doesn't have.
+  claim @shift is none or drum.spare(@experiment.shown().network) >= 0
 
 pub fn World.new(seed: Int) -> World {
   running = Experiment(seed)
@@ -133,11 +140,19 @@ pub fn World.start_shift(edit self) {
 
   // These go by the experiment's clock, which has begun again.
   @guide = Guide(@experiment)
-  @open_until = 0
+  (@open_until, @warns_until) = (0, 0)
 }
 
 pub fn World.leave_shift(edit self) {
   if @shift.take() is not none { @experiment.calm_down() }
+}
+
+fn World.is_drum_empty(self) -> Bool {
+  @shift is not none and drum.spare(@experiment.shown().network) == 0
+}
+
+pub fn World.warns_of_empty_drum(self) -> Bool {
+  @experiment.now < @warns_until and @is_drum_empty()
 }
 
 // ## The controls
@@ -155,8 +170,17 @@ pub fn World.set_reserve(edit self, reserve: WireCount) { @experiment.set_reserv
 
 pub fn World.allow_detours(edit self, are_allowed: Bool) { @experiment.allow_detours(are_allowed) }
 
-// A negative count takes wires out.
-pub fn World.add_wires(edit self, link: Link, count: Int) { @experiment.add_wires(link, count) }
+pub fn World.can_add_wire(self, link: Link) -> Bool {
+  if @shift is none { return @experiment.size_of(link) < most_wires }
+  drum.supply(@experiment.shown().network, link, 1) == 1
+}
+
+// A negative count takes wires out. In a shift, it adds only as many as can be had.
+pub fn World.add_wires(edit self, link: Link, count: Int) {
+  is_rationed = @shift is not none and count > 0
+  granted = if is_rationed { drum.supply(@experiment.shown().network, link, count) } else { count }
+  @experiment.add_wires(link, granted)
+}
 
 // ## The trunks' shapes
 
@@ -250,7 +274,12 @@ pub fn World.open(edit self, link: Link) {
 
 // The trunk springs open for a moment, to show its new wires.
 fn World.patch(edit self, link: Link) {
-  @experiment.patch(link)
+  if @is_drum_empty() and not @can_add_wire(link) {
+    @warns_until = @experiment.now + warning_ticks
+    return
+  }
+
+  @add_wires(link, @experiment.patch_size(link))
   (@chosen, @openings[link]) = (link, 1)
 }
 

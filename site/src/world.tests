@@ -244,11 +244,11 @@ test "every shift has the very same calls, whatever was done before it or during
     == calls_of_shift(edit messy, (edit world) => make_a_mess(edit world))
 }
 
-test "leaving a shift leaves the network as it stands, and unlocks the callers" {
+test "leaving a shift leaves the network as it stands, unlocks the callers and frees the wire" {
   var world = in_a_shift()
   world.set_reserve(2)
   world.allow_detours(false)
-  world.add_wires(0, 4)
+  drag_from_harbor(edit world, other_towns)
   run_for(edit world, 50)
   before = copy world.experiment.shown()
   world.leave_shift()
@@ -261,4 +261,106 @@ test "leaving a shift leaves the network as it stands, and unlocks the callers" 
   world.set_demand(50)
   drag_through(edit world, [4])
   expect world.experiment.demand == 50 and towns_with_news(world) == [4]
+  drag_through(edit world, [4, 5])
+  expect wire_count(world) == 364
+}
+
+// ## The drum
+
+const harbor: Exchange = 3
+const other_towns: [Exchange; 6] = [0, 1, 2, 4, 5, 6]
+
+// The wires on the drum, and those that are waiting.
+fn stock(world: World) -> (Int, Int) {
+  lines = world.experiment.shown().network
+  (drum.spare(lines), drum.waiting(lines))
+}
+
+fn links_that_can_grow(world: World) -> List<Int> {
+  List.filled_by(link_count, link => Int(link)).filter(link => world.can_add_wire(Link(link)))
+}
+
+fn drag_from_harbor(edit world: World, towns: [Exchange]) {
+  for town in towns { drag_through(edit world, [harbor, town]) }
+}
+
+test "a drag lays as many wires as the drum has, and then says that it's empty" {
+  var world = in_a_shift()
+  expect stock(world) == (24, 0)
+  world.add_wires(exchanges.link_between(0, 1), 1)
+  expect stock(world) == (23, 0)
+  drag_from_harbor(edit world, other_towns[..5])
+  expect stock(world) == (3, 0)
+  drag_from_harbor(edit world, [6])
+  expect world.experiment.size_of(exchanges.link_between(harbor, 6)) == 19
+  expect stock(world) == (0, 0) and not world.warns_of_empty_drum()
+
+  drag_through(edit world, [4, 5])
+  expect wire_count(world) == 360 and world.chosen == exchanges.link_between(harbor, 6)
+  expect links_that_can_grow(world).is_empty()
+  for _ in 0..3 * 60 {
+    expect world.warns_of_empty_drum()
+    world.step()
+  }
+
+  expect not world.warns_of_empty_drum()
+}
+
+test "the drum is said to be empty only while it is" {
+  var world = in_a_shift()
+  drag_from_harbor(edit world, [0, 0, 0])
+  expect stock(world) == (16, 0) and not world.warns_of_empty_drum()
+  drag_from_harbor(edit world, [1, 1, 2, 2, 4])
+  expect world.warns_of_empty_drum()
+  match each("refill", "leave", "begin again") {
+    "refill" => world.add_wires(world.chosen, -1)
+    "leave" => world.leave_shift()
+    else => {
+      world.start_shift()
+      drag_from_harbor(edit world, other_towns)
+    }
+  }
+
+  expect not world.warns_of_empty_drum()
+}
+
+test "a busy wire that's taken out waits for its call, and is free to put back" {
+  var world = in_a_shift()
+  drag_from_harbor(edit world, other_towns)
+  while not world.experiment.shown().network.trunks.any(is_last_wire_busy) { world.step() }
+  link = Link(
+    world.experiment.shown().network.trunks.find_where(is_last_wire_busy) else panic("none is")
+  )
+  cable = copy world.experiment.shown().network.trunks[link]
+  call = world.experiment.attempts.first_where(call => call.id == cable.holders[cable.size - 1])
+    else panic("nobody holds it")
+
+  world.add_wires(link, -1)
+  expect stock(world) == (0, 1) and links_that_can_grow(world) == [link]
+  world.add_wires(link, 1)
+  expect stock(world) == (0, 0) and world.experiment.size_of(link) == cable.size
+
+  world.add_wires(link, -1)
+  while world.experiment.now < call.ends {
+    expect stock(world) == (0, 1) and world.experiment.shown().network.calls.has(call.id)
+    world.step()
+  }
+
+  expect stock(world) == (1, 0)
+}
+
+fn is_last_wire_busy(cable: trunk.Trunk) -> Bool { cable.holders[cable.size - 1] is not none }
+
+test "a whole trunk goes back on the drum within 12 seconds, and a drag lays it again" {
+  var world = in_a_shift()
+  for _ in 0..16 { world.add_wires(missing_link, -1) }
+  (spare, waiting) = stock(world)
+  expect spare + waiting == 40 and waiting > 0
+  if each(true, false) {
+    run_for(edit world, 12)
+    expect stock(world) == (40, 0)
+  }
+
+  drag_through(edit world, [5, 2])
+  expect world.experiment.size_of(missing_link) == 16 and stock(world) == (24, 0)
 }

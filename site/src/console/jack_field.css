@@ -31,6 +31,8 @@ i.absent { --lamp: #060504; border-color: #352b1a; }
   box-shadow: 0 0 8px -1px var(--lamp);
 }
 
+.lamps .waiting { border: 1.5px dashed var(--ivory); box-shadow: none; opacity: 0.6; }
+
 @container (max-width: 310px) {
   .lamps { gap: 2px; }
   .key { grid-template-columns: 1fr 1fr; }

@@ -1,7 +1,6 @@
 // A strip of switchboard for one link, with a lamp for each wire.
 import icons { Icon }
 import ../exchanges { Link, link_count }
-import ../trunk { most_wires }
 import ../wire_states { WireState }
 import ../world { World }
 
@@ -39,7 +38,10 @@ pub view JackField(edit world: World) {
     <div class="field">
       <div class="lamps" aria-hidden="true">
         for wire, lamp in @lamps key wire {
-          <i class={lamp.class}></i>
+          <i
+            class={lamp.class}
+            class.waiting={@world.shift is not none and wire >= @size and lamp != :absent}
+          ></i>
         }
       </div>
       <ul class="key">
@@ -64,7 +66,7 @@ pub view JackField(edit world: World) {
         class="icon"
         aria-label="Add a wire"
         data-tip="Add a wire"
-        disabled={@size == most_wires}
+        disabled={not @world.can_add_wire(@world.chosen)}
         on.click={add_wires(1)}
       >
         <Icon name={icons.plus}/>

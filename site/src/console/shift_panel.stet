@@ -1,16 +1,20 @@
 // How a shift is going, and what the evening has in store.
 import ../callers
 import ../clock { Tick, ticks_a_second }
+import ../drum
 import ../evening
 import ../exchanges
+import ../network { Network }
 import ../shift { Shift }
 
 // It takes the focus, which brings it into sight in a small window.
-pub view ShiftPanel(working: Shift) {
+pub view ShiftPanel(working: Shift, lines: Network) {
   <section class="shift" aria-label="Your shift" tabindex="-1" autofocus>
     <Timetable second={working.time / ticks_a_second}/>
     <dl>
       <Figure label="Seconds left" count={working.seconds_left()}/>
+      <Figure label="On the drum" count={drum.spare(lines)}/>
+      <Figure label="Wires waiting" count={drum.waiting(lines)}/>
     </dl>
   </section>
 }
