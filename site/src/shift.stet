@@ -4,11 +4,12 @@ import ./clock { Tick, ticks_a_second }
 import ./evening
 import ./exchanges { Exchange }
 import ./experiment { Experiment }
+import ./score { Score }
 
 // Every shift has this seed, so that scores can be compared.
 const seed = 1
 
-pub type Shift { pub readonly time: Tick = 0 }
+pub type Shift { pub readonly time: Tick = 0, pub readonly score: Score = Score {} }
 
 pub fn Shift.new() -> Shift { Shift {} }
 
@@ -31,6 +32,7 @@ pub spec fn Shift.is_on_schedule(self, running: Experiment) -> Bool {
 // Moves the shift and its experiment on by one tick.
 pub fn Shift.step(edit self, edit running: Experiment) {
   running.step()
+  @score.add_tick(running)
   @time += 1
   running.demand = evening.demand_at(@time)
   if @time == evening.news_starts {

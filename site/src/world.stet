@@ -9,6 +9,7 @@ import ./exchanges { Exchange, Link, link_count }
 import ./experiment { Experiment, missing_link }
 import ./guide { Guide }
 import ./layout { Layout }
+import ./score { Score }
 import ./shift { Shift }
 import ./trunk { WireCount, most_wires }
 
@@ -38,6 +39,10 @@ pub type World {
   pub readonly guide: Guide,
   demonstration: Demonstration? = Demonstration(),
   pub readonly shift: Shift? = none,
+  // The score of the shift that has just finished, while it's on show.
+  pub readonly card: Score? = none,
+  // The fewest calls that were turned away in any finished shift.
+  pub readonly best: Int? = none,
   // How long it is since the visitor's last touch.
   idle_ticks: Tick = 0,
   // The link that the visitor last chose, and until when its wires are fanned out.
@@ -59,7 +64,7 @@ pub type World {
     @idle_ticks == old @idle_ticks
   }
   // The demonstration never works a shift.
-  claim @demonstration is none or @shift is none
+  claim @demonstration is none or (@shift is none and @card is none and @best is none)
   // Whatever is pressed in a shift, the callers and the news keep to the timetable.
   claim if @shift is some(working) {
     0 <= working.time < 90 * ticks_a_second and working.is_on_schedule(@experiment)
@@ -112,6 +117,8 @@ pub fn World.step(edit self) {
   if edit @shift is some(working) {
     working.step(edit @experiment)
     if working.is_over() {
+      earned = working.score
+      (@card, @best) = (earned, min(earned.yours, @best else earned.yours))
       @shift = none
       @experiment.calm_down()
     }
@@ -136,7 +143,7 @@ pub fn World.step(edit self) {
 pub fn World.start_shift(edit self) {
   @take_over()
   @experiment = shift.opening()
-  @shift = Shift()
+  (@shift, @card) = (Shift(), none)
 
   // These go by the experiment's clock, which has begun again.
   @guide = Guide(@experiment)
@@ -146,6 +153,8 @@ pub fn World.start_shift(edit self) {
 pub fn World.leave_shift(edit self) {
   if @shift.take() is not none { @experiment.calm_down() }
 }
+
+pub fn World.close_card(edit self) { @card = none }
 
 fn World.is_drum_empty(self) -> Bool {
   @shift is not none and drum.spare(@experiment.shown().network) == 0

@@ -364,3 +364,86 @@ test "a whole trunk goes back on the drum within 12 seconds, and a drag lays it 
   drag_through(edit world, [5, 2])
   expect world.experiment.size_of(missing_link) == 16 and stock(world) == (24, 0)
 }
+
+// ## The card
+
+// Works a whole shift. The reserve is set, and Harbor's six trunks are patched, at those ticks.
+fn work(
+  edit world: World,
+  reserve: WireCount,
+  reserve_at: Tick = 30,
+  drags_at: Tick? = none,
+) -> Score {
+  world.start_shift()
+  for tick in 0..90 * 60 {
+    expect world.card is none
+    if tick == reserve_at { world.set_reserve(reserve) }
+    if tick == drags_at { drag_from_harbor(edit world, other_towns) }
+    world.step()
+  }
+
+  world.card else panic("there's no card")
+}
+
+test "an untouched shift ties with the generous twin, and its card stays until 120 seconds" {
+  var world = World(1)
+  run_for(edit world, 40)
+  card = work(edit world, 0)
+  expect 3300 <= card.dialed <= 3800 and card.yours == card.generous and card.stars() == 0
+  expect 14 * card.dialed <= 100 * card.yours <= 25 * card.dialed
+
+  for _ in 0..30 * 60 {
+    expect world.card == card and world.best == card.yours and world.experiment.demand == 27
+    world.step()
+  }
+
+  expect world.is_demonstrating() and world.card is none and world.best is none
+}
+
+test "a reserve alone earns two stars, and changes neither the calls nor the twins' counts" {
+  var world = World(1)
+  untouched = work(edit world, 0)
+  card = work(edit world, 3, reserve_at: each(0, 60))
+  expect card.stars() == 2 and 10 * card.dialed <= 100 * card.yours <= 15 * card.dialed
+  expect card == Score { ..untouched, yours: card.yours }
+}
+
+test "three stars take both wire and a reserve, and the best lasts until the exhibit starts over" {
+  set_time_limit(120s)
+  var world = World(1)
+  reserve_alone = work(edit world, 3)
+  drags_at = each(60, 15 * 60 - 1)
+  both = work(edit world, 2, drags_at: drags_at)
+  expect both.stars() == 3 and world.best == both.yours
+  expect work(edit world, 0, drags_at: drags_at).stars() == 0 and world.best == both.yours
+
+  world.start_over()
+  expect work(edit world, 3) == reserve_alone and world.best == reserve_alone.yours
+}
+
+test "the card is the same after any free play, and after any try at what's locked" {
+  var plain = World(1), messy = World(1)
+  make_a_mess(edit messy)
+  messy.start_shift()
+  _ = calls_of_shift(edit messy, (edit world) => {
+    drag_through(edit world, [4])
+    world.set_demand(60)
+  })
+
+  expect messy.card == work(edit plain, 0)
+}
+
+test "closing the card keeps the best, and a shift that's left has no card and no score" {
+  var world = World(1)
+  card = work(edit world, 0)
+  if each(true, false) {
+    world.close_card()
+  } else {
+    world.start_shift()
+    run_for(edit world, 50)
+    world.leave_shift()
+    run_for(edit world, 41)
+  }
+
+  expect world.card is none and world.best == card.yours
+}
