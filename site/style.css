@@ -36,8 +36,8 @@ body { margin: 0; background: var(--panel); }
   border-left: 1px solid var(--rule);
 }
 
-/* A shift's panel comes after the controls, which then don't move as it comes and goes. */
-.shift, .scoreboard, .console footer { order: 1; }
+/* A shift's panel and its card come after the controls, which then don't move as those come and go. */
+.shift, .result, .scoreboard, .console footer { order: 1; }
 
 .console footer { display: flex; align-items: center; justify-content: space-between; gap: 10px; margin-top: auto; }
 .console footer button { flex: none; }
@@ -76,7 +76,7 @@ h1 { margin: 0; color: var(--ivory); font-size: 30px; font-weight: 400; }
   .controls, .chart { order: 1; }
 
   /* In a shift, its panel and the reserve take the place of the title and the figures. */
-  .shift { order: -2; }
+  .shift, .result { order: -2; }
   .shift ~ .controls { display: contents; }
   .shift ~ .controls .reserve { order: -1; }
   .console:has(.shift) .placard { order: -1; }

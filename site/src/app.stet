@@ -1,6 +1,7 @@
 // The exhibit: a map of the network, and a console beside it.
 import browser
 import widgets/tooltips { Tooltips }
+import ./console/card { Card }
 import ./console/controls { Controls }
 import ./console/jack_field { JackField }
 import ./console/placard { Placard }
@@ -30,6 +31,11 @@ fn tidy_up() {
   for id in ["html", "console"] { Window.scroll(id, 0, 0) }
 }
 
+fn close_card() {
+  @world.close_card()
+  Window.focus("shift-button")
+}
+
 view Page() {
   <main
     class="exhibit dark"
@@ -47,6 +53,14 @@ view Page() {
       <Placard topic={@world.guide.topic}/>
       if @world.shift is some(working) {
         <ShiftPanel working={working} lines={@world.experiment.shown().network}/>
+      }
+      if @world.card is some(result) and @world.best is some(best) {
+        <Card
+          result={result}
+          best={best}
+          on.try_again={@world.start_shift()}
+          on.close={close_card()}
+        />
       }
       <Controls world={edit @world}/>
       <Scoreboard experiment={@world.experiment}/>

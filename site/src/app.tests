@@ -455,8 +455,14 @@ test "in any window, the panels fit, and each control can be seen when it has th
   }
 }
 
-fn open_on_touch_screen(width: Int, height: Int) -> BrowserTab {
+fn open_on_touch_screen(width: Int, height: Int, has_gpu: Bool = false) -> BrowserTab {
   tab = open_blank_tab()
+  if has_gpu {
+    tab.add_gpu()
+    tab.set_gpu_drawing(false)
+    tab.set_frame_rate(4)
+  }
+
   tab.add_touch_screen()
   tab.resize(width, height)
   tab.visit("/")
@@ -869,4 +875,76 @@ test "in a shift, the drum runs out, and a busy wire that's taken out is shown a
   tab.click("Take out a wire")
   wait(12s)
   expect stock(tab) == ("1", "0") and tab.count(css(".lamps .waiting")) == 0
+}
+
+// The card's lines, without its buttons.
+fn card(tab: BrowserTab) -> List<Text> { tab.texts(css(".result :is(h2, p, dt, dd)")) }
+
+test "an untouched shift earns no star, and its card doesn't hide the countdown" {
+  set_time_limit(720s)
+  tab = open_exhibit(width: 320, height: 568)
+  start_a_shift(tab)
+  wait(44s)
+  expect tab.value("Callers") == "27"
+  wait(2s)
+  expect tab.value("Callers") == "43" and tab.is_disabled("End the rush")
+  wait(43s)
+  expect card(tab).is_empty() and figure(tab, "Seconds left") == "1"
+  wait(1s)
+  expect tab.value("Callers") == "27" and tab.is_enabled("Start a rush")
+  result = card(tab)
+  expect result == [
+    "No star yet",
+    "Of 3,514 calls dialed, these were turned away:",
+    "Your network",
+    "703",
+    "20.0%",
+    "With generous detours",
+    "703",
+    "20.0%",
+    "With no detours at all",
+    "478",
+    "13.6%",
+    "The first star takes fewer than with generous detours.",
+    "Your best: 703 turned away",
+  ]
+
+  wait(21s)
+  expect card(tab) == result and tab.count(css(".earned")) == 0
+  expect notices(tab) == ["Starting over in 9 seconds. Touch anything to carry on."]
+  expect_in_sight_together(tab, ".notice, .result", 2, 320.0, 568.0)
+  expect_in_sight_together(tab, "canvas, .result", 2, 320.0, 568.0)
+  wait(10s)
+  expect card(tab).is_empty() and has_started_over(tab)
+}
+
+test "on a small phone, a visitor works three shifts, and presses the card's buttons by keyboard" {
+  set_time_limit(720s)
+  tab = open_on_touch_screen(320, 568, has_gpu: true)
+  start_a_shift(tab)
+  tab.type("Reserve for direct calls", "3")
+  wait(90s)
+  expect card(tab)[0] == "Two stars" and card(tab)[3..5] == ["459", "13.1%"]
+  expect card(tab)[11..] == ["The third star takes under 10%.", "Your best: 459 turned away"]
+
+  tab.press("tab")
+  expect tab.is_focused("Try again")
+  tab.press("enter")
+  expect card(tab).is_empty() and tab.value("Reserve for direct calls") == "0"
+  tab.type("Reserve for direct calls", "2")
+  drag_from_harbor(tab, [0, 1, 2, 4, 5, 6])
+  wait(89750ms)
+  so_far = figure(tab, "Turned away").to_int() else panic("it isn't a number")
+  wait(1s)
+  expect 271 - 5 <= so_far <= 271 and tab.count(css(".earned")) == 3
+  expect card(tab)[0] == "Three stars" and card(tab)[11..] == ["Your best: 271 turned away"]
+
+  start_a_shift(tab)
+  drag_from_harbor(tab, [0, 1, 2, 4, 5, 6])
+  wait(90s)
+  expect card(tab)[0] == "No star yet" and card(tab)[3] == "479"
+  expect card(tab).last() == "Your best: 271 turned away"
+  expect_in_sight_together(tab, "canvas, .result", 2, 320.0, 568.0)
+  for key in ["tab", "tab", "enter"] { tab.press(key) }
+  expect card(tab).is_empty() and tab.is_focused("Work a shift")
 }

@@ -15,3 +15,4 @@ dl { display: flex; justify-content: space-between; gap: 8px; margin: 0; }
 dl > div { display: flex; flex-direction: column-reverse; justify-content: flex-end; }
 dt { color: var(--muted-foreground); font-size: 12px; line-height: 1.25; }
 dd { margin: 0; color: var(--ivory); font: 26px / 1.1 var(--font-heading); font-variant-numeric: lining-nums tabular-nums; }
+.yours dd { color: var(--yours); }

@@ -15,6 +15,7 @@ pub view ShiftPanel(working: Shift, lines: Network) {
       <Figure label="Seconds left" count={working.seconds_left()}/>
       <Figure label="On the drum" count={drum.spare(lines)}/>
       <Figure label="Wires waiting" count={drum.waiting(lines)}/>
+      <Figure label="Turned away" count={working.score.yours} class="yours"/>
     </dl>
   </section>
 }

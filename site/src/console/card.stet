@@ -1,0 +1,63 @@
+// The result of a shift.
+import icons { Icon }
+import ../score { Score, Stars, target_percent }
+
+// The card takes the focus, and not one of its buttons, which a key meant for the shift might press.
+pub view Card(result: Score, best: Int, on.try_again, on.close) {
+  live stars = result.stars()
+
+  <section class="result" aria-label="Your result" tabindex="-1" autofocus>
+    <header>
+      <h2>{verdict(@stars)}</h2>
+      <div class="stars" aria-hidden="true">
+        for star in 1..=3 {
+          <span class.earned={star <= @stars}><Icon name={icons.star}/></span>
+        }
+      </div>
+    </header>
+    <p class="dialed">"Of {result.dialed.with_commas()} calls dialed, these were turned away:"</p>
+    <dl>
+      <Count label="Your network" refused={result.yours} dialed={result.dialed} class="shown"/>
+      <Count
+        label="With generous detours"
+        refused={result.generous}
+        dialed={result.dialed}
+        class="generous"
+      />
+      <Count
+        label="With no detours at all"
+        refused={result.direct_only}
+        dialed={result.dialed}
+        class="direct-only"
+      />
+    </dl>
+    if next_star(@stars) is some(goal) { <p class="goal">{goal}</p> }
+    <p class="best">"Your best: {best.with_commas()} turned away"</p>
+    <div class="buttons">
+      <button class="primary" on.click={on.try_again()}>"Try again"</button>
+      <button on.click={on.close()}>"Close"</button>
+    </div>
+  </section>
+}
+
+view Count(label: Str, refused: Int, dialed: Int, ...div) {
+  <div ...>
+    <dt>{label}</dt>
+    <dd>{refused.with_commas()}</dd>
+    <dd>"{(100.0 * F64(refused) / F64(dialed)).to_fixed(1)}%"</dd>
+  </div>
+}
+
+table verdict(stars: Stars) -> Str {
+  0 => "No star yet"
+  1 => "One star"
+  2 => "Two stars"
+  3 => "Three stars"
+}
+
+table next_star(stars: Stars) -> Text? {
+  0 => "The first star takes fewer than with generous detours."
+  1 => "The second star takes fewer than both of the others."
+  2 => "The third star takes under {target_percent}%."
+  3 => none
+}
