@@ -50,7 +50,7 @@ view Page() {
         <p>"The Telephone Museum"</p>
         <h1>"All Lines Are Busy"</h1>
       </hgroup>
-      <Placard topic={@world.guide.topic}/>
+      <Placard topic={@world.guide.topic} advice={@world.advice()}/>
       if @world.shift is some(working) {
         <ShiftPanel working={working} lines={@world.experiment.shown().network}/>
       }

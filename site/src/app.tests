@@ -948,3 +948,34 @@ test "on a small phone, a visitor works three shifts, and presses the card's but
   for key in ["tab", "tab", "enter"] { tab.press(key) }
   expect card(tab).is_empty() and tab.is_focused("Work a shift")
 }
+
+test "in a shift the placard's suggestion follows the drum and the controls, and nothing moves" {
+  (width, height) = each((320, 568), (1280, 800))
+  tab = open_on_touch_screen(width, height)
+  placard = tab.bounding_box(css(".placard")).height
+  var seen = List<Text>()
+  tab.click("Work a shift")
+  for step in 0..4 {
+    match step {
+      1 => for name in ["Juniper – Klondike", "Orchard – Juniper", "Orchard – Mayfair"] {
+        tab.type("Trunk", name)
+        while tab.is_enabled("Add a wire") { tab.click("Add a wire") }
+      }
+      2 => tab.type("Reserve for direct calls", "2")
+      3 => tab.click("Allow detours")
+      else => {}
+    }
+
+    seen.append(tab.texts(css(".suggestion")))
+    expect tab.bounding_box(css(".placard")).height == placard
+    expect not tab.overflows_horizontally(css("html, .console, .shift, .controls button"))
+  }
+
+  expect tab.texts(css(".placard h2")) == ["A quiet evening"]
+  expect seen == [
+    "Drag from Harbor to give it more wire.",
+    "Set the reserve to two or three wires.",
+    "Keep the reserve where it is.",
+    "Allow detours, and try a reserve.",
+  ]
+}

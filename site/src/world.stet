@@ -1,5 +1,6 @@
 // The experiment as it's laid out on the map, and what a visitor's hand does to it.
 import shading { Vec2, mix, smoothstep }
+import ./advice { Advice }
 import ./bundle { Bundle }
 import ./callers { Demand }
 import ./clock { Tick, ticks_a_second }
@@ -153,6 +154,8 @@ pub fn World.start_shift(edit self) {
 pub fn World.leave_shift(edit self) {
   if @shift.take() is not none { @experiment.calm_down() }
 }
+
+pub fn World.advice(self) -> Advice? { advice.of(@experiment.shown().network, (try @shift).time) }
 
 pub fn World.close_card(edit self) { @card = none }
 

@@ -447,3 +447,49 @@ test "closing the card keeps the best, and a shift that's left has no card and n
 
   expect world.card is none and world.best == card.yours
 }
+
+// ## Advice in a shift
+
+test "a visitor who does as the guide suggests, once every two seconds, earns three stars" {
+  var world = in_a_shift(), heard = List<Advice>(), drags = 0
+  world.allow_detours(false)
+  world.set_reserve(each(0, 8))
+  while world.advice() is some(given) {
+    if heard.last() != given { heard.push(given) }
+    match given {
+      :allow_detours => world.allow_detours(true)
+      :reserve => world.set_reserve(3)
+      :wire_harbor => {
+        drag_from_harbor(edit world, [other_towns[drags]])
+        drags += 1
+      }
+      else => {}
+    }
+
+    run_for(edit world, 2)
+  }
+
+  expect heard == [:allow_detours, :wire_harbor, :reserve, :hold_steady]
+  expect world.card?.stars() == 3
+}
+
+test "wire that's still on the drum is wanted at Harbor until its news is over" {
+  var world = in_a_shift()
+  run_for(edit world, 15)
+  expect world.advice() == :reserve
+  world.set_reserve(2)
+  run_for(edit world, 44)
+  expect world.advice() == :wire_harbor
+  run_for(edit world, 1)
+  expect world.advice() == :wire_anywhere
+}
+
+test "the guide asks for an empty link to be patched only while there's wire for it" {
+  var world = in_a_shift()
+  world.set_reserve(2)
+  world.add_wires(missing_link, -16)
+  run_for(edit world, 12)
+  expect world.advice() == :patch_gap
+  drag_from_harbor(edit world, other_towns[..] + other_towns)
+  expect stock(world) == (0, 0) and world.advice() == :hold_steady
+}

@@ -1,9 +1,11 @@
 // What the guide says, and what a visitor might try next.
+import ../advice { Advice }
 import ../guide { Topic }
 
-pub view Placard(topic: Topic) {
+// In a shift, the advice takes the place of the topic's own suggestion.
+pub view Placard(topic: Topic, advice: Advice?) {
   <section class="placard" role="status">
-    <Remark topic={topic}/>
+    <Remark topic={topic} advice={advice}/>
     // Every remark lies unseen behind it, so the placard always has the height of the longest, and
     // the controls below don't move under a visitor's hand.
     for other in Topic.all {
@@ -12,11 +14,11 @@ pub view Placard(topic: Topic) {
   </section>
 }
 
-view Remark(topic: Topic, ...div) {
+view Remark(topic: Topic, advice: Advice? = none, ...div) {
   <div ...>
     <h2>{headline(topic)}</h2>
     <p>{explanation(topic)}</p>
-    <p class="suggestion">{suggestion(topic)}</p>
+    <p class="suggestion">{if advice is some(given) { wording(given) } else { suggestion(topic) }}</p>
   </div>
 }
 
@@ -60,4 +62,14 @@ table suggestion(topic: Topic) -> Str {
   :cleared                => "Try taking the reserve away again."
   :no_detours             => "Allow detours, and try a reserve."
   :strained or :swamped   => "Drag between exchanges to add wires."
+}
+
+// Each fits on one line, so none makes the placard taller.
+table wording(advice: Advice) -> Str {
+  :allow_detours => "Allow detours, and try a reserve."
+  :patch_gap     => "Drag along an empty link to patch it."
+  :wire_harbor   => "Drag from Harbor to give it more wire."
+  :reserve       => "Set the reserve to two or three wires."
+  :wire_anywhere => "Drag to lay what's left on the drum."
+  :hold_steady   => "Keep the reserve where it is."
 }
