@@ -19,7 +19,8 @@ pub fn of(lines: Network, time: Tick) -> Advice {
   // It never asks for wire that can't be had, or for a control to be put where it already is.
   claim match result {
     :patch_gap => any link: Link { lines.trunks[link].size == 0 and can_grow(lines, link) }
-    :wire_harbor => drum.spare(lines) > 0 and any link: Link { is_harbors(link) and can_grow(lines, link) }
+    :wire_harbor => drum.spare(lines) > 0
+      and any link: Link { is_harbors(link) and can_grow(lines, link) }
     :wire_anywhere => drum.spare(lines) > 0 and any link: Link { can_grow(lines, link) }
     :allow_detours => not lines.policy.allows_detours
     :reserve => not 2 <= lines.policy.reserve <= 3

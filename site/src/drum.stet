@@ -3,7 +3,7 @@
 import ./exchanges { Link, link_count }
 import ./experiment { standard_size }
 import ./network { Network }
-import ./trunk { WireCount, most_wires }
+import ./trunk { Trunk, WireCount, most_wires }
 
 const first_spares = 24
 const all_wires = link_count * standard_size + first_spares
@@ -18,9 +18,19 @@ pub fn spare(lines: Network) -> Int {
 // How many wires have been taken out, but still have a call to finish.
 pub fn waiting(lines: Network) -> Int { lines.trunks.sum(cable => cable.waiting_count()) }
 
+// How many wires have to come off the drum to add this many to a trunk.
+pub spec fn cost(cable: Trunk, count: Int) -> Int {
+  cable.holders[cable.size..cable.size + count].count(holder => holder is none)
+}
+
 // How many of a trunk's next wires can be had, of those that are wanted. One that's waiting is
 // still in its place, and costs nothing.
 pub fn supply(lines: Network, link: Link, wanted: Int) -> WireCount {
+  spec before = lines.trunks[link]
+  claim result <= max(wanted, 0) and before.size + result <= 24
+  claim cost(before, result) <= max(spare(lines), 0)
+  claim result >= wanted or before.size + result == 24 or cost(before, result + 1) > spare(lines)
+
   cable = lines.trunks[link]
   var size = cable.size, left = spare(lines)
   while size - cable.size < wanted and size < most_wires {
@@ -33,6 +43,37 @@ pub fn supply(lines: Network, link: Link, wanted: Int) -> WireCount {
   }
 
   size - cable.size
+}
+
+// Adding wires takes just their cost off the drum. Taking wires out gives it the idle ones, and
+// leaves the busy ones waiting.
+pub proof fn follows_resizing(before: Network, after: Network, link: Link) {
+  require every other: Link {
+    after.trunks[other].holders == before.trunks[other].holders
+      and (other == link or after.trunks[other].size == before.trunks[other].size)
+  }
+
+  spec (was, now) = (before.trunks[link], after.trunks[link])
+  claim spare(after)
+    == if now.size >= was.size {
+      spare(before) - cost(was, now.size - was.size)
+    } else {
+      spare(before) + cost(now, was.size - now.size)
+    }
+
+  prove after.trunks[..] == before.trunks[..].with_item_at(link, now)
+  prove spare(after) == spare(before) + was.laid_count() - now.laid_count()
+  if now.size >= was.size { growing_costs(was, now) } else { growing_costs(now, was) }
+}
+
+proof fn growing_costs(smaller: Trunk, larger: Trunk) {
+  require smaller.holders == larger.holders and smaller.size <= larger.size
+  claim larger.laid_count() == smaller.laid_count() + cost(smaller, larger.size - smaller.size)
+  decreases larger.size - smaller.size
+
+  if smaller.size < larger.size {
+    growing_costs(smaller, Trunk { ..larger, size: larger.size - 1 })
+  }
 }
 
 test "a waiting wire can be had for nothing, but only once the places before it are filled" {

@@ -5,7 +5,7 @@ import ./clock { Tick, ticks_a_second }
 import ./exchanges { Exchange, Link, exchange_count, link_count }
 import ./network { Policy }
 import ./trial { Trial }
-import ./trunk { WireCount, most_wires }
+import ./trunk { Wire, WireCount, most_wires }
 
 pub const standard_size: WireCount = 16
 const extra_wires = 4
@@ -62,13 +62,28 @@ pub type Experiment {
   claim every method except [allow_detours] {
     @trials[0].network.policy.allows_detours == (old @trials)[0].network.policy.allows_detours
   }
-  claim every method except [add_wires, patch] { @trials[0].has_wires_of((old @trials)[0]) }
+  claim every method except [add_wires, patch] {
+    @trials[0].has_wires_of((old @trials)[0]) and @trials[0].has_no_more_laid_than((old @trials)[0])
+  }
 
 // It starts with calls in progress, as if it had been running all along.
 pub fn Experiment.new(seed: Int, unwired: Link? = missing_link) -> Experiment {
+  claim result.policy() == Policy { allows_detours: true, reserve: 0 }
+  claim result.demand == 27 and result.news_ends.is_empty()
+  claim every link: Link {
+    size = if link == unwired { 0 } else { 16 }
+    result.size_of(link) == size and result.shown().network.trunks[link].laid_count() == size
+  }
+
   trials = [Trial(Policy {}), Trial(Policy {}), Trial(Policy { allows_detours: false })]
   var experiment = Experiment { people: Callers(seed), trials }
   for link in 0..link_count {
+    invariant every other: Link {
+      cable = experiment.shown().network.trunks[other]
+      cable.size == (if other < link and other != unwired { 16 } else { 0 })
+        and every wire: Wire { cable.holders[wire] is none }
+    }
+
     if link != unwired { experiment.add_wires(link, standard_size) }
   }
 
@@ -117,6 +132,10 @@ pub fn Experiment.add_wires(edit self, link: Link, count: Int) {
     other == link or @size_of(other) == (old self).size_of(other)
   }
 
+  claim every other: Link {
+    @trials[0].network.trunks[other].holders == (old @trials)[0].network.trunks[other].holders
+  }
+
   size = (@size_of(link) + count).clamp(0, most_wires)
   for edit trial in @trials { trial.network.set_size(link, size) }
 }
@@ -148,6 +167,8 @@ pub fn Experiment.calm_down(edit self) {
 pub fn Experiment.has_news(self, town: Exchange) -> Bool { @news_ends.has(town) }
 
 pub fn Experiment.run_for(edit self, seconds: Int) {
+  claim @demand == old @demand and (@news_ends.is_empty() or not (old @news_ends).is_empty())
+
   for _ in 0..seconds * ticks_a_second { @step() }
 }
 
@@ -174,6 +195,7 @@ pub fn Experiment.step(edit self) {
   @trials[2].step(now, @attempts, dialed)
 
   @attempts.retain(attempt => attempt.ends > now)
+  prove every k in 0..3 { @trials[k].carries_only(@attempts + dialed) }
   @attempts.append(dialed)
 }
 
@@ -191,6 +213,25 @@ pub proof fn keeps_only_recent_calls(experiment: Experiment) {
   pigeonhole_in_range(experiment.attempts, attempt => attempt.id, next_id - most_calls, next_id)
   prove every trial in experiment.trials { trial.network.calls.size <= most_calls } by {
     pigeonhole_in_range(trial.network.calls.keys(), id => id, next_id - most_calls, next_id)
+  }
+}
+
+// Whether two experiments have the same calls up, and the same people about to dial.
+pub spec fn have_same_callers(a: Experiment, b: Experiment) -> Bool {
+  identical(
+    (a.demand, a.now, a.attempts, a.news_ends, a.people),
+    (b.demand, b.now, b.attempts, b.news_ends, b.people),
+  )
+}
+
+// Whether each of the earlier calls whose time isn't over still has the same wires in all three.
+pub spec fn Experiment.keeps_calls_of(self, earlier: Experiment) -> Bool {
+  every attempt in earlier.attempts {
+    if @now < attempt.ends {
+      every k in 0..3 {
+        @trials[k].network.calls.get(attempt.id) == earlier.trials[k].network.calls.get(attempt.id)
+      }
+    }
   }
 }
 

@@ -46,6 +46,12 @@ pub type Network {
     every link: Link { @trunks[link].size == (old @trunks)[link].size }
   }
   claim every method except [connect, hang_up] { identical(@calls, old @calls) }
+  // A wire that's been taken out gets no new call.
+  claim every method except [set_size] {
+    every link: Link {
+      @trunks[link].laid_count() <= (old @trunks)[link].laid_count()
+    }
+  }
 
 // A network with no wires yet.
 pub fn Network.new(policy: Policy) -> Network {

@@ -27,13 +27,11 @@ pub spec fn Score.follows(self, earlier: Score, running: Experiment) -> Bool {
 pub fn Score.add_tick(edit self, running: Experiment) {
   claim @follows(old self, running)
 
-  for call in running.attempts {
-    if call.starts != running.now { continue }
-    @dialed += 1
-    if not running.shown().network.calls.has(call.id) { @yours += 1 }
-    if not running.generous().network.calls.has(call.id) { @generous += 1 }
-    if not running.direct_only().network.calls.has(call.id) { @direct_only += 1 }
-  }
+  dialed = running.attempts.filter(call => call.starts == running.now)
+  @dialed += dialed.size
+  @yours += dialed.count(call => not running.shown().network.calls.has(call.id))
+  @generous += dialed.count(call => not running.generous().network.calls.has(call.id))
+  @direct_only += dialed.count(call => not running.direct_only().network.calls.has(call.id))
 }
 
 pub fn Score.stars(self) -> Stars {

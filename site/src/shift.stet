@@ -1,6 +1,7 @@
 // A shift is a game: the evening's callers are set, and the wires and routing are the visitor's.
 import ./callers
 import ./clock { Tick, ticks_a_second }
+import ./drum
 import ./evening
 import ./exchanges { Exchange }
 import ./experiment { Experiment }
@@ -18,19 +19,26 @@ pub fn opening() -> Experiment { Experiment(seed, unwired: none) }
 
 // Whether the callers are doing what the timetable says.
 pub spec fn Shift.is_on_schedule(self, running: Experiment) -> Bool {
-  running.demand == (if @time < 45 * ticks_a_second { 27 } else { 43 })
-    and every town: Exchange {
-      running.news_ends.get(town)
-        == if town == 3 and 15 * ticks_a_second <= @time < 60 * ticks_a_second {
-          some(running.now - @time + 60 * ticks_a_second)
-        } else {
-          none
-        }
-    }
+  running.demand == (if @time < 45 * ticks_a_second { 27 } else { 43 }) and every town: Exchange {
+    running.news_ends.get(town)
+      == if town == 3 and 15 * ticks_a_second <= @time < 60 * ticks_a_second {
+        some(running.now - @time + 60 * ticks_a_second)
+      } else {
+        none
+      }
+  }
 }
 
 // Moves the shift and its experiment on by one tick.
 pub fn Shift.step(edit self, edit running: Experiment) {
+  proved require @is_on_schedule(running)
+  claim @is_on_schedule(running) and @time == old @time + 1 and running.now == old running.now + 1
+  claim @score.follows(old @score, running)
+  claim drum.spare(running.shown().network) >= drum.spare((old running).shown().network)
+  claim running.keeps_calls_of(old running)
+  claim running.policy() == (old running).policy()
+    and running.shown().has_wires_of((old running).shown())
+
   running.step()
   @score.add_tick(running)
   @time += 1
@@ -43,3 +51,28 @@ pub fn Shift.step(edit self, edit running: Experiment) {
 pub fn Shift.is_over(self) -> Bool { @time >= evening.length }
 
 pub fn Shift.seconds_left(self) -> Int { (evening.length - @time).ceil_div(ticks_a_second) }
+
+// The experiment as it will be after the shift's next tick. This is only for claims.
+pub fn stepped(working: Shift, take running: Experiment) -> Experiment {
+  proved require working.is_on_schedule(running)
+
+  var later = copy working
+  later.step(edit running)
+  running
+}
+
+// Who dials next depends on nothing that the visitor controls. All shifts open alike, so they all
+// have the very same calls. This is only here to be proved.
+pub fn shifts_keep_the_same_calls(
+  edit one: Shift,
+  edit a: Experiment,
+  edit other: Shift,
+  edit b: Experiment,
+) {
+  proved require one.is_on_schedule(a) and other.is_on_schedule(b)
+  proved require one.time == other.time and experiment.have_same_callers(a, b)
+  claim experiment.have_same_callers(a, b)
+
+  one.step(edit a)
+  other.step(edit b)
+}

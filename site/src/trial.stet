@@ -16,6 +16,12 @@ pub spec fn Trial.has_wires_of(self, other: Trial) -> Bool {
   }
 }
 
+pub spec fn Trial.has_no_more_laid_than(self, other: Trial) -> Bool {
+  every link: Link {
+    @network.trunks[link].laid_count() <= other.network.trunks[link].laid_count()
+  }
+}
+
 // Whether each call that's up is one of these, and joins the exchanges that its caller asked for.
 pub spec fn Trial.carries_only(self, attempts: [Attempt]) -> Bool {
   every id, call in @network.calls {
@@ -44,6 +50,7 @@ pub fn Trial.step(edit self, now: Tick, earlier: [Attempt], dialed: [Attempt]) {
   proved require every attempt in dialed { not @network.calls.has(attempt.id) }
   spec before = old self
   claim @network.policy == before.network.policy and @has_wires_of(before)
+  claim @has_no_more_laid_than(before)
 
   // Apart from the new calls, all that changes is that those whose time is over are gone.
   claim every id: CallId {

@@ -66,12 +66,27 @@ pub type World {
   }
   // The demonstration never works a shift.
   claim @demonstration is none or (@shift is none and @card is none and @best is none)
-  // Whatever is pressed in a shift, the callers and the news keep to the timetable.
+  // A shift keeps to its timetable whatever is pressed, and is over before its visitor is given up.
   claim if @shift is some(working) {
-    0 <= working.time < 90 * ticks_a_second and working.is_on_schedule(@experiment)
+    @idle_ticks <= working.time < 90 * ticks_a_second and working.is_on_schedule(@experiment)
   }
   // A shift never uses wire that it doesn't have.
   claim @shift is none or drum.spare(@experiment.shown().network) >= 0
+  // Nothing that's pressed in a shift changes its clock, its score, or who will dial.
+  claim every method except [step, start_shift, leave_shift, start_over] {
+    identical(@shift, old @shift)
+      and (@shift is none or experiment.have_same_callers(@experiment, old @experiment))
+  }
+  // No control cuts anybody off, and nor does leaving a shift.
+  claim every method except [step, start_shift, start_over] {
+    @experiment.keeps_calls_of(old @experiment)
+  }
+  // The card stays as it is, and only a shift that's finished changes the best.
+  claim every method except [step, start_shift, close_card, start_over] { @card == old @card }
+  claim every method except [step, start_over] { @best == old @best }
+  claim if @card is some(shown) {
+    @shift is none and @best is some(fewest) and fewest <= shown.yours
+  }
 
 pub fn World.new(seed: Int) -> World {
   running = Experiment(seed)
@@ -104,6 +119,33 @@ pub fn World.step(edit self) {
       and @experiment.policy() == before.policy()
       and (old @shift is not none or @experiment.demand == before.demand)
       and @experiment.shown().has_wires_of(before.shown())
+  }
+
+  // A shift counts each tick's calls once. After 90 seconds it leaves a card, and a quiet evening.
+  claim if old @shift is some(working) {
+    if working.time + 1 < 90 * ticks_a_second {
+      @shift is some(later)
+        and later.time == working.time + 1
+        and later.score.follows(working.score, @experiment)
+        and @best == old @best
+    } else {
+      @card is some(earned)
+        and earned.follows(working.score, @experiment)
+        and @best == min(earned.yours, (old @best) else earned.yours)
+        and @experiment.demand == 27
+        and @experiment.news_ends.is_empty()
+    }
+  }
+
+  claim if old @shift is not none { @experiment.keeps_calls_of(before) }
+  claim if old @shift is some(working) {
+    next = shift.stepped(working, before)
+    identical(@experiment.attempts, next.attempts)
+      and (@shift is none or identical(@experiment, next))
+  }
+
+  claim if old @shift is none and not is_abandoned {
+    @shift is none and @card == old @card and @best == old @best
   }
 
   if edit @demonstration is some(playing) {
@@ -142,6 +184,11 @@ pub fn World.step(edit self) {
 // ## A shift
 
 pub fn World.start_shift(edit self) {
+  claim identical(@experiment, shift.opening()) and drum.spare(@experiment.shown().network) == 24
+  claim @shift is some(working) and working.time == 0 and working.score == Score {}
+  claim @experiment.policy().allows_detours and @experiment.policy().reserve == 0
+  claim every link: Link { @experiment.size_of(link) == 16 }
+
   @take_over()
   @experiment = shift.opening()
   (@shift, @card) = (Shift(), none)
@@ -152,6 +199,11 @@ pub fn World.start_shift(edit self) {
 }
 
 pub fn World.leave_shift(edit self) {
+  claim @shift is none and identical(@experiment.shown(), (old @experiment).shown())
+  claim if old @shift is not none {
+    @experiment.demand == 27 and @experiment.news_ends.is_empty()
+  }
+
   if @shift.take() is not none { @experiment.calm_down() }
 }
 
@@ -183,15 +235,29 @@ pub fn World.set_reserve(edit self, reserve: WireCount) { @experiment.set_reserv
 pub fn World.allow_detours(edit self, are_allowed: Bool) { @experiment.allow_detours(are_allowed) }
 
 pub fn World.can_add_wire(self, link: Link) -> Bool {
+  spec lines = @experiment.shown().network
+  spec size = @experiment.size_of(link)
+  claim result
+    == (size < 24
+      and (@shift is none or drum.spare(lines) > 0 or lines.trunks[link].holders[size] is not none))
+
   if @shift is none { return @experiment.size_of(link) < most_wires }
   drum.supply(@experiment.shown().network, link, 1) == 1
 }
 
 // A negative count takes wires out. In a shift, it adds only as many as can be had.
 pub fn World.add_wires(edit self, link: Link, count: Int) {
+  spec before = (old @experiment).shown().network
+  spec asked = max(0, min(before.trunks[link].size + count, 24))
+  claim @experiment.size_of(link) == asked
+    or (@shift is not none
+      and before.trunks[link].size <= @experiment.size_of(link) < asked
+      and not @can_add_wire(link))
+
   is_rationed = @shift is not none and count > 0
   granted = if is_rationed { drum.supply(@experiment.shown().network, link, count) } else { count }
   @experiment.add_wires(link, granted)
+  proof drum.follows_resizing(before, @experiment.shown().network, link)
 }
 
 // ## The trunks' shapes

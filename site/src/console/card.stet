@@ -2,7 +2,8 @@
 import icons { Icon }
 import ../score { Score, Stars, target_percent }
 
-// The card takes the focus, and not one of its buttons, which a key meant for the shift might press.
+// The card takes the focus, and not one of its buttons, which a key meant for the shift might
+// press.
 pub view Card(result: Score, best: Int, on.try_again, on.close) {
   live stars = result.stars()
 

@@ -21,7 +21,10 @@ pub view Controls(edit world: World) {
         <Icon name={if @is_rushing { icons.moon } else { icons.bell_ring }}/>
         if @is_rushing { "End the rush" } else { "Start a rush" }
       </button>
-      <button id="shift-button" on.click={if @is_working { @world.leave_shift() } else { @world.start_shift() }}>
+      <button
+        id="shift-button"
+        on.click={if @is_working { @world.leave_shift() } else { @world.start_shift() }}
+      >
         <Icon name={if @is_working { icons.door_open } else { icons.headset }}/>
         if @is_working { "Leave the shift" } else { "Work a shift" }
       </button>

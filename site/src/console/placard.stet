@@ -18,7 +18,9 @@ view Remark(topic: Topic, advice: Advice? = none, ...div) {
   <div ...>
     <h2>{headline(topic)}</h2>
     <p>{explanation(topic)}</p>
-    <p class="suggestion">{if advice is some(given) { wording(given) } else { suggestion(topic) }}</p>
+    <p class="suggestion">
+      {if advice is some(given) { wording(given) } else { suggestion(topic) }}
+    </p>
   </div>
 }
 
