@@ -62,7 +62,6 @@ pub proof fn follows_resizing(before: Network, after: Network, link: Link) {
     }
 
   prove after.trunks[..] == before.trunks[..].with_item_at(link, now)
-  prove spare(after) == spare(before) + was.laid_count() - now.laid_count()
   if now.size >= was.size { growing_costs(was, now) } else { growing_costs(now, was) }
 }
 
