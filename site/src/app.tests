@@ -979,3 +979,29 @@ test "in a shift the placard's suggestion follows the drum and the controls, and
     "Allow detours, and try a reserve.",
   ]
 }
+
+test "in any window, a shift begins with its panel in sight, and the keyboard reaches the reserve" {
+  set_time_limit(720s)
+  tab = open_on_touch_screen(1280, 800)
+  for (width, height) in windows {
+    tab.resize(width, height)
+    tab.press_in("Work a shift", "enter")
+    expect_in_sight_together(tab, "canvas, .shift", 2, F64(width), F64(height))
+    expect not tab.overflows_horizontally(css("html, .console, .shift, .controls button"))
+
+    for _ in 0..2 { tab.press("tab") }
+    expect tab.is_focused("Reserve for direct calls")
+    expect_in_sight_together(tab, "canvas, :focus", 2, F64(width), F64(height))
+    tab.press("shift+tab")
+    tab.press("enter")
+    expect tab.count(css(".shift")) == 0
+  }
+}
+
+test "starting over drops a shift" {
+  tab = open_tab("/")
+  tab.click("Work a shift")
+  expect tab.count(css(".shift")) == 1
+  tab.click("Start over")
+  expect tab.count(css(".shift")) == 0 and is_demonstrating(tab) and tab.is_visible("0 wires")
+}

@@ -1,4 +1,4 @@
-.shift { display: grid; flex: none; gap: 2px; outline: 0; }
+.shift { display: grid; flex: none; gap: 2px; outline: 0; scroll-margin-bottom: 6px; }
 
 .timetable { position: relative; height: 52px; font-size: 12px; line-height: 17px; }
 .timetable p { position: absolute; margin: 0; border-radius: 2px; text-align: center; white-space: nowrap; }
@@ -14,5 +14,5 @@
 dl { display: flex; justify-content: space-between; gap: 8px; margin: 0; }
 dl > div { display: flex; flex-direction: column-reverse; justify-content: flex-end; }
 dt { color: var(--muted-foreground); font-size: 12px; line-height: 1.25; }
-dd { margin: 0; color: var(--ivory); font: 26px / 1.1 var(--font-heading); font-variant-numeric: lining-nums tabular-nums; }
+dd { margin: 0; color: var(--ivory); font: 24px / 1 var(--font-heading); font-variant-numeric: lining-nums tabular-nums; }
 .yours dd { color: var(--yours); }
