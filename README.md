@@ -78,6 +78,7 @@ and gold.
 - "Your best" is the fewest turned away in any shift finished since the exhibit last started over.
 - It stays, unchanged, until another shift starts, "Close" is pressed or the exhibit starts over. It's in the
   console, so it hides neither the map nor the countdown, and free play goes on beside it.
+- A shift's panel and its card each take the focus as they appear, which scrolls them into sight.
 
 **The guide**
 
@@ -124,11 +125,30 @@ These are **proved** in experiment.stet, of all three networks, whatever is done
 
 These are **proved** in world.stet:
 
-- Once a visitor has taken over, the passing of time changes no control and no trunk's size until 120
-  seconds after the last touch that the world was told of. Hearing the touches is only tested.
+- Once a visitor has taken over, the passing of time changes no trunk's size, and no control but a shift's
+  callers, until 120 seconds after the last touch that the world was told of. Hearing the touches is only
+  tested.
 - At that tick the world is replaced by one that's identical to a new one, with the demonstration playing.
 - The countdown runs just in the last 10 of those seconds, and gives the time that's left, rounded up.
-- While the demonstration plays, it neither counts down nor starts over.
+- While the demonstration plays, it neither counts down nor starts over, and there's no shift, card or best.
+
+These are **proved** of a shift, whatever is done with the controls (world.stet, shift.stet, drum.stet and
+score.stet):
+
+- It opens with 16 wires on every link, 24 on the drum, detours allowed and no reserve. Its callers and its
+  news keep to the timetable, and it lasts 90 seconds unless it's left or started over.
+- The wires in service, waiting and on the drum add up to 360, and the drum is never below 0. Time never
+  takes a wire off the drum.
+- A wire can be added just when its trunk isn't full and either the drum has one or the next is waiting. Of
+  those that are asked for, all are laid that can be had. How many a drag asks for is only tested.
+- Every shift has the very same calls: all open alike, and nothing that the visitor does changes who dials.
+- Each tick adds just its own calls to the score, and each network's refusals to that network's count. The
+  card is that score after the last tick, and its stars follow the rules above.
+- Nobody is cut off during it, or by either ending, and both leave the callers at 27 and no news.
+- Only finishing a shift and starting over change the best, and finishing makes it the lesser of the old best
+  and the new count. The card changes only by another shift, "Close" or starting over.
+- The guide's advice (advice.stet) asks for wire only where some can be had. Its wording, and that it helps,
+  are only tested.
 
 It's also **proved** that in the states that the map and the lamps are drawn from, each wire is marked by
 what really holds it, and as many free wires are marked reserved as the reserve covers (wire_states.stet).
@@ -147,7 +167,11 @@ These are **only tested**:
 
 - That calls are dialed at the rate that's asked for, and that the scoreboard's sums are right. In
   model.tests, a plain model follows every wire of all three networks at every tick, and every score,
-  through rushes with changes of wires and policy.
+  through rushes with changes of wires and policy. It also works whole shifts, with a ledger for the drum.
+- That the shift's evening can be won: doing nothing earns no star, a reserve alone two, wire alone none, and both
+  three, as does following the guide's suggestions.
+- What the timetable, the running figures and the card show, when "The drum is empty" shows, and that the
+  page disables what's locked.
 - That nothing else piles up. The world's memory is measured over a whole day, and the page's and the
   GPU's over five minutes.
 - Detours help when it's calm and do harm in a rush, and a reserve mends that. Each is tried on three
@@ -159,7 +183,9 @@ These are **only tested**:
 - That the keyboard reaches every control, tip and exchange, and that the controls can be seen in windows
   from 320 to 1280 pixels wide.
 - That every trunk's name has room from 320 pixels up, and that a touch screen of 390 by 800 shows the map,
-  the placard, the rush button and the figures without scrolling. Both are measured in Chromium.
+  the placard, both buttons and the figures without scrolling, or in a shift the map, the timetable, the
+  running figures, the placard and the reserve. At 320 by 568 the whole card is in sight, below the map and its
+  countdown. These are measured in Chromium.
 - The picture. The tests count a strand for each call in a rush, and look in its pixels for each kind of
   thing that's drawn. They have never been run on a real GPU.
 
@@ -167,9 +193,12 @@ These are **only tested**:
 
 It's all in site/src. network.stet has the rules, trial.stet takes one network through a tick, and
 experiment.stet offers calls to three of them. world.stet lays one out on the map and follows the visitor's
-hand. picture/ draws it, starting from painter.stet, and console/ has the panels around it.
+hand. shift.stet runs a shift by evening.stet's timetable, with drum.stet, score.stet and advice.stet.
+picture/ draws it, starting from painter.stet, and console/ has the panels around it.
 
 The page uses Stet's look, icons and tooltips. It leaves out extra/zoomable, since the whole map always
 fits and a drag pulls a cord, and toasts, since the guide's remarks have to stay up for as long as
-they're true, and the countdown has to lie over the map and let a press through. It has no table, dialog,
-tabs or shortcuts. The chart is drawn by hand, since this copy of Stet has no part for one.
+they're true, and the countdown has to lie over the map and let a press through. "The drum is empty" isn't
+a toast either, since it has to go when the drum fills, and on a phone a toast would cover the reserve. The
+card isn't a dialog, which is modal, and would shut out the countdown, "Work a shift" and free play. Its three
+fixed rows need nothing of extra/data_table. The page has no tabs or shortcuts. The chart is drawn by hand, since this copy of Stet has no part for one.
