@@ -7,13 +7,16 @@ import ./layout { Layout }
 with test_tabs
 
 // The GPU is drawn in software, so these tests have few frames, and draw only those they look at.
-fn open_exhibit(width: Int = 1280, height: Int = 800) -> BrowserTab {
+// The land is engraved in the first frame, so a test that reads colors has to draw that one too.
+fn open_exhibit(width: Int = 1280, height: Int = 800, is_drawn: Bool = false) -> BrowserTab {
   tab = open_blank_tab()
   tab.add_gpu()
+  tab.set_gpu_drawing(is_drawn)
   tab.resize(width, height)
   tab.set_frame_rate(4)
   tab.visit("/")
-  look(tab)
+  wait(500ms)
+  tab.set_gpu_drawing(false)
   tab
 }
 
@@ -104,7 +107,7 @@ test "without a GPU, the page says what it needs" {
 
 test "the island lies in the sea, with lit windows and a named brass dial for each exchange" {
   set_time_limit(720s)
-  tab = open_exhibit()
+  tab = open_exhibit(is_drawn: true)
   canvas = survey(tab)
   (sea, ground) = (color(tab, vec2(12, 12)), color(tab, canvas.town(0) + vec2(-150, -10)))
   expect sea.b > sea.g + 8 and ground.g > sea.g and ground.g > ground.r
@@ -127,7 +130,7 @@ test "the island lies in the sea, with lit windows and a named brass dial for ea
 
 test "the picture comes back after the GPU is lost" {
   set_time_limit(720s)
-  tab = open_exhibit()
+  tab = open_exhibit(is_drawn: true)
   tab.lose_gpu(missing_for: 1s)
   wait(5s)
   look(tab)
@@ -138,7 +141,7 @@ test "the picture comes back after the GPU is lost" {
 // The demonstration's story takes 150 seconds, so both measures are from the same point in it.
 test "the page and the GPU keep nothing from frame to frame that piles up" {
   set_time_limit(720s)
-  tab = open_exhibit(width: 390, height: 800)
+  tab = open_exhibit(width: 390, height: 800, is_drawn: true)
   wait(150s)
   look(tab)
   at_first = tab.memory()
@@ -149,7 +152,7 @@ test "the page and the GPU keep nothing from frame to frame that piles up" {
 
 test "a trunk has gold wires whose pulses move, and idle ones" {
   set_time_limit(720s)
-  tab = open_exhibit()
+  tab = open_exhibit(is_drawn: true)
   wires = colors_across(tab, 3, 4)
   expect wires.count(is_gold) >= 4 and wires.count(is_steel) >= 4
   look(tab)
@@ -161,7 +164,7 @@ test "a trunk has gold wires whose pulses move, and idle ones" {
 
 test "the link that has no wires is a dashed line, and detours loop around the exchanges they pass" {
   set_time_limit(720s)
-  tab = open_exhibit()
+  tab = open_exhibit(is_drawn: true)
   (from, to) = (survey(tab).town(5), survey(tab).town(2))
   line = colors_along(tab, from.mix(to, 0.5), from.mix(to, 0.53))
   expect line.any(seen => seen.g > 130 and seen.b > 110) and line.any(seen => seen.g < 60)
@@ -215,7 +218,7 @@ test "each control leaves the others where they were put" {
 
 test "a rush tangles the map and lights the busy lamps, and a reserve clears it" {
   set_time_limit(720s)
-  tab = open_exhibit()
+  tab = open_exhibit(is_drawn: true)
   (canvas, towns) = (survey(tab), [0, 1, 2, 3, 4, 5, 6].map(town => Exchange(town)))
   lamp = vec2(0, 7)
   expect not towns.any(town => is_red(color(tab, canvas.town(town) + lamp)))
@@ -285,7 +288,7 @@ test "after twenty seconds of a rush, each score and each line of the chart is i
 
 test "a visitor patches a trunk with a cord, fans another out, and breaks some news" {
   set_time_limit(720s)
-  tab = open_exhibit()
+  tab = open_exhibit(is_drawn: true)
   canvas = survey(tab)
   point_at(tab, canvas.town(5))
   tab.pointer_down()
@@ -371,7 +374,7 @@ test "it fits a phone, where a second finger doesn't disturb a cord" {
 
 test "with only a keyboard, a visitor can give a town some news" {
   set_time_limit(720s)
-  tab = open_exhibit()
+  tab = open_exhibit(is_drawn: true)
   tab.press_in("Spread some news in Orchard", "enter")
   wait(1s)
   look(tab)
