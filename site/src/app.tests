@@ -26,6 +26,16 @@ fn look(tab: BrowserTab) {
   tab.set_gpu_drawing(false)
 }
 
+// Even when nothing is drawn, Chromium paints the whole window for each frame. So this spends most
+// of the time in a tiny one, and the last two frames at the given size. That moves the page from
+// under the pointer, so it isn't for a test of holding, hovering or scrolling, or one of colors.
+fn wait_unseen(tab: BrowserTab, time: Duration, width: Int = 390, height: Int = 800) {
+  tab.resize(40, 40)
+  wait(time - 500ms)
+  tab.resize(width, height)
+  wait(500ms)
+}
+
 // Finds things on the canvas, in its pixels. `scale` is how many of those make a unit of the map.
 data Survey { map: Layout, scale: F32 }
 
@@ -141,7 +151,7 @@ test "the picture comes back after the GPU is lost" {
 // The demonstration's story takes 150 seconds, so both measures are from the same point in it.
 test "the page and the GPU keep nothing from frame to frame that piles up" {
   set_time_limit(720s)
-  tab = open_exhibit(width: 390, height: 800, is_drawn: true)
+  tab = open_exhibit(width: 100, height: 200, is_drawn: true)
   wait(150s)
   look(tab)
   at_first = tab.memory()
@@ -535,11 +545,11 @@ test "with 24 wires on every link, the placard says that a rush has wire enough"
     while tab.is_enabled("Add a wire") { tab.click("Add a wire") }
   }
 
-  wait(20s)
+  wait_unseen(tab, 20s)
   tab.click("Start a rush")
-  wait(10s)
+  wait_unseen(tab, 10s)
   expect tab.texts(css(".placard h2")) == ["The lines are filling"]
-  wait(20s)
+  wait_unseen(tab, 20s)
   expect tab.texts(css(".placard :is(h2, p)")) == [
     "Wire enough, for now",
     "Even this many callers nearly always find a direct wire, so the routing hardly matters. But all that copper has to be paid for.",
@@ -547,7 +557,7 @@ test "with 24 wires on every link, the placard says that a rush has wire enough"
   ]
 
   tab.type("Reserve for direct calls", "3")
-  wait(10s)
+  wait_unseen(tab, 10s)
   expect tab.texts(css(".placard h2")) == ["Wire enough, for now"]
   tab.click("Allow detours")
   wait(3s)
@@ -595,7 +605,7 @@ fn has_started_over(tab: BrowserTab) -> Bool {
 test "two minutes after a visitor leaves, the exhibit counts down and starts over" {
   set_time_limit(720s)
   tab = leave_a_rush()
-  wait(109s)
+  wait_unseen(tab, 109s)
   expect notices(tab).is_empty()
   parts = css("canvas, button, input, select")
   places = tab.bounding_boxes(parts)
@@ -610,7 +620,7 @@ test "two minutes after a visitor leaves, the exhibit counts down and starts ove
   expect is_as_left(tab)
   wait(2s)
   expect has_started_over(tab)
-  wait(20s)
+  wait_unseen(tab, 20s)
   expect tab.is_visible("16 wires") and is_demonstrating(tab)
 }
 
@@ -632,7 +642,7 @@ test "a press on the notice removes it, and opens the trunk that lies under it" 
   set_time_limit(720s)
   tab = open_exhibit()
   tab.click("Start a rush")
-  wait(112s)
+  wait_unseen(tab, 112s, width: 1280)
   canvas = survey(tab)
   spot = canvas.town(6).mix(canvas.town(3), 0.49)
   expect tab.bounding_box(role(:alert))
@@ -646,11 +656,11 @@ test "a press on the notice removes it, and opens the trunk that lies under it" 
 test "a key begins the two minutes again" {
   set_time_limit(720s)
   tab = leave_a_rush()
-  wait(115s)
+  wait_unseen(tab, 115s)
   expect notices(tab).size == 1
   tab.press("tab")
   expect notices(tab).is_empty()
-  wait(109s)
+  wait_unseen(tab, 109s)
   expect notices(tab).is_empty()
   wait(10s)
   expect is_as_left(tab)
@@ -670,12 +680,12 @@ test "a touch counts wherever it's made" {
   tab = open_exhibit(width: 390, height: 1600)
   tab.click("Start a rush")
   for touch in Touch.all {
-    wait(56s)
+    wait_unseen(tab, 56s, height: 1600)
     expect notices(tab).is_empty()
     make_touch(tab, touch)
   }
 
-  wait(56s)
+  wait_unseen(tab, 56s, height: 1600)
   expect notices(tab).is_empty() and not is_demonstrating(tab)
 }
 
@@ -926,7 +936,7 @@ test "on a small phone, a visitor works three shifts, and presses the card's but
   tab = open_on_touch_screen(320, 568, has_gpu: true)
   start_a_shift(tab)
   tab.type("Reserve for direct calls", "3")
-  wait(90s)
+  wait_unseen(tab, 90s, width: 320, height: 568)
   expect card(tab)[0] == "Two stars" and card(tab)[3..5] == ["459", "13.1%"]
   expect card(tab)[11..] == ["The third star takes under 10%.", "Your best: 459 turned away"]
 
@@ -936,7 +946,7 @@ test "on a small phone, a visitor works three shifts, and presses the card's but
   expect card(tab).is_empty() and tab.value("Reserve for direct calls") == "0"
   tab.type("Reserve for direct calls", "2")
   drag_from_harbor(tab, [0, 1, 2, 4, 5, 6])
-  wait(89750ms)
+  wait_unseen(tab, 89750ms, width: 320, height: 568)
   so_far = figure(tab, "Turned away").to_int() else panic("it isn't a number")
   wait(1s)
   expect 271 - 5 <= so_far <= 271 and tab.count(css(".earned")) == 3
