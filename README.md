@@ -24,7 +24,7 @@ and gold.
 
     stet run                           # serves it at http://127.0.0.1:8080
     stet prove --thorough
-    stet test --thorough --scripts     # takes a quarter of an hour, since it draws on a software GPU
+    stet test --thorough --scripts     # takes about ten minutes, since it draws on a software GPU
 
 ## The rules
 
