@@ -13,6 +13,7 @@ last two or three wires of each link for direct calls undoes the tangle.
 - **Reserve wires** for direct calls, or forbid detours altogether.
 - **Tap a trunk** to fan it out for a while. The strip under the map has a lamp for each of its wires, and adds or
   takes out one at a time, by keyboard too.
+- **Undo,** in that strip, takes back your latest change of wires.
 - **Tap an exchange** to give its town some news to share, or Tab to its name and press Enter.
 - **Work a shift:** 90 seconds, one drum of spare wire, and three stars that take both wire and routing.
 - **Leave it alone** from the start, or after "Start over", and it tells the story by itself. Two minutes
@@ -69,6 +70,18 @@ and gold.
   a drag that lays nothing changes nothing, and shows "The drum is empty" for three seconds, or until it isn't.
   A drag on a full trunk doesn't say that while the drum has wire.
 
+**Undo**
+
+- A change is one drag that laid something, or one press of "Add a wire" or "Take out a wire". The
+  demonstration's patch isn't one, and nor is the reserve, the detour switch, the callers or news.
+- A press takes back the latest change that's left, of the last 20. That trunk returns to the size that it had
+  before, and becomes the chosen one. No other trunk, control, clock or score changes, and there's no redo.
+- Starting a shift or starting over forgets all changes. Neither ending of a shift does.
+- The drum's rules hold for Undo too. A busy wire that it takes out waits for its call, and a wire that it puts
+  back comes off the drum, unless that wire is still waiting.
+- The button is disabled when no change is left. It's also disabled while the latest change took out a wire that
+  can't be had now, until a waiting wire reaches the drum or the shift ends. It never skips to an earlier change.
+
 **The card**
 
 - At 90 seconds it gives the calls dialed in the shift, and how many each network turned away. The calls that
@@ -79,6 +92,7 @@ and gold.
 - It stays, unchanged, until another shift starts, "Close" is pressed or the exhibit starts over. It's in the
   console, so it hides neither the map nor the countdown, and free play goes on beside it.
 - A shift's panel and its card each take the focus as they appear, which scrolls them into sight.
+- At 1280 by 800, "Start over" stays in sight in a shift and beside the card, and so does a shift's goal.
 
 **The guide**
 
