@@ -30,6 +30,12 @@ const warning_ticks = 3 * ticks_a_second
 const patience = 120 * ticks_a_second
 const countdown_seconds = 10
 
+// Undo reaches back through this many changes.
+const most_changes = 20
+
+// One drag or one press, which gave a trunk another size.
+data Change { link: Link, size_before: WireCount }
+
 // A press on an exchange is a tap, unless a cord is pulled out of it.
 data Grip { exchange: Exchange, is_pulling: Bool = false }
 
@@ -44,6 +50,8 @@ pub type World {
   pub readonly card: Score? = none,
   // The fewest calls that were turned away in any finished shift.
   pub readonly best: Int? = none,
+  // The visitor's changes of wires that are left to undo, the latest first.
+  changes: List<Change> = [],
   // How long it is since the visitor's last touch.
   idle_ticks: Tick = 0,
   // The link that the visitor last chose, and until when its wires are fanned out.
@@ -192,6 +200,7 @@ pub fn World.start_shift(edit self) {
   @take_over()
   @experiment = shift.opening()
   (@shift, @card) = (Shift(), none)
+  @changes.clear()
 
   // These go by the experiment's clock, which has begun again.
   @guide = Guide(@experiment)
@@ -245,7 +254,8 @@ pub fn World.can_add_wire(self, link: Link) -> Bool {
   drum.supply(@experiment.shown().network, link, 1) == 1
 }
 
-// A negative count takes wires out. In a shift, it adds only as many as can be had.
+// A negative count takes wires out. In a shift, it adds only as many as can be had. Whatever it
+// does is one change.
 pub fn World.add_wires(edit self, link: Link, count: Int) {
   spec before = (old @experiment).shown().network
   spec asked = max(0, min(before.trunks[link].size + count, 24))
@@ -254,10 +264,34 @@ pub fn World.add_wires(edit self, link: Link, count: Int) {
       and before.trunks[link].size <= @experiment.size_of(link) < asked
       and not @can_add_wire(link))
 
+  size_before = @experiment.size_of(link)
   is_rationed = @shift is not none and count > 0
   granted = if is_rationed { drum.supply(@experiment.shown().network, link, count) } else { count }
   @experiment.add_wires(link, granted)
   proof drum.follows_resizing(before, @experiment.shown().network, link)
+  if @experiment.size_of(link) == size_before { return }
+
+  // The demonstration mustn't patch a trunk between a change and its undoing.
+  @demonstration = none
+  @changes.insert(0, Change { link, size_before })
+  @changes.truncate(most_changes)
+}
+
+// ## Undo
+
+// In a shift, a wire that was taken out may have been laid elsewhere, and have a call to finish
+// there. Then the change has to wait, since the drum can't go below 0.
+pub fn World.can_undo(self) -> Bool {
+  latest = @changes.first() else return false
+  wanted = latest.size_before - @experiment.size_of(latest.link)
+  @shift is none or drum.supply(@experiment.shown().network, latest.link, wanted) >= wanted
+}
+
+pub fn World.undo(edit self) {
+  if not @can_undo() { return }
+  Change { link, size_before } = @changes.remove(0)
+  @experiment.add_wires(link, size_before - @experiment.size_of(link))
+  @spring_open(link)
 }
 
 // ## The trunks' shapes
@@ -350,7 +384,9 @@ pub fn World.open(edit self, link: Link) {
   (@chosen, @open_until) = (link, @experiment.now + open_ticks)
 }
 
-// The trunk springs open for a moment, to show its new wires.
+// The trunk springs open for a moment, to show its new size.
+fn World.spring_open(edit self, link: Link) { (@chosen, @openings[link]) = (link, 1) }
+
 fn World.patch(edit self, link: Link) {
   if @is_drum_empty() and not @can_add_wire(link) {
     @warns_until = @experiment.now + warning_ticks
@@ -358,7 +394,7 @@ fn World.patch(edit self, link: Link) {
   }
 
   @add_wires(link, @experiment.patch_size(link))
-  (@chosen, @openings[link]) = (link, 1)
+  @spring_open(link)
 }
 
 pub fn World.exchange_under_pointer(self) -> Exchange? { @map.exchange_at(try @pointer) }

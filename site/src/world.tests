@@ -493,3 +493,154 @@ test "the guide asks for an empty link to be patched only while there's wire for
   drag_from_harbor(edit world, other_towns[..] + other_towns)
   expect stock(world) == (0, 0) and world.advice() == :hold_steady
 }
+
+// ## Undo
+
+const juniper_klondike: Link = exchanges.link_between(0, 1)
+const butterfield_klondike: Link = exchanges.link_between(0, 2)
+
+// Undoes all that can be undone, and gives the chosen trunk's size after each press.
+fn undo_all(edit world: World) -> List<Int> {
+  var sizes = List<Int>()
+  while world.can_undo() {
+    world.undo()
+    sizes.push(world.experiment.size_of(world.chosen))
+  }
+
+  sizes
+}
+
+test "the demonstration's patch can't be undone" {
+  var world = World(1)
+  run_for(edit world, 20)
+  expect not world.can_undo()
+  world.undo()
+  expect world.experiment.size_of(missing_link) == 16
+}
+
+test "the demonstration doesn't patch a trunk that a visitor has changed" {
+  var world = World(1)
+  world.add_wires(missing_link, 1)
+  run_for(edit world, 20)
+  expect world.experiment.size_of(missing_link) == 1 and undo_all(edit world) == [0]
+}
+
+test "a drag is undone whole, however many wires it laid, and one that laid none isn't a change" {
+  var world = World(1)
+  drag_through(edit world, [0, 1])
+  for _ in 0..2 { world.add_wires(juniper_klondike, 1) }
+  for _ in 0..2 { drag_through(edit world, [0, 1]) }
+  expect world.experiment.size_of(juniper_klondike) == 24
+  world.undo()
+  expect world.experiment.size_of(juniper_klondike) == 22
+  world.add_wires(juniper_klondike, -1)
+  expect undo_all(edit world) == [22, 21, 20, 16]
+}
+
+test "only the last 20 changes can be undone" {
+  var world = World(1)
+  for _ in 0..16 { world.add_wires(juniper_klondike, -1) }
+  for _ in 0..5 { world.add_wires(butterfield_klondike, -1) }
+  expect undo_all(edit world).size == 20
+  expect world.experiment.size_of(butterfield_klondike) == 16
+  expect world.experiment.size_of(juniper_klondike) == 15
+}
+
+test "undo leaves the other controls, the news and the clock as they are" {
+  var world = World(1)
+  make_a_mess(edit world)
+  run_for(edit world, 2)
+  now = world.experiment.now
+  expect undo_all(edit world) == [16]
+  expect world.experiment.policy() == network.Policy { allows_detours: false, reserve: 5 }
+  expect world.experiment.demand == 60 and towns_with_news(world) == [1]
+  expect world.experiment.now == now
+}
+
+test "starting a shift or starting over forgets the changes" {
+  var world = World(1)
+  drag_through(edit world, [5, 2])
+  expect world.can_undo()
+  match each("shift", "start over", "walk away") {
+    "shift" => world.start_shift()
+    "start over" => world.start_over()
+    else => run_for(edit world, 120)
+  }
+
+  expect not world.can_undo()
+}
+
+test "a stray drag that's undone costs a shift nothing, and undoing afterward leaves its card" {
+  var world = in_a_shift()
+  pause = each(0, 30, 59)
+  for step in 0..3 {
+    for _ in 0..pause { world.step() }
+    match step {
+      0 => drag_through(edit world, [0, 1])
+      1 => world.undo()
+      else => {
+        world.set_reserve(2)
+        drag_from_harbor(edit world, other_towns)
+      }
+    }
+
+    expect stock(world) == ([20, 24, 0][step], 0)
+  }
+
+  run_for(edit world, 90)
+  card = world.card else panic("there's no card")
+  expect card.stars() == 3 and card.yours == 271 and card.dialed == 3514
+  world.undo()
+  expect other_towns.map(town => world.experiment.size_of(exchanges.link_between(harbor, town)))
+    == [20, 20, 20, 20, 20, 16]
+  expect world.card == card and world.best == 271
+}
+
+test "a drag that finds the drum empty isn't a change, and one that it cuts short is undone" {
+  var world = in_a_shift()
+  world.add_wires(juniper_klondike, 1)
+  drag_from_harbor(edit world, other_towns)
+  drag_through(edit world, [4, 5])
+  expect world.warns_of_empty_drum()
+  world.undo()
+  expect world.chosen == exchanges.link_between(harbor, 6) and stock(world) == (3, 0)
+  expect not world.warns_of_empty_drum()
+}
+
+test "with an empty drum, undo puts back a wire that's still waiting" {
+  var world = in_a_shift()
+  drag_from_harbor(edit world, other_towns)
+  while not is_last_wire_busy(world.experiment.shown().network.trunks[0]) { world.step() }
+  world.add_wires(0, -1)
+  expect stock(world) == (0, 1)
+  world.undo()
+  expect stock(world) == (0, 0) and world.experiment.size_of(0) == 16
+}
+
+test "a wire that was moved to another trunk can't be put back until its call there is over" {
+  var world = in_a_shift()
+  drag_from_harbor(edit world, other_towns)
+  emptied = exchanges.link_between(harbor, 0)
+  world.add_wires(emptied, -1)
+  world.add_wires(juniper_klondike, 1)
+  while not is_last_wire_busy(world.experiment.shown().network.trunks[juniper_klondike]) {
+    world.step()
+  }
+
+  expect undo_all(edit world) == [16] and stock(world) == (0, 1)
+  world.undo()
+  expect world.chosen == juniper_klondike and wire_count(world) == 359
+
+  if each(true, false) {
+    world.leave_shift()
+  } else {
+    while stock(world) == (0, 1) {
+      expect not world.can_undo()
+      world.step()
+    }
+
+    expect world.shift is not none
+  }
+
+  expect undo_all(edit world) == [20, 16, 16, 16, 16, 16, 16] and wire_count(world) == 336
+}
