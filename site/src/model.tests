@@ -202,7 +202,15 @@ test "the model agrees, whatever a visitor does in a rush" (seed: u16, visit: Vi
 // ## A shift
 
 // The real world in a shift, and a model that keeps its drum as a ledger, a wire at a time.
-data ShiftPair { real: World, model: Model, drum: Int = 24, waiting: List<(Link, Int)> = [] }
+data ShiftPair {
+  real: World,
+  model: Model,
+  drum: Int = 24,
+  waiting: List<(Link, Int)> = [],
+  // Every trunk's size before each change that hasn't been undone, and how many are out of reach.
+  history: List<[Int; 21]> = [],
+  forgotten: Int = 0,
+}
 
 const shift_starts = 20 * 60
 
@@ -237,6 +245,28 @@ fn ShiftPair.take_one(edit self, link: Link) {
   @model.set_size(link, wire)
 }
 
+fn ShiftPair.move_wires(edit self, link: Link, count: Int) {
+  for _ in 0..count.abs() {
+    if count > 0 { @add_one(link) } else { @take_one(link) }
+  }
+}
+
+// Tries to put every trunk back as it was before the latest change, and says whether it could.
+fn ShiftPair.undo(edit self) -> Bool {
+  var undone = copy self, is_whole = false
+  if @history.size > @forgotten and undone.history.pop() is some(sizes) {
+    for link, size in sizes { undone.move_wires(link, size - @size_of(link)) }
+    is_whole = undone.model.networks[0].sizes == sizes
+  }
+
+  expect @real.can_undo() == is_whole
+  if is_whole { self = undone }
+  @real.undo()
+  @model.expect_same_wires(@real.experiment)
+  @expect_same_drum()
+  is_whole
+}
+
 fn ShiftPair.act(edit self, action: Action) {
   match action {
     :reserve(reserve) => {
@@ -249,9 +279,10 @@ fn ShiftPair.act(edit self, action: Action) {
     }
     :wires(link, count) => {
       @real.add_wires(link, count)
-      for _ in 0..count.abs() {
-        if count > 0 { @add_one(link) } else { @take_one(link) }
-      }
+      sizes = @model.networks[0].sizes
+      @move_wires(link, count)
+      if @model.networks[0].sizes != sizes { @history.push(sizes) }
+      @forgotten = max(@forgotten, @history.size - 20)
     }
     :demand(demand) => @real.set_demand(demand)
     :news(town) => @real.break_news(town)
@@ -317,4 +348,29 @@ test "the model agrees, whatever a visitor does in a shift" (visit: Visit) {
     pair.act(action)
     pair.run(ticks)
   }
+}
+
+test "in a shift, the model agrees on what each press of undo does, and on when it can do nothing" {
+  set_time_limit(5m)
+  var pair = ShiftPair(), rng = random.new(each(1..=2)), undone = 0, held_up = 0, out_of_reach = 0
+  for _ in 0..50 {
+    for _ in 0..rng.below(40) {
+      pair.act(:wires(Link(rng.below(21)), [-6, -1, -1, 1, 4, 16][rng.below(6)]))
+      pair.run(4)
+    }
+
+    for _ in 0..rng.below(25) {
+      if pair.undo() {
+        undone += 1
+      } else if pair.history.size > pair.forgotten {
+        held_up += 1
+      } else if pair.forgotten > 0 {
+        out_of_reach += 1
+      }
+
+      pair.run(1)
+    }
+  }
+
+  expect undone > 50 and held_up > 10 and out_of_reach > 10
 }
