@@ -450,6 +450,7 @@ test "in any window, the panels fit, and each control can be seen when it has th
   if each(true, false) { tab.add_touch_screen() }
   tab.visit("/")
   tab.type("Trunk", "Orchard – Juniper")
+  tab.click("Add a wire")
   stops = tab.count(css("button, input, select, [tabindex]"))
   for (width, height) in windows {
     tab.resize(width, height)
@@ -526,10 +527,10 @@ test "in the narrowest window, the controls don't move when the guide's remark c
   expect tab.bounding_box(css(".placard")).height == height
 }
 
-test "a phone shows the map, the placard, both buttons and the figures without scrolling" {
+test "a phone shows the map, Undo, the placard, both buttons and the figures without scrolling" {
   tab = open_on_touch_screen(390, 800)
-  parts = tab.bounding_boxes(css("canvas, .placard, .controls button, .scoreboard dl > div"))
-  expect parts.size == 7 and parts[0].height >= 320.0
+  parts = tab.bounding_boxes(css("canvas, .undo, .placard, .controls button, .scoreboard dl > div"))
+  expect parts.size == 8 and parts[0].height >= 320.0
   for part in parts {
     expect part.x >= 0.0 and part.x + part.width <= 390.0
     expect part.y >= 0.0 and part.y + part.height <= 800.0
@@ -826,7 +827,7 @@ fn expect_in_sight_together(tab: BrowserTab, selector: Str, count: Int, width: F
   }
 }
 
-test "a phone shows a shift's map, timetable, figures and reserve without scrolling" {
+test "a phone shows a shift's map, timetable, figures, reserve and Undo without scrolling" {
   tab = open_on_touch_screen(390, 800)
   if each(true, false) { tab.focus("Start over") }
   tab.click("Work a shift")
@@ -837,6 +838,8 @@ test "a phone shows a shift's map, timetable, figures and reserve without scroll
     390.0,
     800.0,
   )
+
+  expect_in_sight_together(tab, "canvas, .undo, .timetable", 3, 390.0, 800.0)
 }
 
 fn stock(tab: BrowserTab) -> (Text, Text) {
@@ -844,10 +847,7 @@ fn stock(tab: BrowserTab) -> (Text, Text) {
 }
 
 fn drag_from_harbor(tab: BrowserTab, towns: [Exchange]) {
-  for town in towns {
-    pull_cord(tab, 3, town)
-    tab.pointer_up()
-  }
+  for town in towns { drag(tab, 3, town) }
 }
 
 fn trunks_that_can_grow(tab: BrowserTab) -> List<Text> {
@@ -1017,4 +1017,118 @@ test "starting over drops a shift" {
   expect tab.count(css(".shift")) == 1
   tab.click("Start over")
   expect tab.count(css(".shift")) == 0 and is_demonstrating(tab) and tab.is_visible("0 wires")
+}
+
+// ## Undo
+
+fn drag(tab: BrowserTab, from: Exchange, to: Exchange) {
+  pull_cord(tab, from, to)
+  tab.pointer_up()
+}
+
+// The strip's trunk, and its size.
+fn strip(tab: BrowserTab) -> Text {
+  link = tab.value("Trunk").to_int() else panic("no trunk is chosen")
+  "{tab.texts(css("option"))[link]}: {tab.texts(css(".size"))[0]}"
+}
+
+fn strip_for(tab: BrowserTab, name: Str) -> Text {
+  tab.type("Trunk", name)
+  strip(tab)
+}
+
+fn undo(tab: BrowserTab) -> Text {
+  tab.click("Undo")
+  strip(tab)
+}
+
+test "Undo is disabled at first, and the demonstration's patch doesn't enable it" {
+  set_time_limit(720s)
+  tab = open_exhibit(width: 390, height: 800)
+  expect tab.is_disabled("Undo") and tab.attribute("Undo", "data-tip") == "Undo"
+  wait_unseen(tab, 20s)
+  expect strip(tab) == "Orchard – Butterfield: 16 wires" and tab.is_disabled("Undo")
+}
+
+test "Undo takes back each drag and each press in turn, and starting over forgets them" {
+  set_time_limit(720s)
+  tab = open_exhibit(width: 390, height: 800)
+  for _ in 0..2 { drag(tab, 5, 2) }
+  tab.click("Add a wire")
+  expect strip(tab) == "Orchard – Butterfield: 21 wires"
+  for size in [20, 16, 0] { expect undo(tab) == "Orchard – Butterfield: {size} wires" }
+  expect tab.is_disabled("Undo")
+
+  drag(tab, 5, 2)
+  expect tab.is_enabled("Undo")
+  tab.click("Start over")
+  expect tab.is_disabled("Undo")
+}
+
+test "Undo chooses the trunk that it changes, by keyboard too, and leaves the other controls" {
+  set_time_limit(720s)
+  tab = open_exhibit(width: 390, height: 800)
+  drag(tab, 0, 1)
+  tab.type("Trunk", "Harbor – Klondike")
+  tab.click("Take out a wire")
+  expect strip(tab) == "Harbor – Klondike: 15 wires"
+  tab.type("Reserve for direct calls", "3")
+  tab.click("Start a rush")
+  tab.type("Trunk", "Mayfair – Klondike")
+
+  expect undo(tab) == "Harbor – Klondike: 16 wires"
+  expect strip_for(tab, "Juniper – Klondike") == "Juniper – Klondike: 20 wires"
+  tab.type("Trunk", "Mayfair – Klondike")
+  tab.focus("Add a wire")
+  for key in ["tab", "enter"] { tab.press(key) }
+  expect strip(tab) == "Juniper – Klondike: 16 wires"
+  expect tab.texts(css(".setting")) == ["43 calls a second", "3 wires a link"]
+}
+
+test "in a shift Undo returns a stray drag to the drum, and afterward it leaves the card as it is" {
+  set_time_limit(720s)
+  tab = open_exhibit(width: 390, height: 800)
+  drag(tab, 5, 2)
+  start_a_shift(tab)
+  expect tab.is_disabled("Undo")
+  drag(tab, 0, 1)
+  expect stock(tab) == ("20", "0")
+  wait(1s)
+  expect undo(tab) == "Juniper – Klondike: 16 wires" and stock(tab) == ("24", "0")
+
+  tab.type("Reserve for direct calls", "2")
+  drag_from_harbor(tab, [0, 1, 2, 4, 5, 6])
+  wait_unseen(tab, 89s)
+  result = card(tab)
+  expect result[..4]
+    == ["Three stars", "Of 3,514 calls dialed, these were turned away:", "Your network", "271"]
+  expect undo(tab) == "Evergreen – Harbor: 16 wires" and card(tab) == result
+  for name in [
+    "Harbor – Klondike",
+    "Harbor – Juniper",
+    "Harbor – Butterfield",
+    "Mayfair – Harbor",
+    "Orchard – Harbor",
+  ] {
+    expect strip_for(tab, name) == "{name}: 20 wires"
+  }
+}
+
+test "on the smallest phone, Undo can be tapped beside the longest trunk's name" {
+  tab = open_on_touch_screen(320, 568)
+  tab.type("Trunk", "Evergreen – Butterfield")
+  tab.tap("Add a wire")
+  expect_in_sight_together(tab, "canvas, .jacks :is(select, button, .size)", 6, 320.0, 568.0)
+  tab.tap("Undo")
+  expect strip(tab) == "Evergreen – Butterfield: 16 wires"
+}
+
+test "in a narrow window, Undo's tip doesn't cover the button that's under it" {
+  tab = open_tab("/")
+  tab.resize(390, 800)
+  tab.click("Add a wire")
+  tab.hover("Undo")
+  wait(1s)
+  expect tab.texts(role(:tooltip)) == ["Undo"]
+  expect not tab.bounding_box(role(:tooltip)).overlaps(tab.bounding_box("Add a wire"))
 }

@@ -1,7 +1,7 @@
 .jacks {
   grid-area: jacks;
   display: grid;
-  grid-template-columns: auto minmax(0, 500px) auto;
+  grid-template-columns: auto minmax(0, 500px) auto auto;
   align-items: center;
   justify-content: space-between;
   gap: 10px 20px;
@@ -39,22 +39,31 @@ i.absent { --lamp: #060504; border-color: #352b1a; }
 }
 
 @media (max-width: 1100px) {
-  .jacks { grid-template-columns: auto auto; }
-  .field { grid-area: 2 / 1 / 3 / 3; }
+  .jacks { grid-template-columns: 1fr auto auto; }
+  select { justify-self: start; width: auto; }
+  .field { grid-area: 2 / 1 / 3 / 4; }
 }
 
-/* The name and the stepper don't fit on one line, so the buttons go on each side of the lamps. */
-@media (max-width: 460px), (min-width: 640px) and (max-width: 800px) and (orientation: landscape) {
+/* The name and the buttons don't fit on one line, so the stepper's go on each side of the lamps. */
+@media (max-width: 520px), (min-width: 640px) and (max-width: 800px) and (orientation: landscape),
+  (min-width: 801px) and (max-width: 860px) {
   .jacks {
-    grid-template: "name name size size" "fewer field field more" / auto minmax(0, 1fr) auto auto;
+    grid-template: "name name size undo" "fewer field field more" / auto minmax(0, 1fr) auto auto;
     gap: 6px;
     padding: 8px 10px;
   }
 
-  select { grid-area: name; }
+  select { grid-area: name; width: 100%; }
+  .undo { grid-area: undo; }
   .field { grid-area: field; }
   .stepper { display: contents; }
   .stepper > :first-child { grid-area: fewer; }
   .stepper > :last-child { grid-area: more; }
   .size { grid-area: size; width: 4em; white-space: nowrap; }
+}
+
+/* Beside the name there's room only for Undo, so the size goes over the lamps. */
+@media (max-width: 359px), (min-width: 640px) and (max-width: 699px) and (orientation: landscape) {
+  .jacks { grid-template: "name name undo" "fewer size more" "fewer field more" / auto minmax(0, 1fr) auto; row-gap: 4px; }
+  .size { justify-self: center; line-height: 1; }
 }

@@ -72,6 +72,16 @@ pub view JackField(edit world: World) {
         <Icon name={icons.plus}/>
       </button>
     </div>
+    <button
+      class="icon undo"
+      aria-label="Undo"
+      data-tip="Undo"
+      data-tip-side="top"
+      disabled={not @world.can_undo()}
+      on.click={@world.undo()}
+    >
+      <Icon name={icons.undo_2}/>
+    </button>
   </section>
 }
 
