@@ -92,7 +92,8 @@ and gold.
 - It stays, unchanged, until another shift starts, "Close" is pressed or the exhibit starts over. It's in the
   console, so it hides neither the map nor the countdown, and free play goes on beside it.
 - A shift's panel and its card each take the focus as they appear, which scrolls them into sight.
-- At 1280 by 800, "Start over" stays in sight in a shift and beside the card, and so does a shift's goal.
+- At 1280 by 800, "Start over", the line beside it and the three percentages stay in sight in a shift and with
+  the card. The chart gives way while the card is up.
 
 **The guide**
 

@@ -58,6 +58,18 @@ h1 { margin: 0; color: var(--ivory); font-size: 30px; font-weight: 400; }
   hgroup p { display: none; }
 }
 
+/* This is just tall enough for a shift's panel or its card, with the figures and the footer. The
+   spacing is the same without them, so that the controls don't move as they come and go. */
+@media (min-width: 801px) and (min-height: 761px) and (max-height: 900px) {
+  .console { gap: 7px; padding-block: 8px 0; scroll-padding-bottom: 64px; }
+  .console .controls { gap: 6px; }
+  .console footer { position: sticky; bottom: 0; padding-bottom: 6px; background: var(--panel); }
+  :is(.shift, .result) ~ .scoreboard dl { margin-block: 0; }
+  :is(.shift, .result) ~ .scoreboard dd { font-size: 26px; }
+  .shift ~ .scoreboard .chart { margin-top: 8px; }
+  .result ~ .scoreboard .chart { display: none; }
+}
+
 @media (max-width: 800px) and (orientation: portrait), (max-width: 639px) {
   /* The map stays in sight, so a control that gets the focus has to be scrolled clear of it. */
   :root { --map-height: min(110vw, 50dvh); scroll-padding-top: calc(var(--map-height) + 6px); }

@@ -1011,6 +1011,30 @@ test "in any window, a shift begins with its panel in sight, and the keyboard re
   }
 }
 
+// A card with no star is the tallest.
+test "at 1280 by 800, a shift and its card leave the figures, the goal and Start over in sight" {
+  set_time_limit(720s)
+  tab = if each(true, false) {
+    open_on_touch_screen(1280, 800, has_gpu: true)
+  } else {
+    open_exhibit()
+  }
+
+  controls = tab.bounding_box(css(".controls"))
+  always_there = ".placard, .controls, .figures, .hint, footer button"
+  start_a_shift(tab)
+  expect tab.has_text(css(".hint"), "Turn away as few calls as you can")
+  expect_in_sight_together(tab, "{always_there}, .timetable, .shift dl", 7, 1280.0, 800.0)
+  expect tab.bounding_box(css(".controls")) == controls
+
+  wait_unseen(tab, 90500ms, width: 1280)
+  expect card(tab)[0] == "No star yet"
+  expect_in_sight_together(tab, "{always_there}, .result", 6, 1280.0, 800.0)
+  expect tab.bounding_box(css(".controls")) == controls
+  tab.click("Close")
+  expect_in_sight_together(tab, "{always_there}, .chart", 6, 1280.0, 800.0)
+}
+
 test "starting over drops a shift" {
   tab = open_tab("/")
   tab.click("Work a shift")
