@@ -95,8 +95,16 @@ pub type World {
   claim if @card is some(shown) {
     @shift is none and @best is some(fewest) and fewest <= shown.yours
   }
+  // Undo has at most 20 changes, and none of them is the demonstration's.
+  claim @changes.size <= 20 and (@demonstration is none or @changes.is_empty())
+  // Nothing else is a change, or resizes a trunk behind Undo's back.
+  claim every method except [step, add_wires, patch, release, undo, start_shift, start_over] {
+    @changes == old @changes and @experiment.shown().has_wires_of((old @experiment).shown())
+  }
 
 pub fn World.new(seed: Int) -> World {
+  claim result.changes.is_empty()
+
   running = Experiment(seed)
   World {
     seed,
@@ -106,7 +114,11 @@ pub fn World.new(seed: Int) -> World {
   }
 }
 
-pub fn World.start_over(edit self) { self = World(@seed) }
+pub fn World.start_over(edit self) {
+  claim @changes.is_empty()
+
+  self = World(@seed)
+}
 
 // Moves the world on by one tick.
 pub fn World.step(edit self) {
@@ -128,6 +140,9 @@ pub fn World.step(edit self) {
       and (old @shift is not none or @experiment.demand == before.demand)
       and @experiment.shown().has_wires_of(before.shown())
   }
+
+  // Until then, neither time nor the end of a shift adds a change or forgets one.
+  claim if is_abandoned { @changes.is_empty() } else { @changes == old @changes }
 
   // A shift counts each tick's calls once. After 90 seconds it leaves a card, and a quiet evening.
   claim if old @shift is some(working) {
@@ -196,6 +211,7 @@ pub fn World.start_shift(edit self) {
   claim @shift is some(working) and working.time == 0 and working.score == Score {}
   claim @experiment.policy().allows_detours and @experiment.policy().reserve == 0
   claim every link: Link { @experiment.size_of(link) == 16 }
+  claim @changes.is_empty()
 
   @take_over()
   @experiment = shift.opening()
@@ -263,6 +279,7 @@ pub fn World.add_wires(edit self, link: Link, count: Int) {
     or (@shift is not none
       and before.trunks[link].size <= @experiment.size_of(link) < asked
       and not @can_add_wire(link))
+  claim @is_at_most_one_change_from(old self)
 
   size_before = @experiment.size_of(link)
   is_rationed = @shift is not none and count > 0
@@ -279,18 +296,76 @@ pub fn World.add_wires(edit self, link: Link, count: Int) {
 
 // ## Undo
 
+// The size that a trunk would have after this many presses of Undo.
+spec fn World.size_after_undoing(self, presses: Int, link: Link) -> Int {
+  @changes[..presses].last_where(change => change.link == link)?.size_before
+    else @experiment.size_of(link)
+}
+
+// If any trunk's size differs, one press goes back to the earlier sizes, and each further press
+// does what the one before it would have done. Otherwise Undo has just what it had.
+spec fn World.is_at_most_one_change_from(self, earlier: World) -> Bool {
+  if @experiment.shown().has_wires_of(earlier.experiment.shown()) {
+    @changes == earlier.changes
+  } else {
+    @changes.size == min(earlier.changes.size + 1, 20) and every presses in 0..@changes.size {
+      every link: Link {
+        @size_after_undoing(presses + 1, link) == earlier.size_after_undoing(presses, link)
+      }
+    }
+  }
+}
+
 // In a shift, a wire that was taken out may have been laid elsewhere, and have a call to finish
 // there. Then the change has to wait, since the drum can't go below 0.
 pub fn World.can_undo(self) -> Bool {
+  spec lines = @experiment.shown().network
+  claim result
+    == (@changes.first() is some(change)
+      and (@shift is none
+        or change.size_before <= lines.trunks[change.link].size
+        or drum.cost(lines.trunks[change.link], change.size_before - lines.trunks[change.link].size)
+          <= drum.spare(lines)))
+
   latest = @changes.first() else return false
   wanted = latest.size_before - @experiment.size_of(latest.link)
   @shift is none or drum.supply(@experiment.shown().network, latest.link, wanted) >= wanted
 }
 
 pub fn World.undo(edit self) {
+  spec before = old self
+
+  // It takes back all of the latest change or does nothing, and resizes no other trunk.
+  claim if before.can_undo() {
+    latest = before.changes[0]
+    @changes == before.changes[1..] and @chosen == latest.link and every link: Link {
+      @experiment.size_of(link)
+        == if link == latest.link { latest.size_before } else { before.experiment.size_of(link) }
+    }
+  } else {
+    identical(self, before)
+  }
+
+  // Pressing on leads back through the very sizes that the trunks had.
+  claim if before.can_undo() {
+    every presses in 0..=@changes.size {
+      every link: Link {
+        @size_after_undoing(presses, link) == before.size_after_undoing(presses + 1, link)
+      }
+    }
+  }
+
+  // It alters no other control, and turns back neither the clock nor a figure.
+  claim @experiment.policy() == before.experiment.policy()
+  claim experiment.have_same_callers(@experiment, before.experiment)
+  claim identical(@experiment.shown().tally, before.experiment.shown().tally)
+    and identical(@experiment.generous().tally, before.experiment.generous().tally)
+    and identical(@experiment.direct_only().tally, before.experiment.direct_only().tally)
+
   if not @can_undo() { return }
   Change { link, size_before } = @changes.remove(0)
   @experiment.add_wires(link, size_before - @experiment.size_of(link))
+  proof drum.follows_resizing(before.experiment.shown().network, @experiment.shown().network, link)
   @spring_open(link)
 }
 
@@ -367,6 +442,7 @@ pub fn World.press(edit self) {
 
 pub fn World.release(edit self) {
   claim @experiment.policy() == old @experiment.policy()
+  claim @is_at_most_one_change_from(old self)
 
   grip = @grip.take() else return
   target = @exchange_under_pointer() else return
@@ -388,6 +464,8 @@ pub fn World.open(edit self, link: Link) {
 fn World.spring_open(edit self, link: Link) { (@chosen, @openings[link]) = (link, 1) }
 
 fn World.patch(edit self, link: Link) {
+  claim @is_at_most_one_change_from(old self)
+
   if @is_drum_empty() and not @can_add_wire(link) {
     @warns_until = @experiment.now + warning_ticks
     return
