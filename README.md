@@ -165,6 +165,16 @@ score.stet):
 - The guide's advice (advice.stet) asks for wire only where some can be had. Its wording, and that it helps,
   are only tested.
 
+These are **proved** of Undo, in world.stet:
+
+- A press takes back all of the latest change that's left and chooses its trunk, or else does nothing. It alters
+  no other trunk's size, no other control, and no clock, figure, score or card. It cuts nobody off, and the
+  drum's rules above still hold.
+- Undoing the last few changes leaves every trunk with the size that it had before them, through the last 20.
+- A drag or a press of the stepper is one change if it resized a trunk, and otherwise none. Nothing else is one,
+  and only Undo, a 21st change, starting a shift and starting over forget any. The last two forget them all.
+- It can be pressed just when a change is left and, in a shift, the drum has the wire that it needs.
+
 It's also **proved** that in the states that the map and the lamps are drawn from, each wire is marked by
 what really holds it, and as many free wires are marked reserved as the reserve covers (wire_states.stet).
 
@@ -182,7 +192,8 @@ These are **only tested**:
 
 - That calls are dialed at the rate that's asked for, and that the scoreboard's sums are right. In
   model.tests, a plain model follows every wire of all three networks at every tick, and every score,
-  through rushes with changes of wires and policy. It also works whole shifts, with a ledger for the drum.
+  through rushes with changes of wires and policy. It also works whole shifts, with a ledger for the drum,
+  and undoes changes in one from its own record of every trunk's size.
 - That the shift's evening can be won: doing nothing earns no star, a reserve alone two, wire alone none, and both
   three, as does following the guide's suggestions.
 - What the timetable, the running figures and the card show, when "The drum is empty" shows, and that the
@@ -198,9 +209,10 @@ These are **only tested**:
 - That the keyboard reaches every control, tip and exchange, and that the controls can be seen in windows
   from 320 to 1280 pixels wide.
 - That every trunk's name has room from 320 pixels up, and that a touch screen of 390 by 800 shows the map,
-  the placard, both buttons and the figures without scrolling, or in a shift the map, the timetable, the
-  running figures, the placard and the reserve. At 320 by 568 the whole card is in sight, below the map and its
-  countdown. These are measured in Chromium.
+  Undo, the placard, both buttons and the figures without scrolling, or in a shift the map, Undo, the timetable,
+  the running figures, the placard and the reserve. At 320 by 568 the whole card is in sight, below the map and
+  its countdown. At 1280 by 800 a shift and its card leave the percentages, "Start over" and the line beside
+  it in sight. These are measured in Chromium.
 - The picture. The tests count a strand for each call in a rush, and look in its pixels for each kind of
   thing that's drawn. They have never been run on a real GPU.
 
@@ -208,8 +220,9 @@ These are **only tested**:
 
 It's all in site/src. network.stet has the rules, trial.stet takes one network through a tick, and
 experiment.stet offers calls to three of them. world.stet lays one out on the map and follows the visitor's
-hand. shift.stet runs a shift by evening.stet's timetable, with drum.stet, score.stet and advice.stet.
-picture/ draws it, starting from painter.stet, and console/ has the panels around it.
+hand, and keeps the changes for Undo. shift.stet runs a shift by evening.stet's timetable, with drum.stet,
+score.stet and advice.stet. picture/ draws it, starting from painter.stet, and console/ has the panels around
+it.
 
 The page uses Stet's look, icons and tooltips. It leaves out extra/zoomable, since the whole map always
 fits and a drag pulls a cord, and toasts, since the guide's remarks have to stay up for as long as
