@@ -230,3 +230,6 @@ they're true, and the countdown has to lie over the map and let a press through.
 a toast either, since it has to go when the drum fills, and on a phone a toast would cover the reserve. The
 card isn't a dialog, which is modal, and would shut out the countdown, "Work a shift" and free play. Its three
 fixed rows need nothing of extra/data_table. The page has no tabs or shortcuts. The chart is drawn by hand, since this copy of Stet has no part for one.
+
+Undo doesn't use extra/undo. That swaps a whole value for an earlier copy, and can't show a step without taking
+it. Here the calls go on meanwhile, and the button has to check the latest change against the drum.
