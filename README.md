@@ -113,7 +113,15 @@ and gold.
 
 ## What's proved, and what's tested
 
-These are **proved** in site/src/network.stet, for any order of calls, hang-ups and changes:
+What's proved is listed first, with the files in site/src that have the claims. All of it has these limits:
+
+- The proofs stop at the page. What a button calls, what's shown or drawn, hearing a touch, and keeping time with
+  the real clock are only tested.
+- They don't rule out a panic. Indexes and sums that the compiler couldn't prove safe are checked at run time.
+- Starting over and starting a shift each replace the networks, with their calls, wires and controls. The rules
+  about what's kept hold between those fresh starts.
+
+**Proved of calls,** for any order of calls, hang-ups and changes (network.stet):
 
 - A call takes all the wires on its path or none. They were free, they join the right exchanges, and no
   other call shares them.
@@ -122,73 +130,68 @@ These are **proved** in site/src/network.stet, for any order of calls, hang-ups 
 - When a detour connects, both of its links still have their whole reserve free, and no other
   detour had more room.
 - A call is turned away only if its direct link is full and no detour is open to it.
-- Nobody is cut off by another call, a change of policy, or a wire's being taken out. So a detour that's
-  already up when the reserve is raised may finish, and so may the call on a wire that's taken out.
-- No call, hang-up or change of wires alters the policy.
+- Nobody is cut off by another call, by the reserve or the detour switch, or by taking out a wire. So a detour
+  that's up when the reserve is raised may finish, and so may the call on a wire that's taken out.
 
-These are **proved** in experiment.stet, of all three networks, whatever is done with the controls:
+**Proved of your network and its twins** (experiment.stet and tally.stet):
 
-- A call keeps the same wires until its time is over, and is gone at that tick.
-- The reserve, the detour switch and the wires each change only by their own control. A patch adds wires
-  to its own link, unless that's full, and changes no other.
-- The twins always have their own policies and your wires. Each new call is offered to all three, and a
-  network that refuses it has no way through for it.
-- Nothing in your network, including your reserve and your detour switch, changes who dials or what
-  happens in a twin.
-- However long it runs, it keeps only the calls of the last 12 seconds, and (in tally.stet) at most 120
-  scores.
+- A call keeps the same wires until its time is over, and then it's gone.
+- Both twins always have your wires. One allows every detour, and the other none.
+- Each new call is offered to all three, and a network refuses it only if it has no way through.
+- Your reserve, your detour switch and the way your calls go never change who dials, or what happens in a twin.
+- Inside a network, setting the reserve, the detour switch or a trunk's size leaves the other two alone, and no
+  call changes any of them. That the visitor's controls each set the right one, and no other, is only tested.
+- However long it runs, it keeps only the calls of the last 12 seconds, and each network's last 120 percentages.
 
-These are **proved** in world.stet:
+**Proved of the time between visitors** (world.stet):
 
-- Once a visitor has taken over, the passing of time changes no trunk's size, and no control but a shift's
-  callers, until 120 seconds after the last touch that the world was told of. Hearing the touches is only
-  tested.
-- At that tick the world is replaced by one that's identical to a new one, with the demonstration playing.
+- For 120 seconds after a visitor's last touch, time alone changes no trunk's size, and no control but a shift's
+  callers.
+- Then the exhibit is exactly as new, with the demonstration playing.
 - The countdown runs just in the last 10 of those seconds, and gives the time that's left, rounded up.
-- While the demonstration plays, it neither counts down nor starts over, and there's no shift, card or best.
+- While the demonstration plays, there's no countdown or starting over by itself, and no shift, card or best score.
 
-These are **proved** of a shift, whatever is done with the controls (world.stet, shift.stet, drum.stet and
-score.stet):
+**Proved of a shift,** whatever is done with the controls (world.stet, shift.stet, drum.stet and score.stet):
 
 - It opens with 16 wires on every link, 24 on the drum, detours allowed and no reserve. Its callers and its
   news keep to the timetable, and it lasts 90 seconds unless it's left or started over.
 - The wires in service, waiting and on the drum add up to 360, and the drum is never below 0. Time never
   takes a wire off the drum.
-- A wire can be added just when its trunk isn't full and either the drum has one or the next is waiting. Of
-  those that are asked for, all are laid that can be had. How many a drag asks for is only tested.
-- Every shift has the very same calls: all open alike, and nothing that the visitor does changes who dials.
-- Each tick adds just its own calls to the score, and each network's refusals to that network's count. The
-  card is that score after the last tick, and its stars follow the rules above.
-- Nobody is cut off during it, or by either ending, and both leave the callers at 27 and no news.
-- Only finishing a shift and starting over change the best, and finishing makes it the lesser of the old best
-  and the new count. The card changes only by another shift, "Close" or starting over.
-- The guide's advice (advice.stet) asks for wire only where some can be had. Its wording, and that it helps,
-  are only tested.
+- A wire can be added just when its trunk isn't full, and either the drum has one or that trunk's next wire is
+  waiting. A trunk gets as many of the wires that are asked for as can be had.
+- Every shift has the very same calls, whatever the visitor does.
+- The card counts each call of the shift once, and each network's own refusals. Its stars follow the rules above.
+- Nobody is cut off during a shift, or when it's finished or left. Both endings leave the callers at 27 and no news.
+- Finishing a shift makes "Your best" the fewest turned away so far. Nothing else changes it but starting over.
+- The card changes only by another shift, "Close" or starting over.
 
-These are **proved** of Undo, in world.stet:
+**Proved of drags and Undo** (world.stet):
 
-- A press takes back all of the latest change that's left and chooses its trunk, or else does nothing. It alters
-  no other trunk's size, no other control, and no clock, figure, score or card. It cuts nobody off, and the
-  drum's rules above still hold.
-- Undoing the last few changes leaves every trunk with the size that it had before them, through the last 20.
-- A drag or a press of the stepper is one change if it resized a trunk, and otherwise none. Nothing else is one,
-  and only Undo, a 21st change, starting a shift and starting over forget any. The last two forget them all.
-- It can be pressed just when a change is left and, in a shift, the drum has the wire that it needs.
+- A drag, or a press of "Add a wire" or "Take out a wire", resizes at most one trunk, and is one change if it does.
+  That a drag adds wires, how many, and to which trunk are only tested.
+- Nothing else is a change. Starting a shift or starting over forgets them all. Otherwise a change is kept until
+  it's undone, or there are 20 later ones.
+- Undo works just when a change is left and, in a shift, the drum has any wire that it needs.
+- It takes back all of the latest change that's left, and chooses that trunk. It alters no other trunk's size, no
+  other control, and no clock, figure, score or card. It cuts nobody off, and keeps the drum's rules.
+- Undoing the last few changes, up to 20, leaves every trunk with the size that it had before them.
 
-It's also **proved** that in the states that the map and the lamps are drawn from, each wire is marked by
-what really holds it, and as many free wires are marked reserved as the reserve covers (wire_states.stet).
+**Proved of the wires' marks,** from which the map and the lamps are drawn (wire_states.stet):
 
-The guide's choice of remark is **proved** to fit the scoreboard and the controls, once the remark has been
-up for three seconds (guide.stet). It never says that there's room while your network and the generous twin
-both lose over 10% of their calls, or that routing can't help unless all three lose over 40%. It picks "Wire
-enough, for now" just when the rule above says, and so describes no jam then. That it otherwise picks the most
-helpful remark is only tested.
+- A busy wire is marked as a direct call or a detour, whichever really holds it.
+- A trunk has as many free wires marked as reserved as the reserve asks for, or all of them if it has fewer.
 
-The proofs stop at the page. They don't cover which method a button calls, what a view or a shader draws,
-or how ticks follow the clock. They're about functions that return, so they don't rule out a panic. Indexes
-and sums that the compiler couldn't prove safe are checked at run time.
+**Proved of the guide,** at the moment that it chooses what to say (guide.stet and advice.stet):
 
-These are **only tested**:
+- It doesn't choose a remark that says there's room while your network and the generous twin both lose over 10% of
+  their calls, or one that says routing can't help unless all three lose over 40%.
+- It chooses "Wire enough, for now" just when the rule above says, and so describes no jam then.
+- In a shift, it asks for wire only if some can be had.
+
+The rest of the guide is only tested: that it keeps up with your network, that a remark goes once it's three seconds
+old and out of date, and that its words are right and helpful.
+
+These are also **only tested**:
 
 - That calls are dialed at the rate that's asked for, and that the scoreboard's sums are right. In
   model.tests, a plain model follows every wire of all three networks at every tick, and every score,
