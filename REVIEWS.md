@@ -55,3 +55,49 @@ them, and README.md now says that these jobs are only tested.
 - The world never updates the guide's remark.
 - A remark, once chosen, stays for nearly half an hour.
 - A shift's advice is worked out from the generous twin, and not from your network.
+
+## 2027-01-08, at 7169a9d
+
+A second review of the same code, which looked where the first didn't. I found one more bug in the page, and none in
+the routing, the scores or the demonstration. The two bugs above are still open.
+
+**What I tried.** Two hours of the demonstration, in which all 48 rushes jammed and then cleared. The guide's remarks
+in 60 steady mixes of wires, callers and reserve. Ways to get three stars cheaply: the best of 72 timings of the
+reserve with no wire laid still turned away 12%, and wire with a brief reserve earned at most one star. On the built
+page, a shift and its card in nine windows, including tablets and phones held sideways, windows from 1 to 9,000 pixels
+wide, 2 to 144 frames a second, turning a phone in the middle of a drag, a held Enter key, high contrast, no GPU, and
+leaving selected text, an open trunk list or a pinch for the next visitor. It was all in Chromium on a software GPU,
+with emulated touches and a stepped clock, and not on a real GPU or touch screen.
+
+### Bugs
+
+1. **One visitor's pinch leaves the exhibit zoomed in for those who come after.**
+   - Input: on a touch screen of 1280 by 800, put two fingers on the placard, 120 pixels apart, and spread them to
+     330. Touch nothing for 121 seconds.
+   - Right answer: the whole exhibit is in sight again. README.md says "When it starts over by itself, nothing of
+     the last visitor's is left", and the ticket "Be ready for the next visitor" says that this must hold.
+   - What it did: it started over, but stayed 2.2 times as large. Orchard, the strip, the three figures and
+     "Start over" were off the screen, while the placard said "Drag from Orchard to Butterfield". A zoom also
+     outlasted starting over at 390 by 800, and was still there five minutes later.
+   - It can be hard to get out of. After a second pinch and a swipe to the right, the screen had only Juniper's corner
+     of the map and a sliver of the console's margin. Pinching, swiping and double tapping on the map didn't move or
+     shrink it, and nor did starting over again.
+
+### For the owner to decide
+
+- **Should a touch screen say what the twins are?** Their tips are the only place where the page says that they have
+  your wires and your callers. Neither a tap nor a long press on "With generous detours" shows its tip.
+- **Should a finger that rests on the map block every drag?** With one finger on the open sea, a second finger's drag
+  from Orchard to Butterfield lays nothing, with no sign why. Two children at one screen will meet this.
+- **Should the guide say "Watch the violet give way to gold" when there's none?** Patch the missing trunk, and set 36
+  callers and a reserve of 8. From 20 seconds on, it said so for 79 of the next 90, with never more than two detours up.
+  At 45 seconds you lost 5% and the generous twin 0%, so the reserve was the trouble. The same words were called a fault
+  with 24 wires, but that ticket left the guide's other choices as they were.
+- **Should a passer-by's Tab be tidied away?** It doesn't stop the demonstration, so the exhibit never starts over.
+  After tabbing to Mayfair, the tip "Spread some news in Mayfair" was still up 400 of the exhibit's seconds later.
+- **Should a phone show a shift's goal?** At 390 by 664, "Turn away as few calls as you can" is out of sight as a
+  shift begins. At 844 by 390 the placard is too, so the visitor sees neither the goal nor the advice.
+- **Should a double tap on "Close" count once?** At 320 by 568 the second tap lands on the callers' slider, and takes
+  it from 27 to 46, which is a rush.
+- **Should it work in high contrast?** With forced colors, all 24 lamps are the same empty ring, and the timetable
+  loses its bars and its mark for the present.
