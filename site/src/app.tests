@@ -1156,3 +1156,42 @@ test "in a narrow window, Undo's tip doesn't cover the button that's under it" {
   expect tab.texts(role(:tooltip)) == ["Undo"]
   expect not tab.bounding_box(role(:tooltip)).overlaps(tab.bounding_box("Add a wire"))
 }
+
+// ## Fingers
+
+// Puts two fingers 120 pixels apart, and spreads them to 330. They stay down, since a test's zoom
+// ends when they lift.
+fn spread_fingers(tab: BrowserTab, target: Str, x: F64, y: F64) {
+  tab.finger_down(target, x - 60.0, y)
+  tab.finger_down(target, x + 60.0, y, finger: 2)
+  tab.finger_move(target, x - 165.0, y)
+  tab.finger_move(target, x + 165.0, y, finger: 2)
+}
+
+test "a pinch on the placard, the strip or the figures leaves the exhibit at its usual size" {
+  set_time_limit(720s)
+  (width, height) = each((1280, 800), (390, 800))
+  tab = open_on_touch_screen(width, height)
+  whole = tab.bounding_box(css(".exhibit"))
+  for part in [".placard", ".jacks", ".scoreboard dl"] {
+    box = tab.bounding_box(css(part))
+    spread_fingers(tab, css(part), box.width / 2.0, box.height / 2.0)
+    expect tab.bounding_box(css(".exhibit")) == whole
+    tab.cancel_touch()
+  }
+}
+
+test "on a phone, one finger moves the reserve's slider and scrolls the console" {
+  tab = open_on_touch_screen(390, 800)
+  placard = tab.bounding_box(css(".placard"))
+  tab.finger_down(css(".placard"), 100.0, 100.0)
+  tab.finger_move(css(".placard"), 100.0, -100.0)
+  tab.finger_up()
+  expect tab.bounding_box(css(".placard")).y < placard.y - 150.0
+
+  slider = tab.bounding_box("Reserve for direct calls")
+  tab.finger_down("Reserve for direct calls", 8.0, slider.height / 2.0)
+  tab.finger_move("Reserve for direct calls", slider.width / 2.0, slider.height / 2.0)
+  tab.finger_up()
+  expect tab.value("Reserve for direct calls") == "4"
+}
