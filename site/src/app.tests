@@ -1159,13 +1159,13 @@ test "in a narrow window, Undo's tip doesn't cover the button that's under it" {
 
 // ## Fingers
 
-// Puts two fingers 120 pixels apart, and spreads them to 330. They stay down, since a test's zoom
-// ends when they lift.
-fn spread_fingers(tab: BrowserTab, target: Str, x: F64, y: F64) {
-  tab.finger_down(target, x - 60.0, y)
-  tab.finger_down(target, x + 60.0, y, finger: 2)
-  tab.finger_move(target, x - 165.0, y)
-  tab.finger_move(target, x + 165.0, y, finger: 2)
+// Puts two fingers `gap` pixels apart, and spreads them to 2.75 times that. They stay down, since a
+// test's zoom ends when they lift.
+fn spread_fingers(tab: BrowserTab, target: Str, x: F64, y: F64, gap: F64 = 120.0) {
+  tab.finger_down(target, x - gap / 2.0, y)
+  tab.finger_down(target, x + gap / 2.0, y, finger: 2)
+  tab.finger_move(target, x - 2.75 * gap / 2.0, y)
+  tab.finger_move(target, x + 2.75 * gap / 2.0, y, finger: 2)
 }
 
 test "a pinch on the placard, the strip or the figures leaves the exhibit at its usual size" {
@@ -1179,6 +1179,32 @@ test "a pinch on the placard, the strip or the figures leaves the exhibit at its
     expect tab.bounding_box(css(".exhibit")) == whole
     tab.cancel_touch()
   }
+}
+
+// In the second window the page scrolls, in the third the console does, and the last has room below
+// the exhibit.
+test "wherever two fingers land, and even if one is already scrolling, the page keeps its size" {
+  set_time_limit(720s)
+  (width, height) = each((1280, 800), (390, 800), (667, 375), (390, 1600))
+  tab = open_on_touch_screen(width, height)
+  tab.tap("Work a shift")
+  page = css("html")
+  for row in 0..=4 {
+    for x in [112.0, F64(width) - 112.0] {
+      y = 2.0 + F64(height - 4) * F64(row) / 4.0 - tab.bounding_box(page).y
+      spread_fingers(tab, page, x, y, gap: 80.0)
+      expect tab.bounding_box(page).width == F64(width)
+      tab.cancel_touch()
+    }
+  }
+
+  x = F64(width) - 200.0
+  y = F64(height) * 0.8 - tab.bounding_box(page).y
+  tab.finger_down(page, x, y)
+  tab.finger_move(page, x, y - 30.0)
+  tab.finger_down(page, x + 40.0, y - 30.0, finger: 2)
+  tab.finger_move(page, x + 190.0, y - 30.0, finger: 2)
+  expect tab.bounding_box(page).width == F64(width)
 }
 
 test "on a phone, one finger moves the reserve's slider and scrolls the console" {
