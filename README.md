@@ -43,6 +43,8 @@ and gold.
   touch removes it, and does whatever it would have done anyway.
 - When it starts over by itself, nothing of the last visitor's is left. So it also scrolls back to the top,
   and drops the focus and any selected text.
+- Fingers on a touch screen don't zoom the page, wherever they land. One finger still scrolls and moves the
+  sliders. The browser's own zoom, by its menu, keys, wheel or trackpad, is left alone.
 - While the demonstration plays, there's no notice and no starting over.
 - Starting over and reloading discard the wires, a shift, its card and the best score without asking.
 
@@ -209,6 +211,7 @@ These are also **only tested**:
   shows each figure under its own name.
 - What counts as a touch, that holding the map stops the time, what the notice shows, and that the scrolling
   and the focus are put back. Dropping selected text has no test.
+- That a pinch doesn't zoom the page, and that one finger still scrolls. The fingers are Chromium's emulated ones.
 - That the keyboard reaches every control, tip and exchange, and that the controls can be seen in windows
   from 320 to 1280 pixels wide.
 - That every trunk's name has room from 320 pixels up, and that a touch screen of 390 by 800 shows the map,
