@@ -1221,3 +1221,69 @@ test "on a phone, one finger moves the reserve's slider and scrolls the console"
   tab.finger_up()
   expect tab.value("Reserve for direct calls") == "4"
 }
+
+// ## The exchanges' names
+
+// The point in the window that's this far across and down an exchange's plate, from 0 to 1, keeping
+// a pixel inside its edges.
+fn on_name(tab: BrowserTab, town: Exchange, across: F32 = 0.5, down: F32 = 0.5) -> Vec2 {
+  plate = tab.bounding_box("Spread some news in {exchanges.name(town)}")
+  inside = vec2(F32(plate.width), F32(plate.height)) - 2
+  vec2(F32(plate.x), F32(plate.y)) + 1 + inside * vec2(across, down)
+}
+
+type Hand = mouse | finger
+
+fn Hand.open_exhibit(self) -> BrowserTab {
+  if self == :mouse { return open_exhibit() }
+  tab = open_on_touch_screen(390, 800, has_gpu: true)
+  wait(500ms)
+  tab
+}
+
+fn Hand.drag(self, tab: BrowserTab, from: Vec2, to: Vec2) {
+  (map, start, end) = (css(".stage"), from.to_f64(), to.to_f64())
+  if self == :mouse {
+    tab.point_at(map, start.x, start.y)
+    tab.pointer_down()
+    tab.point_at(map, end.x, end.y)
+    tab.pointer_up()
+  } else {
+    tab.finger_down(map, start.x, start.y)
+    tab.finger_move(map, end.x, end.y)
+    tab.finger_up()
+  }
+}
+
+test "a drag can begin or end on an exchange's name" {
+  set_time_limit(720s)
+  hand = each(Hand.mouse, Hand.finger)
+  tab = hand.open_exhibit()
+  (orchard, butterfield) = (survey(tab).town(5), survey(tab).town(2))
+  hand.drag(tab, on_name(tab, 5), on_name(tab, 2))
+  expect strip(tab) == "Orchard – Butterfield: 16 wires"
+  hand.drag(tab, on_name(tab, 2, across: 1), orchard)
+  expect strip(tab) == "Orchard – Butterfield: 20 wires"
+  hand.drag(tab, butterfield, on_name(tab, 5))
+  expect strip(tab) == "Orchard – Butterfield: 24 wires"
+  expect undo(tab) == "Orchard – Butterfield: 20 wires"
+
+  hand.drag(tab, orchard, on_name(tab, 5))
+  expect strip(tab) == "Orchard – Butterfield: 20 wires"
+  expect undo(tab) == "Orchard – Butterfield: 16 wires"
+}
+
+test "a tap on a name spreads news, and in a shift a drag between names takes wire from the drum" {
+  set_time_limit(720s)
+  hand = each(Hand.mouse, Hand.finger)
+  tab = hand.open_exhibit()
+  hand.drag(tab, on_name(tab, 4), on_name(tab, 4))
+  expect becomes_true(4s, () => tab.texts(css(".placard h2")) == ["Have you heard?"])
+
+  start_a_shift(tab)
+  hand.drag(tab, on_name(tab, 4), on_name(tab, 4))
+  wait(4s)
+  expect tab.texts(css(".placard h2")) == ["A quiet evening"]
+  hand.drag(tab, on_name(tab, 3), on_name(tab, 0))
+  expect strip(tab) == "Harbor – Klondike: 20 wires" and stock(tab) == ("20", "0")
+}
