@@ -1287,3 +1287,46 @@ test "a tap on a name spreads news, and in a shift a drag between names takes wi
   hand.drag(tab, on_name(tab, 3), on_name(tab, 0))
   expect strip(tab) == "Harbor – Klondike: 20 wires" and stock(tab) == ("20", "0")
 }
+
+test "in any window, a drag finds each exchange at every corner of its name" {
+  set_time_limit(720s)
+  tab = open_exhibit()
+  for (width, height) in windows {
+    tab.resize(width, height)
+    wait(500ms)
+    for from in 0..7 {
+      to = (from + 1) % 7
+      for side in [F32(0), F32(1)] {
+        Hand.mouse.drag(
+          tab,
+          on_name(tab, from, across: side, down: 0),
+          on_name(tab, to, across: side, down: 1),
+        )
+        expect tab.value("Trunk") == "{exchanges.link_between(from, to)}"
+        expect tab.is_visible("20 wires")
+        tab.press_in("Undo", "enter")
+      }
+    }
+  }
+}
+
+fn is_on_name(tab: BrowserTab, town: Exchange, point: Vec2) -> Bool {
+  (top_left, bottom_right) =
+    (on_name(tab, town, across: 0, down: 0), on_name(tab, town, across: 1, down: 1))
+  top_left.x < point.x < bottom_right.x and top_left.y < point.y < bottom_right.y
+}
+
+// It takes a tiny window to crowd the names onto the dials and the trunks.
+test "a name gives way to another exchange's dial, but not to a trunk" {
+  set_time_limit(720s)
+  tab = open_exhibit(width: 120, height: 400)
+  (klondike, harbor) = (survey(tab).town(0), survey(tab).town(3))
+  expect is_on_name(tab, 1, klondike)
+  Hand.mouse.drag(tab, klondike, harbor)
+  expect strip(tab) == "Harbor – Klondike: 20 wires"
+
+  on_trunk = klondike.mix(harbor, 0.7)
+  expect is_on_name(tab, 2, on_trunk)
+  Hand.mouse.drag(tab, on_trunk, klondike)
+  expect strip(tab) == "Butterfield – Klondike: 20 wires"
+}
