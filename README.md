@@ -48,6 +48,11 @@ and gold.
 - While the demonstration plays, there's no notice and no starting over.
 - Starting over and reloading discard the wires, a shift, its card and the best score without asking.
 
+**The map**
+
+- The whole of a name's plate counts as its exchange, for a tap and at either end of a drag.
+- A plate wins over a trunk. Another exchange's dial wins over a plate, but only as far as the dial is drawn.
+
 **A shift**
 
 - "Work a shift" begins a fresh network and twins without asking, with calls in progress, 16 wires on all 21
@@ -209,6 +214,7 @@ These are also **only tested**:
   seeds.
 - What the pointer, the page's controls, the guide and the demonstration do, and that the scoreboard
   shows each figure under its own name.
+- That a name does whatever its dial does, out to the corners of its plate.
 - What counts as a touch, that holding the map stops the time, what the notice shows, and that the scrolling
   and the focus are put back. Dropping selected text has no test.
 - That a pinch doesn't zoom the page, and that one finger still scrolls. The fingers are Chromium's emulated ones.

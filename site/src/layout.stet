@@ -25,9 +25,12 @@ pub fn Layout.camera(self) -> Camera2d { Camera2d { top_left: Vec2.zero(), size:
 
 pub fn Layout.place(self, exchange: Exchange) -> Vec2 { places[exchange] * @size }
 
-// The exchange whose dial is at this point, or near enough for a finger.
-pub fn Layout.exchange_at(self, point: Vec2) -> Exchange? {
-  Exchange.of(try places.find_where(place => (place * @size - point).length() < dial_radius * 1.7))
+// The exchange whose dial is at this point, or else the one whose name is there, or else one whose
+// dial is near enough for a finger.
+pub fn Layout.exchange_at(self, point: Vec2, named: Exchange?) -> Exchange? {
+  reach: F32 = if named is none { dial_radius * 1.7 } else { dial_radius }
+  dial = places.find_where(place => (place * @size - point).length() < reach) else return named
+  Exchange.of(dial)
 }
 
 // The middle of an exchange's nameplate, from (0, 0) to (1, 1).

@@ -18,7 +18,6 @@ canvas.touchable { cursor: pointer; }
   font: clamp(8px, 1.5vmin, 15px) / 1.4 var(--font-heading);
   letter-spacing: 0.1em;
   opacity: 1;
-  text-transform: uppercase;
   pointer-events: none;
   user-select: none;
 }

@@ -3,9 +3,10 @@
 import browser
 import gpu
 import graphics
+import page
 import shading { vec2 }
 import ./clock
-import ./exchanges
+import ./exchanges { Exchange }
 import ./layout { Layout }
 import ./picture/painter { Painter }
 import ./world { World }
@@ -67,7 +68,8 @@ pub view Stage(edit world: World, on.abandoned) {
   fn is_followed(event: PointerEvent) -> Bool { @finger is none or @finger == event.id }
 
   fn follow(event: PointerEvent) {
-    @world.point(vec2(F32(event.x / max(event.width, 1.0)), F32(event.y / max(event.height, 1.0))))
+    at = vec2(F32(event.x / max(event.width, 1.0)), F32(event.y / max(event.height, 1.0)))
+    @world.point(at, named: name_under(event))
   }
 
   fn press(event: PointerEvent) {
@@ -109,11 +111,12 @@ pub view Stage(edit world: World, on.abandoned) {
     if @has_gpu == false {
       <p class="no-gpu" role="alert">"This exhibit needs a browser with WebGPU."</p>
     } else {
-      // These buttons are for the keyboard. A pointer passes through them to the map.
+      // These buttons are for the keyboard. A pointer passes through to the map, which finds them.
       for town in 0..exchanges.exchange_count {
         at = @map.nameplate(town) * 100
         purpose = "Spread some news in {exchanges.name(town)}"
         <button
+          id="nameplate-{town}"
           class="nameplate"
           aria-label={purpose}
           data-tip={purpose}
@@ -122,7 +125,8 @@ pub view Stage(edit world: World, on.abandoned) {
           style.--down="{at.y}%"
           on.click={@world.break_news(town)}
         >
-          {exchanges.name(town)}
+          // A test's browser turns text-transform off between looks, which would shrink the plate.
+          {exchanges.name(town).upper_ascii()}
         </button>
       }
     }
@@ -137,4 +141,16 @@ pub view Stage(edit world: World, on.abandoned) {
       </p>
     }
   </div>
+}
+
+// The plates are measured, since the style sheet sizes them and keeps them on the map. Where two
+// overlap, the later one is on top.
+fn name_under(event: PointerEvent) -> Exchange? {
+  for town in reverse 0..exchanges.exchange_count {
+    plate = page.rect("#nameplate-{town}") else continue
+    (x, y) = (event.client_x - plate.x, event.client_y - plate.y)
+    if 0.0 <= x <= plate.width and 0.0 <= y <= plate.height { return town }
+  }
+
+  none
 }

@@ -36,6 +36,9 @@ const most_changes = 20
 // One drag or one press, which gave a trunk another size.
 data Change { link: Link, size_before: WireCount }
 
+// Where the pointer is on the map, and the exchange whose name it's on.
+data Pointer { at: Vec2, named: Exchange? }
+
 // A press on an exchange is a tap, unless a cord is pulled out of it.
 data Grip { exchange: Exchange, is_pulling: Bool = false }
 
@@ -58,7 +61,7 @@ pub type World {
   pub readonly chosen: Link = missing_link,
   open_until: Tick = 0,
   warns_until: Tick = 0,
-  pointer: Vec2? = none,
+  pointer: Pointer? = none,
   grip: Grip? = none,
   // For each link, these follow its size and its openness smoothly.
   widths: List<F32>,
@@ -424,9 +427,9 @@ pub fn World.countdown(self) -> Int? {
   if left <= countdown_seconds { left } else { none }
 }
 
-// `at` runs from (0, 0) to (1, 1) across the canvas.
-pub fn World.point(edit self, at: Vec2) {
-  @pointer = at * @map.size
+// `at` runs from (0, 0) to (1, 1) across the canvas. `named` is the exchange whose name is there.
+pub fn World.point(edit self, at: Vec2, named: Exchange? = none) {
+  @pointer = Pointer { at: at * @map.size, named }
   under = @exchange_under_pointer()
   if edit @grip is some(grip) and under != grip.exchange { grip.is_pulling = true }
 }
@@ -475,12 +478,15 @@ fn World.patch(edit self, link: Link) {
   @spring_open(link)
 }
 
-pub fn World.exchange_under_pointer(self) -> Exchange? { @map.exchange_at(try @pointer) }
+pub fn World.exchange_under_pointer(self) -> Exchange? {
+  pointer = try @pointer
+  @map.exchange_at(pointer.at, pointer.named)
+}
 
 pub fn World.link_under_pointer(self) -> Link? {
   pointer = try @pointer
   if @grip is not none or @exchange_under_pointer() is not none { return none }
-  @links_from_bottom().last_where(link => @bundle(link).covers(pointer))
+  @links_from_bottom().last_where(link => @bundle(link).covers(pointer.at))
 }
 
 // The ends of the cord that the visitor or the demonstration is pulling. The plug snaps to an
@@ -493,6 +499,6 @@ pub fn World.pulled_cord(self) -> (Vec2, Vec2)? {
 
   grip = try @grip
   if not grip.is_pulling { return none }
-  plug = @exchange_under_pointer().map(town => @map.place(town)) else (try @pointer)
+  plug = @exchange_under_pointer().map(town => @map.place(town)) else (try @pointer).at
   (@map.place(grip.exchange), plug)
 }

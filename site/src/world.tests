@@ -35,6 +35,51 @@ test "a tap on an exchange breaks news there, but a cord that's put back doesn't
   expect wire_count(world) == 320
 }
 
+type Gesture = point(Exchange) | press | release | tick | start_shift
+
+// Here every name lies on the trunk between Harbor and Mayfair.
+test "an exchange's name does whatever its dial does" (gestures: List<Gesture>) {
+  var by_dial = World(1), by_name = World(1)
+  on_a_trunk = by_name.map.place(3).mix(by_name.map.place(4), 0.5) / by_name.map.size
+  for gesture in gestures {
+    match gesture {
+      :point(town) => {
+        point_between(edit by_dial, town, town)
+        by_name.point(on_a_trunk, named: town)
+      }
+      :press => {
+        by_dial.press()
+        by_name.press()
+      }
+      :release => {
+        by_dial.release()
+        by_name.release()
+      }
+      :tick => {
+        by_dial.step()
+        by_name.step()
+      }
+      :start_shift => {
+        by_dial.start_shift()
+        by_name.start_shift()
+      }
+    }
+
+    expect by_name.experiment.shown() == by_dial.experiment.shown()
+    expect towns_with_news(by_name) == towns_with_news(by_dial)
+    expect (by_name.chosen, by_name.openings) == (by_dial.chosen, by_dial.openings)
+    expect by_name.pulled_cord() == by_dial.pulled_cord()
+  }
+}
+
+test "a name gives way to another exchange's dial, but not to the ground beside it" {
+  var world = World(1)
+  for (distance, found) in [(30, 0), (32, 1)] {
+    world.point((world.map.place(0) + shading.vec2(F32(distance), 0)) / world.map.size, named: 1)
+    expect world.exchange_under_pointer() == found
+  }
+}
+
 test "a cord that's dropped or interrupted patches nothing" {
   var world = World(1)
   point_between(edit world, 0, 0)
