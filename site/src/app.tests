@@ -1330,3 +1330,61 @@ test "a name gives way to another exchange's dial, but not to a trunk" {
   Hand.mouse.drag(tab, on_trunk, klondike)
   expect strip(tab) == "Butterfield – Klondike: 20 wires"
 }
+
+// ## Double presses
+
+fn middle_of(tab: BrowserTab, target: Str) -> Vec2 {
+  box = tab.bounding_box(target)
+  vec2(F32(box.x + box.width / 2.0), F32(box.y + box.height / 2.0))
+}
+
+// Presses a point of the window, whatever is there.
+fn Hand.press(self, tab: BrowserTab, at: Vec2) {
+  (x, y) = (F64(at.x), F64(at.y) - tab.bounding_box(css("html")).y)
+  if self == :mouse {
+    press_at(tab, css("html"), x, y)
+  } else {
+    tab.finger_down(css("html"), x, y)
+    tab.finger_up()
+  }
+}
+
+fn is_in_a_shift(tab: BrowserTab) -> Bool { tab.count(css(".shift")) == 1 }
+
+test "a double click on the rush's button or the shift's counts once, and on Add or Undo twice" {
+  set_time_limit(720s)
+  tab = open_exhibit()
+  for (button, callers) in [("Start a rush", "43"), ("End the rush", "27")] {
+    tab.double_click(button)
+    expect tab.value("Callers") == callers
+    wait(1s)
+  }
+
+  tab.double_click("Work a shift")
+  expect is_in_a_shift(tab)
+  wait(5s)
+  drag(tab, 0, 1)
+  tab.double_click("Leave the shift")
+  expect not is_in_a_shift(tab) and strip(tab) == "Juniper – Klondike: 20 wires"
+  for (button, size) in [("Add a wire", 22), ("Undo", 20), ("Take out a wire", 18)] {
+    tab.double_click(button)
+    expect strip(tab) == "Juniper – Klondike: {size} wires"
+  }
+}
+
+test "on a small phone, a double tap on Close doesn't move the slider that takes its place" {
+  set_time_limit(720s)
+  tab = open_on_touch_screen(320, 568, has_gpu: true)
+  tab.tap("Work a shift")
+  wait(91s)
+  spot = middle_of(tab, "Close")
+  Hand.finger.press(tab, spot)
+  wait(200ms)
+  Hand.finger.press(tab, spot)
+  expect card(tab).is_empty() and not is_in_a_shift(tab)
+  expect tab.texts(css(".setting")) == ["27 calls a second", "0 wires a link"]
+
+  wait(1s)
+  Hand.finger.press(tab, spot)
+  expect tab.value("Callers") == "46"
+}
