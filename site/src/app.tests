@@ -1388,3 +1388,69 @@ test "on a small phone, a double tap on Close doesn't move the slider that takes
   Hand.finger.press(tab, spot)
   expect tab.value("Callers") == "46"
 }
+
+// Scrolls the page toward putting the target's middle at `y` in the window.
+fn scroll_toward(tab: BrowserTab, target: Str, y: F32) {
+  tab.scroll_by(css("canvas"), 0.0, F64(middle_of(tab, target).y - y))
+}
+
+fn settings(tab: BrowserTab) -> (List<Text>, Bool) {
+  (tab.texts(css(".setting, .size, button")), tab.is_checked("Allow detours"))
+}
+
+// Presses the button at `spot`, and then brings the other control there. A press that's a little
+// off changes nothing just before half a second is up, and counts just after.
+fn expect_counted_once(tab: BrowserTab, hand: Hand, button: Str, other: Str, spot: Vec2) {
+  scroll_toward(tab, button, spot.y)
+  before = settings(tab)
+  hand.press(tab, spot)
+  after = settings(tab)
+  expect after != before
+  for (pause, counts) in [(490ms, false), (20ms, true)] {
+    wait(pause)
+    scroll_toward(tab, other, spot.y)
+    hand.press(tab, spot + vec2(8, 4))
+    expect (settings(tab) != after) == counts
+  }
+}
+
+test "a second press within half a second changes nothing, whatever is there by then" {
+  set_time_limit(720s)
+  hand = each(Hand.mouse, Hand.finger)
+  tab = open_on_touch_screen(320, 568)
+  for (button, other, x) in [
+    ("Start a rush", "End the rush", 80),
+    ("Start a rush", "Callers", 80),
+    ("Start a rush", "Reserve for direct calls", 80),
+    ("Start a rush", "Allow detours", 20),
+    ("Work a shift", "Leave the shift", 280),
+    ("Work a shift", "Add a wire", 280),
+    ("Work a shift", "Start over", 280),
+  ] {
+    tab.reload()
+
+    // The page can't scroll far enough to bring its ends to the same place.
+    y = if other == "Add a wire" { middle_of(tab, other).y } else { 535 }
+    expect_counted_once(tab, hand, button, other, vec2(F32(x), y))
+  }
+}
+
+test "a second press on the card's buttons changes nothing either" {
+  set_time_limit(720s)
+  (button, x) = each(("Try again", 80), ("Close", 240))
+  tab = open_on_touch_screen(320, 568, has_gpu: true)
+  tab.tap("Work a shift")
+  wait_unseen(tab, 91s, width: 320, height: 568)
+  expect_counted_once(tab, :finger, button, "Reserve for direct calls", vec2(F32(x), 450))
+}
+
+test "a quick press counts if it's somewhere else, or made with a key" {
+  hand = each(Hand.mouse, Hand.finger)
+  tab = open_on_touch_screen(1280, 800)
+  rush = middle_of(tab, "Start a rush")
+  for _ in 0..2 { hand.press(tab, rush) }
+  tab.press_in("End the rush", "enter")
+  expect tab.value("Callers") == "27"
+  hand.press(tab, vec2(rush.x, middle_of(tab, "Callers").y))
+  expect tab.value("Callers") == "17"
+}
