@@ -53,6 +53,13 @@ and gold.
 - The whole of a name's plate counts as its exchange, for a tap and at either end of a drag.
 - A plate wins over a trunk. Another exchange's dial wins over a plate, but only as far as the dial is drawn.
 
+**Double presses**
+
+- A double click or tap counts once on "Start a rush", "End the rush", "Work a shift", "Leave the shift",
+  "Try again" and "Close". For half a second, another press within 24 pixels of the first changes nothing,
+  whatever is there by then.
+- Quick presses of "Add a wire", "Take out a wire" and "Undo" all count, and so do quick keys.
+
 **A shift**
 
 - "Work a shift" begins a fresh network and twins without asking, with calls in progress, 16 wires on all 21
@@ -215,6 +222,7 @@ These are also **only tested**:
 - What the pointer, the page's controls, the guide and the demonstration do, and that the scoreboard
   shows each figure under its own name.
 - That a name does whatever its dial does, out to the corners of its plate.
+- That a double press counts once, whichever kind of control its second half lands on.
 - What counts as a touch, that holding the map stops the time, what the notice shows, and that the scrolling
   and the focus are put back. Dropping selected text has no test.
 - That a pinch doesn't zoom the page, and that one finger still scrolls. The fingers are Chromium's emulated ones.

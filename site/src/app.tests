@@ -202,6 +202,7 @@ test "the controls read back what they're set to" {
   expect tab.texts(css(".setting")) == ["43 calls a second", "1 wire a link"]
   tab.type("Callers", "55")
   expect tab.is_visible("55 calls a second")
+  wait(1s)
   tab.click("End the rush")
   expect tab.value("Callers") == "27"
 }
@@ -795,6 +796,7 @@ test "a shift locks the callers, the rush and the news, until it's left" {
   expect tab.is_checked("Allow detours") and figure(tab, "Seconds left") == "90"
 
   tab.type("Reserve for direct calls", "2")
+  wait(1s)
   tab.click("Leave the shift")
   expect locked.all(name => tab.is_enabled(name)) and tab.count(css(".shift")) == 0
   expect tab.texts(css(".setting, .size")) == ["16 wires", "27 calls a second", "2 wires a link"]
@@ -1428,6 +1430,7 @@ test "a second press within half a second changes nothing, whatever is there by 
     ("Work a shift", "Start over", 280),
   ] {
     tab.reload()
+    tab.scroll_by(css("canvas"), 0.0, -1000.0)
 
     // The page can't scroll far enough to bring its ends to the same place.
     y = if other == "Add a wire" { middle_of(tab, other).y } else { 535 }
@@ -1452,5 +1455,5 @@ test "a quick press counts if it's somewhere else, or made with a key" {
   tab.press_in("End the rush", "enter")
   expect tab.value("Callers") == "27"
   hand.press(tab, vec2(rush.x, middle_of(tab, "Callers").y))
-  expect tab.value("Callers") == "17"
+  expect tab.value("Callers") == "18"
 }

@@ -1,5 +1,6 @@
 // The result of a shift.
 import icons { Icon }
+import ../double_press { count_once }
 import ../score { Score, Stars, target_percent }
 
 // The card takes the focus, and not one of its buttons, which a key meant for the shift might
@@ -35,8 +36,23 @@ pub view Card(result: Score, best: Int, on.try_again, on.close) {
     if next_star(@stars) is some(goal) { <p class="goal">{goal}</p> }
     <p class="best">"Your best: {best.with_commas()} turned away"</p>
     <div class="buttons">
-      <button class="primary" on.click={on.try_again()}>"Try again"</button>
-      <button on.click={on.close()}>"Close"</button>
+      <button
+        class="primary"
+        on.click={
+          on.try_again()
+          count_once(event)
+        }
+      >
+        "Try again"
+      </button>
+      <button
+        on.click={
+          on.close()
+          count_once(event)
+        }
+      >
+        "Close"
+      </button>
     </div>
   </section>
 }
