@@ -1457,3 +1457,45 @@ test "a quick press counts if it's somewhere else, or made with a key" {
   hand.press(tab, vec2(rush.x, middle_of(tab, "Callers").y))
   expect tab.value("Callers") == "18"
 }
+
+// ## Watching the violet
+
+fn remark(tab: BrowserTab) -> List<Text> { tab.texts(css(".placard :is(h2, .suggestion)")) }
+
+test "when a large reserve leaves no detours to watch, the guide suggests a smaller one" {
+  set_time_limit(720s)
+  tab = open_exhibit(width: 390, height: 800)
+  drag(tab, 5, 2)
+  tab.type("Callers", "36")
+  tab.type("Reserve for direct calls", "8")
+  wait_unseen(tab, 44500ms)
+  expect remark(tab) == ["Holding a few wires back", "Try a smaller reserve."]
+}
+
+test "when a small reserve has no detours to clear, the guide points to the figures" {
+  set_time_limit(720s)
+  tab = open_exhibit(width: 390, height: 800)
+  for name in tab.texts(css("option")) {
+    tab.type("Trunk", name)
+    while tab.is_enabled("Add a wire") { tab.press_in("Add a wire", "enter") }
+  }
+
+  tab.type("Reserve for direct calls", "3")
+  wait_unseen(tab, 20s)
+  tab.click("Start a rush")
+  wait_unseen(tab, 5s)
+  expect remark(tab) == ["Holding a few wires back", "Compare the three figures."]
+}
+
+test "when a reserve is set in a tangle, the guide says to watch the violet" {
+  set_time_limit(720s)
+  tab = open_exhibit(width: 390, height: 800)
+  drag(tab, 5, 2)
+  tab.click("Start a rush")
+  wait_unseen(tab, 30s)
+  tab.type("Reserve for direct calls", "3")
+  wait(3s)
+  expect remark(tab) == ["Holding a few wires back", "Watch the violet give way to gold."]
+  wait_unseen(tab, 27s)
+  expect remark(tab)[0] == "Straight through"
+}
