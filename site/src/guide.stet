@@ -38,6 +38,8 @@ spec fn is_borne_out(topic: Topic, experiment: Experiment) -> Bool {
   has_room = not (yours > 10.0 and generous > 10.0)
   has_reserve = policy.allows_detours and policy.reserve > 0
   may_be_jammed = not is_rush_absorbed(experiment)
+  has_violet =
+    experiment.shown().network.calls.count((_, call) => call.route is not :direct(_)) >= 5
 
   match topic {
     :missing_trunk => has_room and policy.allows_detours and experiment.size_of(missing_link) == 0
@@ -46,7 +48,7 @@ spec fn is_borne_out(topic: Topic, experiment: Experiment) -> Bool {
     :filling => may_be_jammed and policy.allows_detours and experiment.demand > callers.calm
     :wire_enough => policy.allows_detours and is_rush_absorbed(experiment)
     :jammed => may_be_jammed and policy.allows_detours and yours > direct_only
-    :untangling => may_be_jammed and has_reserve
+    :untangling => may_be_jammed and has_reserve and has_violet
     :cleared => may_be_jammed and has_reserve and yours < generous
     :spare_reserve => has_reserve and has_room
     :no_detours => not policy.allows_detours
@@ -61,6 +63,11 @@ const shortest_remark = 3 * ticks_a_second
 pub type Guide { pub readonly topic: Topic, since: Tick = 0 }
 
 pub fn Guide.new(experiment: Experiment) -> Guide { Guide { topic: topic_of(experiment) } }
+
+// Only in its first three seconds can a remark be out of date.
+pub spec fn Guide.keeps_up_with(self, experiment: Experiment) -> Bool {
+  is_borne_out(@topic, experiment) or experiment.now - @since < 3 * ticks_a_second
+}
 
 pub fn Guide.watch(edit self, experiment: Experiment) {
   // Only in its first three seconds can a remark be out of date.

@@ -174,6 +174,9 @@ pub fn World.step(edit self) {
     @shift is none and @card == old @card and @best == old @best
   }
 
+  // What the guide says is true of this very tick, unless it's a remark under three seconds old.
+  claim @guide.keeps_up_with(@experiment)
+
   if edit @demonstration is some(playing) {
     playing.step(edit @experiment)
   } else if @idle_ticks + 1 < patience {
