@@ -118,6 +118,10 @@ and gold.
   controls and the drum at once, and never asks for what's locked or for wire that can't be had.
 - "Wire enough, for now" is chosen just when detours are allowed, the callers have stood at 36 a second or
   more for all of the last 15 seconds, and all three figures are under 3% before rounding.
+- Under "Holding a few wires back", it suggests "Watch the violet give way to gold" only while five or more of your
+  calls are on detours. With fewer, it's "Try a smaller reserve" if the reserve is 4 or more, and otherwise
+  "Compare the three figures". Going from one of these to another is a new remark, except in a shift, which shows none
+  of them.
 
 **Calls and wires**
 
@@ -195,15 +199,19 @@ What's proved is listed first, with the files in site/src that have the claims. 
 - A busy wire is marked as a direct call or a detour, whichever really holds it.
 - A trunk has as many free wires marked as reserved as the reserve asks for, or all of them if it has fewer.
 
-**Proved of the guide,** at the moment that it chooses what to say (guide.stet and advice.stet):
+**Proved of the guide,** at the moment that it chooses what to say (guide.stet, advice.stet and world.stet):
 
 - It doesn't choose a remark that says there's room while your network and the generous twin both lose over 10% of
   their calls, or one that says routing can't help unless all three lose over 40%.
 - It chooses "Wire enough, for now" just when the rule above says, and so describes no jam then.
+- It chooses to have you watch the violet only with five or more of your calls on detours. It chooses the two
+  suggestions that stand in for that only with fewer, and each only for its own sizes of reserve.
+- At every later tick, the remark that's up still fits in those ways, unless it's less than three seconds old. So
+  apart from then, it never says to watch the violet with fewer than five detours up.
 - In a shift, it asks for wire only if some can be had.
 
-The rest of the guide is only tested: that it keeps up with your network, that a remark goes once it's three seconds
-old and out of date, and that its words are right and helpful.
+The rest of the guide is only tested: that a remark's age is counted from when it went up, that it stays for three
+seconds, and that its words are right and helpful.
 
 These are also **only tested**:
 

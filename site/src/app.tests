@@ -1470,6 +1470,7 @@ test "when a large reserve leaves no detours to watch, the guide suggests a smal
   tab.type("Reserve for direct calls", "8")
   wait_unseen(tab, 44500ms)
   expect remark(tab) == ["Holding a few wires back", "Try a smaller reserve."]
+  expect tab.has_text(css(".placard"), "The last free wires on each link, in green")
 }
 
 test "when a small reserve has no detours to clear, the guide points to the figures" {

@@ -13,6 +13,8 @@ pub type Topic =
   | wire_enough
   | jammed
   | untangling
+  | large_reserve
+  | small_reserve
   | cleared
   | spare_reserve
   | no_detours
@@ -49,6 +51,8 @@ spec fn is_borne_out(topic: Topic, experiment: Experiment) -> Bool {
     :wire_enough => policy.allows_detours and is_rush_absorbed(experiment)
     :jammed => may_be_jammed and policy.allows_detours and yours > direct_only
     :untangling => may_be_jammed and has_reserve and has_violet
+    :large_reserve => may_be_jammed and has_reserve and not has_violet and policy.reserve >= 4
+    :small_reserve => may_be_jammed and has_reserve and not has_violet and policy.reserve < 4
     :cleared => may_be_jammed and has_reserve and yours < generous
     :spare_reserve => has_reserve and has_room
     :no_detours => not policy.allows_detours
@@ -69,16 +73,24 @@ pub spec fn Guide.keeps_up_with(self, experiment: Experiment) -> Bool {
   is_borne_out(@topic, experiment) or experiment.now - @since < 3 * ticks_a_second
 }
 
-pub fn Guide.watch(edit self, experiment: Experiment) {
-  // Only in its first three seconds can a remark be out of date.
+pub fn Guide.watch(edit self, experiment: Experiment, is_in_shift: Bool = false) {
+  // A remark stays for its three seconds, and only then can it be out of date.
+  claim experiment.now - old @since >= 3 * ticks_a_second or identical(self, old self)
   claim (@topic == topic_of(experiment) and is_borne_out(@topic, experiment))
     or (identical(self, old self) and experiment.now - @since < 3 * ticks_a_second)
   claim @topic != old @topic or @since == old @since
 
   if experiment.now - @since < shortest_remark { return }
   topic = topic_of(experiment)
-  if topic != @topic { (@topic, @since) = (topic, experiment.now) }
+
+  // A shift has its own suggestions, so there a change of the topic's alone isn't a new remark.
+  looks_the_same = topic == @topic or (is_in_shift and is_holding(topic) and is_holding(@topic))
+  if not looks_the_same { @since = experiment.now }
+  @topic = topic
 }
+
+// These share a headline and a text, and differ in their suggestions.
+fn is_holding(topic: Topic) -> Bool { topic is :untangling | :large_reserve | :small_reserve }
 
 // The guide only says that one policy beats another when the scoreboard shows it by this much.
 const clear_margin = 3.0
@@ -91,6 +103,12 @@ const hopeless_percent = 40.0
 
 // When less than this share is lost in all three, the policy hardly matters.
 const negligible_percent = 3.0
+
+// It takes this many detours for there to be violet to watch.
+const visible_detours = 5
+
+// From this size up, a reserve that leaves next to no detours is likely to be refusing good ones.
+const needless_reserve = 4
 
 fn topic_of(experiment: Experiment) -> Topic {
   claim is_borne_out(result, experiment)
@@ -115,8 +133,13 @@ fn topic_of(experiment: Experiment) -> Topic {
 
   if experiment.policy().reserve > 0 {
     if blocked + clear_margin < if_generous { return :cleared }
-    if is_busy { return :untangling }
-    return if is_strained { :strained } else { :spare_reserve }
+    if not is_busy {
+      return if is_strained { :strained } else { :spare_reserve }
+    }
+
+    if detour_count(experiment) >= visible_detours { return :untangling }
+    is_large = experiment.policy().reserve >= needless_reserve
+    return if is_large { :large_reserve } else { :small_reserve }
   }
 
   if blocked > if_direct_only + clear_margin and is_tangled(experiment) { return :jammed }
@@ -127,6 +150,9 @@ fn topic_of(experiment: Experiment) -> Topic {
 }
 
 fn is_tangled(experiment: Experiment) -> Bool {
-  calls = experiment.shown().network.calls
-  calls.count((_, call) => call.route is :detour(_, _, _)) > calls.size / 5
+  detour_count(experiment) > experiment.shown().network.calls.size / 5
+}
+
+fn detour_count(experiment: Experiment) -> Int {
+  experiment.shown().network.calls.count((_, call) => call.route is :detour(_, _, _))
 }

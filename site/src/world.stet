@@ -198,7 +198,7 @@ pub fn World.step(edit self) {
     @experiment.step()
   }
 
-  @guide.watch(@experiment)
+  @guide.watch(@experiment, is_in_shift: @shift is not none)
   blocked = F32(@experiment.shown().tally.percent_blocked())
   @overload = mix(@overload, smoothstep(11, 23, blocked), easing / 5)
 

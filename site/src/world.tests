@@ -133,6 +133,23 @@ test "left alone, the exhibit tells its story, and then tells it again" {
   expect topics_over(edit world, 300) == [guide.Topic.missing_trunk] + story + story
 }
 
+test "as detours come and go, each suggestion about the reserve stays up for three seconds" {
+  var world = World(1), age = 0, changes = 0
+  drag_through(edit world, [5, 2])
+  world.set_demand(36)
+  world.set_reserve(each(3, 4))
+  for _ in 0..100 * 60 {
+    before = world.guide.topic
+    world.step()
+    age += 1
+    if world.guide.topic == before { continue }
+    expect changes == 0 or age >= 3 * 60
+    (age, changes) = (0, changes + 1)
+  }
+
+  expect changes > 5
+}
+
 test "while a visitor is there, the controls stay where they're put" {
   var world = World(1)
   world.take_over()
@@ -516,6 +533,19 @@ test "a visitor who does as the guide suggests, once every two seconds, earns th
 
   expect heard == [:allow_detours, :wire_harbor, :reserve, :hold_steady]
   expect world.card?.stars() == 3
+}
+
+test "in a shift, a suggestion that isn't shown doesn't hold up the next headline" {
+  var world = in_a_shift()
+  world.set_reserve(8)
+  run_for(edit world, 50)
+  expect world.guide.topic == :large_reserve
+  world.set_reserve(3)
+  world.step()
+  expect world.guide.topic == :small_reserve
+  world.allow_detours(false)
+  world.step()
+  expect world.guide.topic == :no_detours
 }
 
 test "wire that's still on the drum is wanted at Harbor until its news is over" {

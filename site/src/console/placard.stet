@@ -31,7 +31,7 @@ table headline(topic: Topic) -> Str {
   :filling       => "The lines are filling"
   :wire_enough   => "Wire enough, for now"
   :jammed        => "Tipped into overload"
-  :untangling    => "Holding a few wires back"
+  :untangling or :large_reserve or :small_reserve => "Holding a few wires back"
   :cleared       => "Straight through"
   :spare_reserve => "A reserve in waiting"
   :no_detours    => "Direct, or not at all"
@@ -46,7 +46,7 @@ table explanation(topic: Topic) -> Str {
   :filling       => "Each detour takes a wire from two other links. When those fill up, their own calls have to detour too."
   :wire_enough   => "Even this many callers nearly always find a direct wire, so the routing hardly matters. But all that copper has to be paid for."
   :jammed        => "Detours are breeding detours. Each red cross is a busy signal, and there are more of them than if nobody could detour at all."
-  :untangling    => "The last free wires on each link, in green, are now for direct calls only. Detours that are already up may finish."
+  :untangling or :large_reserve or :small_reserve => "The last free wires on each link, in green, are now for direct calls only. Detours that are already up may finish."
   :cleared       => "The same wires and the same callers, yet fewer are turned away. Refusing one detour leaves room for two direct calls."
   :spare_reserve => "While there's room, a small reserve costs almost nothing. A large one refuses detours that would have done no harm."
   :no_detours    => "A call whose link is full is now refused, even with idle wires all around it. That's wasteful, but it can't tangle."
@@ -61,6 +61,8 @@ table suggestion(topic: Topic) -> Str {
   :wire_enough            => "Take some wires out, and see where it tips."
   :jammed                 => "Reserve two or three wires for direct calls."
   :untangling             => "Watch the violet give way to gold."
+  :large_reserve          => "Try a smaller reserve."
+  :small_reserve          => "Compare the three figures."
   :cleared                => "Try taking the reserve away again."
   :no_detours             => "Allow detours, and try a reserve."
   :strained or :swamped   => "Drag between exchanges to add wires."
