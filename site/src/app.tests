@@ -1500,3 +1500,33 @@ test "when a reserve is set in a tangle, the guide says to watch the violet" {
   wait_unseen(tab, 27s)
   expect remark(tab)[0] == "Straight through"
 }
+
+// ## A fresh start
+
+const shift_parts = "canvas, .undo, .timetable, .shift dl, .placard, .reserve"
+
+test "on a phone that's been scrolled, a shift begins with Undo and the strip in sight" {
+  set_time_limit(720s)
+  tab = open_on_touch_screen(390, 800)
+  for distance in [0.0, 60.0, 100.0, 130.0, 150.0, 200.0, 250.0] {
+    tab.scroll_by(css("canvas"), 0.0, distance)
+    expect tab.bounding_box(css("html")).y == -distance
+    Hand.finger.press(tab, middle_of(tab, "Work a shift"))
+    expect_in_sight_together(tab, shift_parts, 6, 390.0, 800.0)
+    expect_in_sight_together(tab, "canvas, .jacks", 2, 390.0, 800.0)
+    wait(1s)
+    tab.reload()
+    tab.scroll_by(css("canvas"), 0.0, -1000.0)
+  }
+}
+
+test "on a phone, Start over brings the demonstration's placard back from under the map" {
+  tab = open_on_touch_screen(390, 800)
+  tab.tap("Work a shift")
+  tab.scroll_by(css("canvas"), 0.0, 1000.0)
+  wait(1s)
+  Hand.finger.press(tab, middle_of(tab, "Start over"))
+  expect is_demonstrating(tab)
+  parts = "canvas, .undo, .placard, .controls button, .scoreboard dl > div"
+  expect_in_sight_together(tab, parts, 8, 390.0, 800.0)
+}
