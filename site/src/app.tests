@@ -1530,3 +1530,42 @@ test "on a phone, Start over brings the demonstration's placard back from under 
   parts = "canvas, .undo, .placard, .controls button, .scoreboard dl > div"
   expect_in_sight_together(tab, parts, 8, 390.0, 800.0)
 }
+
+// Depending on the window, that scrolls the page or the console.
+fn scroll_and_press(tab: BrowserTab, button: Str, distance: F64) {
+  tab.focus(button)
+  for step in [-2000.0, distance] { tab.scroll_by(css(".console"), 0.0, step) }
+  tab.press("enter")
+}
+
+test "in any window, the last scrolling makes no difference to the strip or to starting over" {
+  set_time_limit(720s)
+  tab = open_on_touch_screen(1280, 800)
+  parts = css("canvas, .jacks, .placard, .figures, footer")
+  for (width, height) in windows {
+    tab.resize(width, height)
+    tab.visit("/")
+    opened = tab.bounding_boxes(parts)
+    var strips = List<test_tabs.BoundingBox>()
+    for distance in [0.0, 130.0, 2000.0] {
+      scroll_and_press(tab, "Work a shift", distance)
+      strips.push(tab.bounding_box(css(".jacks")))
+      expect_in_sight_together(tab, "canvas, .shift", 2, F64(width), F64(height))
+      scroll_and_press(tab, "Start over", distance)
+      expect tab.bounding_boxes(parts) == opened
+    }
+
+    expect strips.all(box => box == strips[0])
+  }
+}
+
+test "on a phone, Try again begins a shift with all of its parts in sight" {
+  set_time_limit(720s)
+  tab = open_on_touch_screen(390, 800, has_gpu: true)
+  tab.tap("Work a shift")
+  wait_unseen(tab, 91s)
+  for step in [-2000.0, 130.0] { tab.scroll_by(css("canvas"), 0.0, step) }
+  expect tab.bounding_box(css(".undo")).overlaps(tab.bounding_box(css("canvas")))
+  Hand.finger.press(tab, middle_of(tab, "Try again"))
+  expect_in_sight_together(tab, shift_parts, 6, 390.0, 800.0)
+}
