@@ -41,8 +41,8 @@ and gold.
   begins again when that's let go.
 - For the last 10 seconds, a notice over the map counts down. It moves no control and catches no press. A
   touch removes it, and does whatever it would have done anyway.
-- When it starts over by itself, nothing of the last visitor's is left. So it also scrolls back to the top,
-  and drops the focus and any selected text.
+- Starting over scrolls back to the top, in any window. When it starts over by itself, nothing of the last
+  visitor's is left, so it also drops the focus and any selected text.
 - Fingers on a touch screen don't zoom the page, wherever they land. One finger still scrolls and moves the
   sliders. The browser's own zoom, by its menu, keys, wheel or trackpad, is left alone.
 - While the demonstration plays, there's no notice and no starting over.
@@ -56,14 +56,16 @@ and gold.
 **Double presses**
 
 - A double click or tap counts once on "Start a rush", "End the rush", "Work a shift", "Leave the shift",
-  "Try again" and "Close". For half a second, another press within 24 pixels of the first changes nothing,
-  whatever is there by then.
+  "Try again", "Close" and "Start over". For half a second, another press within 24 pixels of the first changes
+  nothing, whatever is there by then. Nor does it stop the demonstration.
 - Quick presses of "Add a wire", "Take out a wire" and "Undo" all count, and so do quick keys.
 
 **A shift**
 
 - "Work a shift" begins a fresh network and twins without asking, with calls in progress, 16 wires on all 21
   links, detours allowed and no reserve. The demonstration never works one.
+- Starting one scrolls the page to its top, so that the strip isn't under the map, and then down only as far as it
+  takes to show the shift's panel.
 - It lasts 90 of the exhibit's seconds, and holding the map doesn't stop its clock. The callers stand at 27 a
   second, and at 43 from second 45. Harbor has news from second 15 to second 60, and no other town has any.
   Every shift has the very same calls.
@@ -238,9 +240,9 @@ These are also **only tested**:
   from 320 to 1280 pixels wide.
 - That every trunk's name has room from 320 pixels up, and that a touch screen of 390 by 800 shows the map,
   Undo, the placard, both buttons and the figures without scrolling, or in a shift the map, Undo, the timetable,
-  the running figures, the placard and the reserve. At 320 by 568 the whole card is in sight, below the map and
-  its countdown. At 1280 by 800 a shift and its card leave the percentages, "Start over" and the line beside
-  it in sight. These are measured in Chromium.
+  the running figures, the placard and the reserve, wherever the page was scrolled before. At 320 by 568 the whole
+  card is in sight, below the map and its countdown. At 1280 by 800 a shift and its card leave the percentages,
+  "Start over" and the line beside it in sight. These are measured in Chromium.
 - The picture. The tests count a strand for each call in a rush, and look in its pixels for each kind of
   thing that's drawn. They have never been run on a real GPU.
 
@@ -250,7 +252,7 @@ It's all in site/src. network.stet has the rules, trial.stet takes one network t
 experiment.stet offers calls to three of them. world.stet lays one out on the map and follows the visitor's
 hand, and keeps the changes for Undo. shift.stet runs a shift by evening.stet's timetable, with drum.stet,
 score.stet and advice.stet. picture/ draws it, starting from painter.stet, and console/ has the panels around
-it.
+it. double_press.stet makes a double click count once.
 
 The page uses Stet's look, icons and tooltips. It leaves out extra/zoomable, since the whole map always
 fits and a drag pulls a cord, and toasts, since the guide's remarks have to stay up for as long as

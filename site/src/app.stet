@@ -7,6 +7,7 @@ import ./console/jack_field { JackField }
 import ./console/placard { Placard }
 import ./console/scoreboard { Scoreboard }
 import ./console/shift_panel { ShiftPanel }
+import ./double_press { count_once }
 import ./stage { Stage }
 import ./world { World }
 
@@ -16,6 +17,13 @@ var world = World(1)
 fn start_over(event: PointerEvent) {
   event.stop_propagation()
   @world.start_over()
+  scroll_to_top()
+  count_once(event)
+}
+
+// Depending on the window, it's the page or the console that scrolls.
+fn scroll_to_top() {
+  for id in ["html", "console"] { Window.scroll(id, 0, 0) }
 }
 
 // The window hears these first, so they count even outside the exhibit, or if a tip swallows one.
@@ -28,7 +36,7 @@ task hear_touches {
 fn tidy_up() {
   if document.active_element is some(focused) { focused.blur() }
   if document.get_selection() is some(selection) { selection.remove_all_ranges() }
-  for id in ["html", "console"] { Window.scroll(id, 0, 0) }
+  scroll_to_top()
 }
 
 fn close_card() {

@@ -1569,3 +1569,16 @@ test "on a phone, Try again begins a shift with all of its parts in sight" {
   Hand.finger.press(tab, middle_of(tab, "Try again"))
   expect_in_sight_together(tab, shift_parts, 6, 390.0, 800.0)
 }
+
+// The page scrolls back to its top under the finger, which is then over "Work a shift".
+test "a double tap on Start over leaves the demonstration playing" {
+  tab = open_on_touch_screen(390, 800)
+  tab.scroll_by(css("canvas"), 0.0, 1000.0)
+  spot = middle_of(tab, "Start over")
+  hand = each(Hand.mouse, Hand.finger)
+  for _ in 0..2 { hand.press(tab, spot) }
+  expect is_demonstrating(tab) and tab.bounding_box(css("html")).y == 0.0
+  wait(1s)
+  hand.press(tab, spot)
+  expect is_in_a_shift(tab)
+}

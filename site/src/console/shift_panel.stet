@@ -7,9 +7,22 @@ import ../exchanges
 import ../network { Network }
 import ../shift { Shift }
 
-// It takes the focus, which brings it into sight in a small window.
+// On a phone, the strip may have been scrolled under the map. So this goes back to the top, and
+// then down only as far as it takes to show the panel.
+fn bring_into_sight() {
+  Window.scroll("html", 0, 0)
+  Window.scroll_into_view("shift")
+}
+
 pub view ShiftPanel(working: Shift, lines: Network) {
-  <section class="shift" aria-label="Your shift" tabindex="-1" autofocus>
+  <section
+    id="shift"
+    class="shift"
+    aria-label="Your shift"
+    tabindex="-1"
+    autofocus
+    on.mount={bring_into_sight()}
+  >
     <Timetable second={working.time / ticks_a_second}/>
     <dl>
       <Figure label="Seconds left" count={working.seconds_left()}/>
