@@ -1379,6 +1379,7 @@ test "on a small phone, a double tap on Close doesn't move the slider that takes
   tab = open_on_touch_screen(320, 568, has_gpu: true)
   tab.tap("Work a shift")
   wait(91s)
+  scroll_toward(tab, "Close", 500)
   spot = middle_of(tab, "Close")
   Hand.finger.press(tab, spot)
   wait(200ms)
