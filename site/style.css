@@ -17,8 +17,9 @@
   --idle: #3a4a60;
 }
 
-/* Fingers can scroll but not zoom, since a page can't undo a zoom for the next visitor. */
-html { touch-action: pan-x pan-y; }
+/* Fingers can scroll but not zoom, since a page can't undo a zoom for the next visitor. Each box
+   that scrolls says so, in case a browser doesn't pass it down. */
+html, .console { touch-action: pan-x pan-y; }
 
 body { margin: 0; background: var(--panel); }
 
