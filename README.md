@@ -25,7 +25,7 @@ and gold.
 
     stet run                           # serves it at http://127.0.0.1:8080
     stet prove --thorough
-    stet test --thorough --scripts     # takes about ten minutes, since it draws on a software GPU
+    stet test --thorough --scripts     # takes about 13 minutes, since it draws on a software GPU
 
 ## The rules
 
@@ -232,7 +232,7 @@ These are also **only tested**:
 - What the pointer, the page's controls, the guide and the demonstration do, and that the scoreboard
   shows each figure under its own name.
 - That a name does whatever its dial does, out to the corners of its plate.
-- That a double press counts once, whichever kind of control its second half lands on.
+- That a double press counts once, whether its second half lands on a button, a slider or the switch.
 - What counts as a touch, that holding the map stops the time, what the notice shows, and that the scrolling
   and the focus are put back. Dropping selected text has no test.
 - That a pinch doesn't zoom the page, and that one finger still scrolls. The fingers are Chromium's emulated ones.
