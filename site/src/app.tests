@@ -1292,22 +1292,19 @@ test "a tap on a name spreads news, and in a shift a drag between names takes wi
 
 test "in any window, a drag finds each exchange at every corner of its name" {
   set_time_limit(720s)
-  tab = open_exhibit()
-  for (width, height) in windows {
-    tab.resize(width, height)
-    wait(500ms)
-    for from in 0..7 {
-      to = (from + 1) % 7
-      for side in [F32(0), F32(1)] {
-        Hand.mouse.drag(
-          tab,
-          on_name(tab, from, across: side, down: 0),
-          on_name(tab, to, across: side, down: 1),
-        )
-        expect tab.value("Trunk") == "{exchanges.link_between(from, to)}"
-        expect tab.is_visible("20 wires")
-        tab.press_in("Undo", "enter")
-      }
+  (width, height) = windows[each(0..windows.size)]
+  tab = open_exhibit(width: width, height: height)
+  for from in 0..7 {
+    to = (from + 1) % 7
+    for side in [F32(0), F32(1)] {
+      Hand.mouse.drag(
+        tab,
+        on_name(tab, from, across: side, down: 0),
+        on_name(tab, to, across: side, down: 1),
+      )
+      expect tab.value("Trunk") == "{exchanges.link_between(from, to)}"
+      expect tab.is_visible("20 wires")
+      tab.press_in("Undo", "enter")
     }
   }
 }
