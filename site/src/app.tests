@@ -1,98 +1,25 @@
 import shading { Vec2, vec2 }
-import test_tabs { BrowserTab, TestColor, becomes_true, css, open_blank_tab, open_tab, role, wait }
+import test_tabs { BoundingBox, BrowserTab, becomes_true, css, open_tab, role, wait }
 import ./exchanges { Exchange }
 import ./experiment { Experiment }
-import ./layout { Layout }
+import ./page_tests/helpers/gestures {
+  drag, fill_trunks, hold, let_go, move_to, patch, patch_from_harbor, press, pull_cord,
+  start_a_shift,
+}
+import ./page_tests/helpers/pixels {
+  color, colors_across, colors_along, count_loops, is_gold, is_ivory, is_red, is_sea_red, is_steel,
+  is_teal, look,
+}
+import ./page_tests/helpers/places { expect_in_sight_together, middle_of, on_name, survey }
+import ./page_tests/helpers/readings {
+  card, figures, has_started_over, headline, is_demonstrating, is_in_a_shift, notices,
+  running_figure, stock, strip, suggestion, trunk_names,
+}
+import ./page_tests/helpers/tabs {
+  Device, desktop, open_exhibit, phone, small_phone, wait_unseen, windows,
+}
 
 with test_tabs
-
-// The GPU is drawn in software, so these tests have few frames, and draw only those they look at.
-// The land is engraved in the first frame, so a test that reads colors has to draw that one too.
-fn open_exhibit(width: Int = 1280, height: Int = 800, is_drawn: Bool = false) -> BrowserTab {
-  tab = open_blank_tab()
-  tab.add_gpu()
-  tab.set_gpu_drawing(is_drawn)
-  tab.resize(width, height)
-  tab.set_frame_rate(4)
-  tab.visit("/")
-  wait(500ms)
-  tab.set_gpu_drawing(false)
-  tab
-}
-
-fn look(tab: BrowserTab) {
-  tab.set_gpu_drawing(true)
-  wait(500ms)
-  tab.set_gpu_drawing(false)
-}
-
-// Even when nothing is drawn, Chromium paints the whole window for each frame. So this spends most
-// of the time in a tiny one, and the last two frames at the given size. That moves the page from
-// under the pointer, so it isn't for a test of holding, hovering or scrolling, or one of colors.
-fn wait_unseen(tab: BrowserTab, time: Duration, width: Int = 390, height: Int = 800) {
-  tab.resize(40, 40)
-  wait(time - 500ms)
-  tab.resize(width, height)
-  wait(500ms)
-}
-
-// Finds things on the canvas, in its pixels. `scale` is how many of those make a unit of the map.
-data Survey { map: Layout, scale: F32 }
-
-fn survey(tab: BrowserTab) -> Survey {
-  box = tab.bounding_box(css("canvas"))
-  map = Layout(F32(box.width / box.height))
-  Survey { map, scale: F32(box.width) / map.size.x }
-}
-
-fn Survey.town(self, town: Exchange) -> Vec2 { @map.place(town) * @scale }
-
-fn color(tab: BrowserTab, at: Vec2) -> TestColor {
-  tab.color_at(css("canvas"), F64(at.x), F64(at.y))
-}
-
-// The colors of the pixels along a line.
-fn colors_along(tab: BrowserTab, from: Vec2, to: Vec2) -> List<TestColor> {
-  count = (to - from).length().to_int_clamped(1, 500)
-  List.filled_by(count, k => color(tab, from.mix(to, F32(k) / F32(count))))
-}
-
-fn is_gold(seen: TestColor) -> Bool { seen.r > 110 and seen.r > seen.g > seen.b + 20 }
-
-// The colors across the middle of a link.
-fn colors_across(tab: BrowserTab, a: Exchange, b: Exchange, reach: F32 = 14) -> List<TestColor> {
-  canvas = survey(tab)
-  middle = canvas.town(a).mix(canvas.town(b), 0.5)
-  sideways = (canvas.town(b) - middle).normalize_or_zero().perpendicular() * reach
-  colors_along(tab, middle - sideways, middle + sideways)
-}
-
-fn is_steel(seen: TestColor) -> Bool { 45 < seen.b < 90 and seen.b > seen.g > seen.r }
-
-fn is_violet(seen: TestColor) -> Bool { seen.b > 120 and seen.b > seen.g + 30 and seen.r > seen.g }
-
-// The pixels of cord that loop behind the exchanges, on the side that has no trunks.
-fn count_loops(tab: BrowserTab, towns: [Exchange]) -> Int {
-  canvas = survey(tab)
-  towns.sum(town => {
-    outward = (canvas.map.place(town) - canvas.map.size / 2).normalize_or_zero() * canvas.scale
-    colors_along(tab, canvas.town(town) + outward * 34, canvas.town(town) + outward * 54)
-      .count(is_violet)
-  })
-}
-
-fn is_red(seen: TestColor) -> Bool {
-  seen.r > 200 and seen.r > seen.g + 70 and seen.g < seen.b + 30
-}
-
-fn is_teal(seen: TestColor) -> Bool { seen.g > 110 and seen.g > seen.r + 30 and seen.b > seen.r }
-
-// The percentages turned away: the visitor's, the generous twin's, and that of the twin with no
-// detours.
-fn scores(tab: BrowserTab) -> List<Int> {
-  tab.texts(css(".scoreboard dd"))
-    .map(text => text.strip_suffix("%")?.to_int() else panic("no score"))
-}
 
 // The percentage at which one of the chart's lines ends, read off its scale.
 fn charted(tab: BrowserTab, line: Str) -> F64 {
@@ -102,22 +29,13 @@ fn charted(tab: BrowserTab, line: Str) -> F64 {
   top * (1.0 - y / 110.0)
 }
 
-fn point_at(tab: BrowserTab, at: Vec2) { tab.point_at(css("canvas"), F64(at.x), F64(at.y)) }
-
-fn is_ivory(seen: TestColor) -> Bool { seen.r > 170 and seen.g > 160 and seen.b > 140 }
-
-fn is_sea_red(tab: BrowserTab) -> Bool {
-  sea = color(tab, vec2(12, 12))
-  sea.r > 2 * sea.b
-}
-
 test "without a GPU, the page says what it needs" {
   expect open_tab("/").texts(role(:alert)) == ["This exhibit needs a browser with WebGPU."]
 }
 
 test "the island lies in the sea, with lit windows and a named brass dial for each exchange" {
   set_time_limit(720s)
-  tab = open_exhibit(is_drawn: true)
+  tab = open_exhibit(desktop, gpu: :drawn_at_first)
   canvas = survey(tab)
   (sea, ground) = (color(tab, vec2(12, 12)), color(tab, canvas.town(0) + vec2(-150, -10)))
   expect sea.b > sea.g + 8 and ground.g > sea.g and ground.g > ground.r
@@ -140,7 +58,7 @@ test "the island lies in the sea, with lit windows and a named brass dial for ea
 
 test "the picture comes back after the GPU is lost" {
   set_time_limit(720s)
-  tab = open_exhibit(is_drawn: true)
+  tab = open_exhibit(desktop, gpu: :drawn_at_first)
   tab.lose_gpu(missing_for: 1s)
   wait(5s)
   look(tab)
@@ -151,7 +69,7 @@ test "the picture comes back after the GPU is lost" {
 // The demonstration's story takes 150 seconds, so both measures are from the same point in it.
 test "the page and the GPU keep nothing from frame to frame that piles up" {
   set_time_limit(720s)
-  tab = open_exhibit(width: 100, height: 200, is_drawn: true)
+  tab = open_exhibit((100, 200), gpu: :drawn_at_first)
   wait(150s)
   look(tab)
   at_first = tab.memory()
@@ -162,7 +80,7 @@ test "the page and the GPU keep nothing from frame to frame that piles up" {
 
 test "a trunk has gold wires whose pulses move, and idle ones" {
   set_time_limit(720s)
-  tab = open_exhibit(is_drawn: true)
+  tab = open_exhibit(desktop, gpu: :drawn_at_first)
   wires = colors_across(tab, 3, 4)
   expect wires.count(is_gold) >= 4 and wires.count(is_steel) >= 4
   look(tab)
@@ -174,7 +92,7 @@ test "a trunk has gold wires whose pulses move, and idle ones" {
 
 test "the link that has no wires is a dashed line, and detours loop around the exchanges they pass" {
   set_time_limit(720s)
-  tab = open_exhibit(is_drawn: true)
+  tab = open_exhibit(desktop, gpu: :drawn_at_first)
   (from, to) = (survey(tab).town(5), survey(tab).town(2))
   line = colors_along(tab, from.mix(to, 0.5), from.mix(to, 0.53))
   expect line.any(seen => seen.g > 130 and seen.b > 110) and line.any(seen => seen.g < 60)
@@ -186,9 +104,7 @@ test "the link that has no wires is a dashed line, and detours loop around the e
   }
 
   // No cord uses this link, so opening it fades them all.
-  point_at(tab, from.mix(to, 0.5))
-  tab.pointer_down()
-  tab.pointer_up()
+  press(tab, from.mix(to, 0.5))
   wait(1s)
   look(tab)
   expect count_loops(tab, [0, 1, 2, 3, 4, 5, 6]) == 0
@@ -229,7 +145,7 @@ test "each control leaves the others where they were put" {
 
 test "a rush tangles the map and lights the busy lamps, and a reserve clears it" {
   set_time_limit(720s)
-  tab = open_exhibit(is_drawn: true)
+  tab = open_exhibit(desktop, gpu: :drawn_at_first)
   (canvas, towns) = (survey(tab), [0, 1, 2, 3, 4, 5, 6].map(town => Exchange(town)))
   lamp = vec2(0, 7)
   expect not towns.any(town => is_red(color(tab, canvas.town(town) + lamp)))
@@ -237,18 +153,18 @@ test "a rush tangles the map and lights the busy lamps, and a reserve clears it"
   tab.click("Start a rush")
   wait(30s)
   look(tab)
-  [yours, generous, direct_only] = scores(tab) else panic("there aren't three scores")
+  [yours, generous, direct_only] = figures(tab) else panic("there aren't three figures")
   expect yours == generous and yours > direct_only + 4
   expect towns.any(town => is_red(color(tab, canvas.town(town) + lamp)))
-  expect tab.texts(css(".placard h2")) == ["Tipped into overload"]
+  expect headline(tab) == "Tipped into overload"
   expect is_sea_red(tab)
   tangle = count_loops(tab, towns)
 
   tab.type("Reserve for direct calls", "3")
   wait(30s)
   look(tab)
-  expect scores(tab)[0] + 4 < scores(tab)[1]
-  expect tab.texts(css(".placard h2")) == ["Straight through"]
+  expect figures(tab)[0] + 4 < figures(tab)[1]
+  expect headline(tab) == "Straight through"
   expect not is_sea_red(tab)
   expect count_loops(tab, towns) < tangle / 2
   expect towns.any(town => colors_across(tab, town, (town + 1) % 7).any(is_teal))
@@ -273,7 +189,7 @@ test "a rush tangles the map and lights the busy lamps, and a reserve clears it"
 
 test "after twenty seconds of a rush, each score and each line of the chart is its own network's" {
   set_time_limit(720s)
-  tab = open_exhibit()
+  tab = open_exhibit(desktop)
 
   // Time passes only in a wait, so the controls are set before the new world's first tick.
   tab.click("Start over")
@@ -287,23 +203,21 @@ test "after twenty seconds of a rush, each score and each line of the chart is i
   same.run_for(20)
   percents =
     [same.shown(), same.generous(), same.direct_only()].map(trial => trial.tally.percent_blocked())
-  expect Set.of(scores(tab)).size == 3
+  expect Set.of(figures(tab)).size == 3
   expect tab.texts(css(".scoreboard dt"))
     == ["Your network", "With generous detours", "With no detours at all"]
   for k, name in ["shown", "generous", "direct-only"] {
-    expect F64(scores(tab)[k]) == percents[k].round()
-    expect tab.texts(css(".{name} dd")) == ["{scores(tab)[k]}%"]
+    expect F64(figures(tab)[k]) == percents[k].round()
+    expect tab.texts(css(".{name} dd")) == ["{figures(tab)[k]}%"]
     expect (charted(tab, name) - percents[k]).abs() < 0.05
   }
 }
 
 test "a visitor patches a trunk with a cord, fans another out, and breaks some news" {
   set_time_limit(720s)
-  tab = open_exhibit(is_drawn: true)
+  tab = open_exhibit(desktop, gpu: :drawn_at_first)
   canvas = survey(tab)
-  point_at(tab, canvas.town(5))
-  tab.pointer_down()
-  point_at(tab, canvas.town(2))
+  pull_cord(tab, 5, 2)
   look(tab)
   middle = canvas.town(5).mix(canvas.town(2), 0.5)
   expect colors_along(tab, middle + vec2(0, 70), middle + vec2(0, 110))
@@ -312,18 +226,14 @@ test "a visitor patches a trunk with a cord, fans another out, and breaks some n
   expect is_ivory(color(tab, canvas.town(2) + vec2(36, 0) * canvas.scale))
   expect not colors_across(tab, 5, 2).any(is_gold)
 
-  tab.pointer_up()
+  let_go(tab)
   wait(8s)
   look(tab)
   expect colors_across(tab, 5, 2).count(is_gold) >= 6
 
   narrow = colors_across(tab, 3, 4, reach: 42)[..20]
-  point_at(tab, canvas.town(5))
-  tab.pointer_down()
-  tab.pointer_up()
-  point_at(tab, canvas.town(3).mix(canvas.town(4), 0.5))
-  tab.pointer_down()
-  tab.pointer_up()
+  press(tab, canvas.town(5))
+  press(tab, canvas.town(3).mix(canvas.town(4), 0.5))
   wait(1s)
   look(tab)
   expect colors_across(tab, 3, 4, reach: 42)[..20].any(is_gold) and not narrow.any(is_gold)
@@ -353,8 +263,7 @@ test "the jack field lights a lamp for each call on the trunk that's chosen" {
 }
 
 test "the first placard says what to do" {
-  expect open_tab("/").texts(css(".suggestion"))
-    == ["Drag from Orchard to Butterfield to patch it."]
+  expect suggestion(open_tab("/")) == "Drag from Orchard to Butterfield to patch it."
 }
 
 test "any control stops the demonstration, and starting over brings it back" {
@@ -368,7 +277,7 @@ test "any control stops the demonstration, and starting over brings it back" {
 
 test "it fits a phone, where a second finger doesn't disturb a cord" {
   set_time_limit(720s)
-  tab = open_exhibit(width: 390, height: 800)
+  tab = open_exhibit(phone)
   expect not tab.overflows_horizontally(css("html"))
   expect tab.bounding_boxes(css(".nameplate"))
     .all(plate => plate.x >= 0.0 and plate.x + plate.width <= 390.0)
@@ -385,13 +294,13 @@ test "it fits a phone, where a second finger doesn't disturb a cord" {
 
 test "with only a keyboard, a visitor can give a town some news" {
   set_time_limit(720s)
-  tab = open_exhibit(is_drawn: true)
+  tab = open_exhibit(desktop, gpu: :drawn_at_first)
   tab.press_in("Spread some news in Orchard", "enter")
   wait(1s)
   look(tab)
   orchard = survey(tab).town(5)
   expect colors_along(tab, orchard - vec2(38, 0), orchard - vec2(74, 0)).any(is_ivory)
-  expect tab.texts(css(".placard h2")) == ["Have you heard?"]
+  expect headline(tab) == "Have you heard?"
   expect tab.has_text(css(".hint"), "Drag between exchanges")
 }
 
@@ -407,7 +316,7 @@ test "with only a keyboard, a visitor can find out what a twin is" {
 // The map's other uses, choosing a trunk and adding wires, are in the jack field.
 test "the Tab key reaches every control, every tip and every exchange" {
   set_time_limit(720s)
-  tab = open_exhibit()
+  tab = open_exhibit(desktop)
   tab.click("Add a wire")
   tab.focus("Start over")
   var names = Set<Text>(), tips = Set<Text>()
@@ -439,17 +348,10 @@ test "in a narrow window, the control that has the focus isn't under the map" {
   expect not tab.bounding_box("Start a rush").overlaps(tab.bounding_box(css("canvas")))
 }
 
-const windows = [
-  (320, 568), (390, 700), (480, 320), (568, 320), (640, 360), (667, 375), (800, 1280), (820, 1180),
-  (844, 390), (1101, 700), (1280, 800),
-]
-
 // A touch screen has larger text and controls.
 test "in any window, the panels fit, and each control can be seen when it has the focus" {
   set_time_limit(720s)
-  tab = open_blank_tab()
-  if each(true, false) { tab.add_touch_screen() }
-  tab.visit("/")
+  tab = open_exhibit(desktop, device: each(Device.finger, Device.mouse), gpu: :missing)
   tab.type("Trunk", "Orchard – Juniper")
   tab.click("Add a wire")
   stops = tab.count(css("button, input, select, [tabindex]"))
@@ -457,37 +359,23 @@ test "in any window, the panels fit, and each control can be seen when it has th
     tab.resize(width, height)
     expect not tab.overflows_horizontally(css("html, .jacks, .key, .console"))
 
-    window = test_tabs.BoundingBox { x: 0.0, y: 0.0, width: F64(width), height: F64(height) }
+    window = BoundingBox { x: 0.0, y: 0.0, width: F64(width), height: F64(height) }
     tab.focus("Trunk")
     for key in ["tab", "shift+tab"] {
       for _ in 1..stops {
         tab.press(key)
         box = tab.bounding_box(css(":focus"))
-        middle = test_tabs.BoundingBox { ..box, y: box.y + box.height / 2.0, height: 1.0 }
+        middle = BoundingBox { ..box, y: box.y + box.height / 2.0, height: 1.0 }
         expect middle.overlaps(window) and not middle.overlaps(tab.bounding_box(css("canvas")))
       }
     }
   }
 }
 
-fn open_on_touch_screen(width: Int, height: Int, has_gpu: Bool = false) -> BrowserTab {
-  tab = open_blank_tab()
-  if has_gpu {
-    tab.add_gpu()
-    tab.set_gpu_drawing(false)
-    tab.set_frame_rate(4)
-  }
-
-  tab.add_touch_screen()
-  tab.resize(width, height)
-  tab.visit("/")
-  tab
-}
-
 // A select doesn't report that it has cut its text short, but given room it's as wide as that
 // needs.
 test "a phone shows the whole of the longest trunk's name" {
-  tab = open_on_touch_screen(1920, 1080)
+  tab = open_exhibit((1920, 1080), device: :finger, gpu: :missing)
   tab.type("Trunk", "Evergreen – Butterfield")
   needed = tab.bounding_box("Trunk").width
   (width, height) = each((320, 568), (390, 800))
@@ -497,12 +385,9 @@ test "a phone shows the whole of the longest trunk's name" {
 
 test "from 320 pixels up, the jack field has room for every trunk's name, and for its other parts" {
   set_time_limit(720s)
-  tab = open_blank_tab()
-  if each(true, false) { tab.add_touch_screen() }
-  tab.resize(1920, 1080)
-  tab.visit("/")
+  tab = open_exhibit((1920, 1080), device: each(Device.finger, Device.mouse), gpu: :missing)
   needed = tab.bounding_box("Trunk").width
-  for name in tab.texts(css("option")) {
+  for name in trunk_names(tab) {
     tab.type("Trunk", name)
     expect tab.bounding_box("Trunk").width == needed
   }
@@ -520,38 +405,29 @@ test "from 320 pixels up, the jack field has room for every trunk's name, and fo
 
 test "in the narrowest window, the controls don't move when the guide's remark changes" {
   set_time_limit(720s)
-  tab = open_exhibit(width: 320, height: 568)
+  tab = open_exhibit(small_phone)
   height = tab.bounding_box(css(".placard")).height
   tab.click("Allow detours")
   wait(1s)
-  expect tab.texts(css(".placard h2")) == ["Direct, or not at all"]
+  expect headline(tab) == "Direct, or not at all"
   expect tab.bounding_box(css(".placard")).height == height
 }
 
 test "a phone shows the map, Undo, the placard, both buttons and the figures without scrolling" {
-  tab = open_on_touch_screen(390, 800)
-  parts = tab.bounding_boxes(css("canvas, .undo, .placard, .controls button, .scoreboard dl > div"))
-  expect parts.size == 8 and parts[0].height >= 320.0
-  for part in parts {
-    expect part.x >= 0.0 and part.x + part.width <= 390.0
-    expect part.y >= 0.0 and part.y + part.height <= 800.0
-    expect parts.count(other => other.overlaps(part)) == 1
-  }
+  tab = open_exhibit(phone, device: :finger, gpu: :missing)
+  expect_in_sight_together(tab, free_play_parts, 8, phone)
+  expect tab.bounding_box(css("canvas")).height >= 320.0
 }
 
 test "with 24 wires on every link, the placard says that a rush has wire enough" {
   set_time_limit(720s)
-  tab = open_exhibit(width: 390, height: 800)
-  for name in tab.texts(css("option")) {
-    tab.type("Trunk", name)
-    while tab.is_enabled("Add a wire") { tab.click("Add a wire") }
-  }
-
-  wait_unseen(tab, 20s)
+  tab = open_exhibit(phone)
+  fill_trunks(tab, trunk_names(tab))
+  wait_unseen(tab, 20s, phone)
   tab.click("Start a rush")
-  wait_unseen(tab, 10s)
-  expect tab.texts(css(".placard h2")) == ["The lines are filling"]
-  wait_unseen(tab, 20s)
+  wait_unseen(tab, 10s, phone)
+  expect headline(tab) == "The lines are filling"
+  wait_unseen(tab, 20s, phone)
   expect tab.texts(css(".placard :is(h2, p)")) == [
     "Wire enough, for now",
     "Even this many callers nearly always find a direct wire, so the routing hardly matters. But all that copper has to be paid for.",
@@ -559,33 +435,20 @@ test "with 24 wires on every link, the placard says that a rush has wire enough"
   ]
 
   tab.type("Reserve for direct calls", "3")
-  wait_unseen(tab, 10s)
-  expect tab.texts(css(".placard h2")) == ["Wire enough, for now"]
+  wait_unseen(tab, 10s, phone)
+  expect headline(tab) == "Wire enough, for now"
   tab.click("Allow detours")
   wait(3s)
-  expect tab.texts(css(".placard h2")) == ["Direct, or not at all"]
+  expect headline(tab) == "Direct, or not at all"
 }
 
 // ## Between visitors
 
-fn notices(tab: BrowserTab) -> List<Text> { tab.texts(role(:alert)) }
-
-fn is_demonstrating(tab: BrowserTab) -> Bool { tab.has_text(css(".hint"), "plays by itself") }
-
-// Presses on one exchange, and pulls a cord to another without letting go.
-fn pull_cord(tab: BrowserTab, from: Exchange, to: Exchange) {
-  canvas = survey(tab)
-  point_at(tab, canvas.town(from))
-  tab.pointer_down()
-  point_at(tab, canvas.town(to))
-}
-
 // A visitor patches Orchard to Butterfield, starts a rush and reserves three wires. Time passes
 // faster on a small map.
 fn leave_a_rush() -> BrowserTab {
-  tab = open_exhibit(width: 390, height: 800)
-  pull_cord(tab, 5, 2)
-  tab.pointer_up()
+  tab = open_exhibit(phone)
+  patch(tab, 5, 2)
   tab.click("Start a rush")
   tab.type("Reserve for direct calls", "3")
   tab
@@ -596,18 +459,10 @@ fn is_as_left(tab: BrowserTab) -> Bool {
     and not is_demonstrating(tab)
 }
 
-fn has_started_over(tab: BrowserTab) -> Bool {
-  tab.texts(css(".setting, .size")) == ["0 wires", "27 calls a second", "0 wires a link"]
-    and tab.value("Trunk") == "{exchanges.link_between(5, 2)}"
-    and tab.is_checked("Allow detours")
-    and is_demonstrating(tab)
-    and notices(tab).is_empty()
-}
-
 test "two minutes after a visitor leaves, the exhibit counts down and starts over" {
   set_time_limit(720s)
   tab = leave_a_rush()
-  wait_unseen(tab, 109s)
+  wait_unseen(tab, 109s, phone)
   expect notices(tab).is_empty()
   parts = css("canvas, button, input, select")
   places = tab.bounding_boxes(parts)
@@ -622,7 +477,7 @@ test "two minutes after a visitor leaves, the exhibit counts down and starts ove
   expect is_as_left(tab)
   wait(2s)
   expect has_started_over(tab)
-  wait_unseen(tab, 20s)
+  wait_unseen(tab, 20s, phone)
   expect tab.is_visible("16 wires") and is_demonstrating(tab)
 }
 
@@ -631,7 +486,7 @@ test "a mouse that only hovers doesn't keep the exhibit from starting over" {
   tab = leave_a_rush()
   canvas = survey(tab)
   for k in 0..12 {
-    point_at(tab, canvas.town(k % 7))
+    move_to(tab, canvas.town(k % 7))
     if k % 2 == 1 { tab.hover("Add a wire") }
     wait(10s)
   }
@@ -642,27 +497,26 @@ test "a mouse that only hovers doesn't keep the exhibit from starting over" {
 
 test "a press on the notice removes it, and opens the trunk that lies under it" {
   set_time_limit(720s)
-  tab = open_exhibit()
+  tab = open_exhibit(desktop)
   tab.click("Start a rush")
-  wait_unseen(tab, 112s, width: 1280)
+  wait_unseen(tab, 112s, desktop)
   canvas = survey(tab)
   spot = canvas.town(6).mix(canvas.town(3), 0.49)
   expect tab.bounding_box(role(:alert))
-    .overlaps(test_tabs.BoundingBox { x: F64(spot.x), y: F64(spot.y), width: 1.0, height: 1.0 })
+    .overlaps(BoundingBox { x: F64(spot.x), y: F64(spot.y), width: 1.0, height: 1.0 })
 
-  point_at(tab, spot)
-  tab.pointer_down()
+  hold(tab, spot)
   expect notices(tab).is_empty() and tab.value("Trunk") == "{exchanges.link_between(6, 3)}"
 }
 
 test "a key begins the two minutes again" {
   set_time_limit(720s)
   tab = leave_a_rush()
-  wait_unseen(tab, 115s)
+  wait_unseen(tab, 115s, phone)
   expect notices(tab).size == 1
   tab.press("tab")
   expect notices(tab).is_empty()
-  wait_unseen(tab, 109s)
+  wait_unseen(tab, 109s, phone)
   expect notices(tab).is_empty()
   wait(10s)
   expect is_as_left(tab)
@@ -679,15 +533,15 @@ test "a key that works no control doesn't stop the demonstration" {
 // The touches are 56 seconds apart, so if one went unheard, the notice would be up before the next.
 test "a touch counts wherever it's made" {
   set_time_limit(720s)
-  tab = open_exhibit(width: 390, height: 1600)
+  tab = open_exhibit((390, 1600))
   tab.click("Start a rush")
   for touch in Touch.all {
-    wait_unseen(tab, 56s, height: 1600)
+    wait_unseen(tab, 56s, (390, 1600))
     expect notices(tab).is_empty()
     make_touch(tab, touch)
   }
 
-  wait_unseen(tab, 56s, height: 1600)
+  wait_unseen(tab, 56s, (390, 1600))
   expect notices(tab).is_empty() and not is_demonstrating(tab)
 }
 
@@ -704,28 +558,22 @@ fn make_touch(tab: BrowserTab, touch: Touch) {
     :disabled_button => {
       expect tab.is_disabled("Take out a wire")
       button = tab.bounding_box("Take out a wire")
-      press_at(tab, css("html"), button.x + 10.0, button.y + 10.0)
+      press(tab, vec2(F32(button.x), F32(button.y)) + 10)
     }
     :below_the_exhibit => {
       expect tab.bounding_box(css(".exhibit")).height < 1590.0
-      press_at(tab, css("html"), 100.0, 1590.0)
+      press(tab, vec2(100, 1590))
     }
     :slider => tab.type("Callers", "50")
   }
 }
 
-fn press_at(tab: BrowserTab, target: Str, x: F64, y: F64) {
-  tab.point_at(target, x, y)
-  tab.pointer_down()
-  tab.pointer_up()
-}
-
 test "the time doesn't run while a cord is held, and begins again when it's let go" {
   set_time_limit(720s)
-  tab = open_exhibit(width: 390, height: 800)
+  tab = open_exhibit(phone)
   pull_cord(tab, 3, 4)
   expect not becomes_true(200s, () => not notices(tab).is_empty())
-  tab.pointer_up()
+  let_go(tab)
   expect tab.is_visible("20 wires")
   wait(119s)
   expect tab.is_visible("20 wires")
@@ -736,7 +584,7 @@ test "the time doesn't run while a cord is held, and begins again when it's let 
 
 test "a second finger on the open sea holds the time too, until the touch is interrupted" {
   set_time_limit(720s)
-  tab = open_exhibit(width: 390, height: 800)
+  tab = open_exhibit(phone)
   tab.finger_down(css("canvas"), 10.0, 10.0)
   tab.finger_down(css("canvas"), 380.0, 10.0, finger: 2)
   tab.finger_up()
@@ -752,7 +600,7 @@ test "a second finger on the open sea holds the time too, until the touch is int
 test "the next visitor doesn't find the last one's scrolling, focus or tip" {
   set_time_limit(720s)
   (width, height) = each((320, 568), (667, 375))
-  tab = open_exhibit(width: width, height: height)
+  tab = open_exhibit((width, height))
   placard = tab.bounding_box(css(".placard"))
   tab.click("Allow detours")
   for _ in 0..2 { tab.press("tab") }
@@ -766,17 +614,6 @@ test "the next visitor doesn't find the last one's scrolling, focus or tip" {
 
 // ## A shift
 
-// It ends half a second into the shift, so that later waits end in the middle of a second.
-fn start_a_shift(tab: BrowserTab, button: Str = "Work a shift") {
-  tab.click(button)
-  wait(500ms)
-}
-
-// One of the running figures.
-fn figure(tab: BrowserTab, label: Str) -> Text {
-  tab.texts(css(".shift dd"))[tab.texts(css(".shift dt")).find(label) else panic("no {label}")]
-}
-
 // The seconds at which a part of the timetable begins and ends, going by where it's drawn.
 fn seconds_spanned(tab: BrowserTab, part: Str) -> (F64, F64) {
   (whole, box) = (tab.bounding_box(css(".timetable")), tab.bounding_box(css(".timetable {part}")))
@@ -786,14 +623,14 @@ fn seconds_spanned(tab: BrowserTab, part: Str) -> (F64, F64) {
 
 test "a shift locks the callers, the rush and the news, until it's left" {
   set_time_limit(720s)
-  tab = open_exhibit(width: 390, height: 800)
+  tab = open_exhibit(phone)
   locked = ["Callers", "Start a rush", "Spread some news in Mayfair"]
   tab.type("Callers", "60")
   tab.click("Allow detours")
   tab.click("Work a shift")
   expect locked.all(name => tab.is_disabled(name)) and not tab.has_text(css(".hint"), "news")
   expect tab.texts(css(".setting, .size")) == ["16 wires", "27 calls a second", "0 wires a link"]
-  expect tab.is_checked("Allow detours") and figure(tab, "Seconds left") == "90"
+  expect tab.is_checked("Allow detours") and running_figure(tab, "Seconds left") == "90"
 
   tab.type("Reserve for direct calls", "2")
   wait(1s)
@@ -804,7 +641,7 @@ test "a shift locks the callers, the rush and the news, until it's left" {
 
 test "a shift's timetable shows the whole evening and marks the present, even while the map is held" {
   set_time_limit(720s)
-  tab = open_exhibit(width: 390, height: 800)
+  tab = open_exhibit(phone)
   start_a_shift(tab)
   expect tab.texts(css(".timetable p")) == [
     "27 calls a second from second 0 to 45",
@@ -816,44 +653,24 @@ test "a shift's timetable shows the whole evening and marks the present, even wh
     == [(0.0, 45.0), (45.0, 90.0), (15.0, 60.0)]
   pull_cord(tab, 3, 4)
   wait(7s)
-  expect figure(tab, "Seconds left") == "83" and seconds_spanned(tab, ".now") == (7.0, 7.0)
-}
-
-fn expect_in_sight_together(tab: BrowserTab, selector: Str, count: Int, width: F64, height: F64) {
-  parts = tab.bounding_boxes(css(selector))
-  expect parts.size == count
-  for part in parts {
-    expect part.x >= 0.0 and part.x + part.width <= width
-    expect part.y >= 0.0 and part.y + part.height <= height
-    expect parts.count(other => other.overlaps(part)) == 1
-  }
+  expect running_figure(tab, "Seconds left") == "83" and seconds_spanned(tab, ".now") == (7.0, 7.0)
 }
 
 test "a phone shows a shift's map, timetable, figures, reserve and Undo without scrolling" {
-  tab = open_on_touch_screen(390, 800)
+  tab = open_exhibit(phone, device: :finger, gpu: :missing)
   if each(true, false) { tab.focus("Start over") }
   tab.click("Work a shift")
   expect_in_sight_together(
     tab,
     "canvas, .jacks, .timetable, .shift dl, .placard, .reserve",
     6,
-    390.0,
-    800.0,
+    phone,
   )
-
-  expect_in_sight_together(tab, "canvas, .undo, .timetable", 3, 390.0, 800.0)
-}
-
-fn stock(tab: BrowserTab) -> (Text, Text) {
-  (figure(tab, "On the drum"), figure(tab, "Wires waiting"))
-}
-
-fn drag_from_harbor(tab: BrowserTab, towns: [Exchange]) {
-  for town in towns { drag(tab, 3, town) }
+  expect_in_sight_together(tab, "canvas, .undo, .timetable", 3, phone)
 }
 
 fn trunks_that_can_grow(tab: BrowserTab) -> List<Text> {
-  tab.texts(css("option")).filter(name => {
+  trunk_names(tab).filter(name => {
     tab.type("Trunk", name)
     tab.is_enabled("Add a wire")
   })
@@ -865,17 +682,17 @@ fn is_last_lamp_lit(tab: BrowserTab, size: Int) -> Bool {
 
 test "in a shift, the drum runs out, and a busy wire that's taken out is shown as waiting" {
   set_time_limit(720s)
-  tab = open_exhibit(width: 390, height: 800)
+  tab = open_exhibit(phone)
   start_a_shift(tab)
   expect stock(tab) == ("24", "0")
   tab.type("Trunk", "Juniper – Klondike")
   tab.click("Add a wire")
   expect stock(tab) == ("23", "0")
-  drag_from_harbor(tab, [0, 1, 2, 4, 5])
+  patch_from_harbor(tab, [0, 1, 2, 4, 5])
   expect stock(tab) == ("3", "0")
-  drag_from_harbor(tab, [6])
+  patch_from_harbor(tab, [6])
   expect stock(tab) == ("0", "0") and tab.is_visible("19 wires") and notices(tab).is_empty()
-  drag_from_harbor(tab, [6])
+  patch_from_harbor(tab, [6])
   expect tab.is_visible("19 wires") and notices(tab) == ["The drum is empty"]
   expect trunks_that_can_grow(tab).is_empty()
 
@@ -892,19 +709,16 @@ test "in a shift, the drum runs out, and a busy wire that's taken out is shown a
   expect stock(tab) == ("1", "0") and tab.count(css(".lamps .waiting")) == 0
 }
 
-// The card's lines, without its buttons.
-fn card(tab: BrowserTab) -> List<Text> { tab.texts(css(".result :is(h2, p, dt, dd)")) }
-
 test "an untouched shift earns no star, and its card doesn't hide the countdown" {
   set_time_limit(720s)
-  tab = open_exhibit(width: 320, height: 568)
+  tab = open_exhibit(small_phone)
   start_a_shift(tab)
   wait(44s)
   expect tab.value("Callers") == "27"
   wait(2s)
   expect tab.value("Callers") == "43" and tab.is_disabled("End the rush")
   wait(43s)
-  expect card(tab).is_empty() and figure(tab, "Seconds left") == "1"
+  expect card(tab).is_empty() and running_figure(tab, "Seconds left") == "1"
   wait(1s)
   expect tab.value("Callers") == "27" and tab.is_enabled("Start a rush")
   result = card(tab)
@@ -927,18 +741,18 @@ test "an untouched shift earns no star, and its card doesn't hide the countdown"
   wait(21s)
   expect card(tab) == result and tab.count(css(".earned")) == 0
   expect notices(tab) == ["Starting over in 9 seconds. Touch anything to carry on."]
-  expect_in_sight_together(tab, ".notice, .result", 2, 320.0, 568.0)
-  expect_in_sight_together(tab, "canvas, .result", 2, 320.0, 568.0)
+  expect_in_sight_together(tab, ".notice, .result", 2, small_phone)
+  expect_in_sight_together(tab, "canvas, .result", 2, small_phone)
   wait(10s)
   expect card(tab).is_empty() and has_started_over(tab)
 }
 
 test "on a small phone, a visitor works three shifts, and presses the card's buttons by keyboard" {
   set_time_limit(720s)
-  tab = open_on_touch_screen(320, 568, has_gpu: true)
+  tab = open_exhibit(small_phone, device: :finger)
   start_a_shift(tab)
   tab.type("Reserve for direct calls", "3")
-  wait_unseen(tab, 90s, width: 320, height: 568)
+  wait_unseen(tab, 90s, small_phone)
   expect card(tab)[0] == "Two stars" and card(tab)[3..5] == ["459", "13.1%"]
   expect card(tab)[11..] == ["The third star takes under 10%.", "Your best: 459 turned away"]
 
@@ -947,46 +761,43 @@ test "on a small phone, a visitor works three shifts, and presses the card's but
   tab.press("enter")
   expect card(tab).is_empty() and tab.value("Reserve for direct calls") == "0"
   tab.type("Reserve for direct calls", "2")
-  drag_from_harbor(tab, [0, 1, 2, 4, 5, 6])
-  wait_unseen(tab, 89750ms, width: 320, height: 568)
-  so_far = figure(tab, "Turned away").to_int() else panic("it isn't a number")
+  patch_from_harbor(tab, [0, 1, 2, 4, 5, 6])
+  wait_unseen(tab, 89750ms, small_phone)
+  so_far = running_figure(tab, "Turned away").to_int() else panic("it isn't a number")
   wait(1s)
   expect 271 - 5 <= so_far <= 271 and tab.count(css(".earned")) == 3
   expect card(tab)[0] == "Three stars" and card(tab)[11..] == ["Your best: 271 turned away"]
 
   start_a_shift(tab)
-  drag_from_harbor(tab, [0, 1, 2, 4, 5, 6])
+  patch_from_harbor(tab, [0, 1, 2, 4, 5, 6])
   wait(90s)
   expect card(tab)[0] == "No star yet" and card(tab)[3] == "479"
   expect card(tab).last() == "Your best: 271 turned away"
-  expect_in_sight_together(tab, "canvas, .result", 2, 320.0, 568.0)
+  expect_in_sight_together(tab, "canvas, .result", 2, small_phone)
   for key in ["tab", "tab", "enter"] { tab.press(key) }
   expect card(tab).is_empty() and tab.is_focused("Work a shift")
 }
 
 test "in a shift the placard's suggestion follows the drum and the controls, and nothing moves" {
   (width, height) = each((320, 568), (1280, 800))
-  tab = open_on_touch_screen(width, height)
+  tab = open_exhibit((width, height), device: :finger, gpu: :missing)
   placard = tab.bounding_box(css(".placard")).height
   var seen = List<Text>()
   tab.click("Work a shift")
   for step in 0..4 {
     match step {
-      1 => for name in ["Juniper – Klondike", "Orchard – Juniper", "Orchard – Mayfair"] {
-        tab.type("Trunk", name)
-        while tab.is_enabled("Add a wire") { tab.click("Add a wire") }
-      }
+      1 => fill_trunks(tab, ["Juniper – Klondike", "Orchard – Juniper", "Orchard – Mayfair"])
       2 => tab.type("Reserve for direct calls", "2")
       3 => tab.click("Allow detours")
       else => {}
     }
 
-    seen.append(tab.texts(css(".suggestion")))
+    seen.push(suggestion(tab))
     expect tab.bounding_box(css(".placard")).height == placard
     expect not tab.overflows_horizontally(css("html, .console, .shift, .controls button"))
   }
 
-  expect tab.texts(css(".placard h2")) == ["A quiet evening"]
+  expect headline(tab) == "A quiet evening"
   expect seen == [
     "Drag from Harbor to give it more wire.",
     "Set the reserve to two or three wires.",
@@ -997,16 +808,16 @@ test "in a shift the placard's suggestion follows the drum and the controls, and
 
 test "in any window, a shift begins with its panel in sight, and the keyboard reaches the reserve" {
   set_time_limit(720s)
-  tab = open_on_touch_screen(1280, 800)
+  tab = open_exhibit(desktop, device: :finger, gpu: :missing)
   for (width, height) in windows {
     tab.resize(width, height)
     tab.press_in("Work a shift", "enter")
-    expect_in_sight_together(tab, "canvas, .shift", 2, F64(width), F64(height))
+    expect_in_sight_together(tab, "canvas, .shift", 2, (width, height))
     expect not tab.overflows_horizontally(css("html, .console, .shift, .controls button"))
 
     for _ in 0..2 { tab.press("tab") }
     expect tab.is_focused("Reserve for direct calls")
-    expect_in_sight_together(tab, "canvas, :focus", 2, F64(width), F64(height))
+    expect_in_sight_together(tab, "canvas, :focus", 2, (width, height))
     tab.press("shift+tab")
     tab.press("enter")
     expect tab.count(css(".shift")) == 0
@@ -1016,25 +827,20 @@ test "in any window, a shift begins with its panel in sight, and the keyboard re
 // A card with no star is the tallest.
 test "at 1280 by 800, a shift and its card leave the figures, the goal and Start over in sight" {
   set_time_limit(720s)
-  tab = if each(true, false) {
-    open_on_touch_screen(1280, 800, has_gpu: true)
-  } else {
-    open_exhibit()
-  }
-
+  tab = open_exhibit(desktop, device: each(Device.finger, Device.mouse))
   controls = tab.bounding_box(css(".controls"))
   always_there = ".placard, .controls, .figures, .hint, footer button"
   start_a_shift(tab)
   expect tab.has_text(css(".hint"), "Turn away as few calls as you can")
-  expect_in_sight_together(tab, "{always_there}, .timetable, .shift dl", 7, 1280.0, 800.0)
+  expect_in_sight_together(tab, "{always_there}, .timetable, .shift dl", 7, desktop)
   expect tab.bounding_box(css(".controls")) == controls
 
-  wait_unseen(tab, 90500ms, width: 1280)
+  wait_unseen(tab, 90500ms, desktop)
   expect card(tab)[0] == "No star yet"
-  expect_in_sight_together(tab, "{always_there}, .result", 6, 1280.0, 800.0)
+  expect_in_sight_together(tab, "{always_there}, .result", 6, desktop)
   expect tab.bounding_box(css(".controls")) == controls
   tab.click("Close")
-  expect_in_sight_together(tab, "{always_there}, .chart", 6, 1280.0, 800.0)
+  expect_in_sight_together(tab, "{always_there}, .chart", 6, desktop)
 }
 
 test "starting over drops a shift" {
@@ -1046,17 +852,6 @@ test "starting over drops a shift" {
 }
 
 // ## Undo
-
-fn drag(tab: BrowserTab, from: Exchange, to: Exchange) {
-  pull_cord(tab, from, to)
-  tab.pointer_up()
-}
-
-// The strip's trunk, and its size.
-fn strip(tab: BrowserTab) -> Text {
-  link = tab.value("Trunk").to_int() else panic("no trunk is chosen")
-  "{tab.texts(css("option"))[link]}: {tab.texts(css(".size"))[0]}"
-}
 
 fn strip_for(tab: BrowserTab, name: Str) -> Text {
   tab.type("Trunk", name)
@@ -1070,22 +865,22 @@ fn undo(tab: BrowserTab) -> Text {
 
 test "Undo is disabled at first, and the demonstration's patch doesn't enable it" {
   set_time_limit(720s)
-  tab = open_exhibit(width: 390, height: 800)
+  tab = open_exhibit(phone)
   expect tab.is_disabled("Undo") and tab.attribute("Undo", "data-tip") == "Undo"
-  wait_unseen(tab, 20s)
+  wait_unseen(tab, 20s, phone)
   expect strip(tab) == "Orchard – Butterfield: 16 wires" and tab.is_disabled("Undo")
 }
 
 test "Undo takes back each drag and each press in turn, and starting over forgets them" {
   set_time_limit(720s)
-  tab = open_exhibit(width: 390, height: 800)
-  for _ in 0..2 { drag(tab, 5, 2) }
+  tab = open_exhibit(phone)
+  for _ in 0..2 { patch(tab, 5, 2) }
   tab.click("Add a wire")
   expect strip(tab) == "Orchard – Butterfield: 21 wires"
   for size in [20, 16, 0] { expect undo(tab) == "Orchard – Butterfield: {size} wires" }
   expect tab.is_disabled("Undo")
 
-  drag(tab, 5, 2)
+  patch(tab, 5, 2)
   expect tab.is_enabled("Undo")
   tab.click("Start over")
   expect tab.is_disabled("Undo")
@@ -1093,8 +888,8 @@ test "Undo takes back each drag and each press in turn, and starting over forget
 
 test "Undo chooses the trunk that it changes, by keyboard too, and leaves the other controls" {
   set_time_limit(720s)
-  tab = open_exhibit(width: 390, height: 800)
-  drag(tab, 0, 1)
+  tab = open_exhibit(phone)
+  patch(tab, 0, 1)
   tab.type("Trunk", "Harbor – Klondike")
   tab.click("Take out a wire")
   expect strip(tab) == "Harbor – Klondike: 15 wires"
@@ -1113,18 +908,18 @@ test "Undo chooses the trunk that it changes, by keyboard too, and leaves the ot
 
 test "in a shift Undo returns a stray drag to the drum, and afterward it leaves the card as it is" {
   set_time_limit(720s)
-  tab = open_exhibit(width: 390, height: 800)
-  drag(tab, 5, 2)
+  tab = open_exhibit(phone)
+  patch(tab, 5, 2)
   start_a_shift(tab)
   expect tab.is_disabled("Undo")
-  drag(tab, 0, 1)
+  patch(tab, 0, 1)
   expect stock(tab) == ("20", "0")
   wait(1s)
   expect undo(tab) == "Juniper – Klondike: 16 wires" and stock(tab) == ("24", "0")
 
   tab.type("Reserve for direct calls", "2")
-  drag_from_harbor(tab, [0, 1, 2, 4, 5, 6])
-  wait_unseen(tab, 89s)
+  patch_from_harbor(tab, [0, 1, 2, 4, 5, 6])
+  wait_unseen(tab, 89s, phone)
   result = card(tab)
   expect result[..4]
     == ["Three stars", "Of 3,514 calls dialed, these were turned away:", "Your network", "271"]
@@ -1141,10 +936,10 @@ test "in a shift Undo returns a stray drag to the drum, and afterward it leaves 
 }
 
 test "on the smallest phone, Undo can be tapped beside the longest trunk's name" {
-  tab = open_on_touch_screen(320, 568)
+  tab = open_exhibit(small_phone, device: :finger, gpu: :missing)
   tab.type("Trunk", "Evergreen – Butterfield")
   tab.tap("Add a wire")
-  expect_in_sight_together(tab, "canvas, .jacks :is(select, button, .size)", 6, 320.0, 568.0)
+  expect_in_sight_together(tab, "canvas, .jacks :is(select, button, .size)", 6, small_phone)
   tab.tap("Undo")
   expect strip(tab) == "Evergreen – Butterfield: 16 wires"
 }
@@ -1173,7 +968,7 @@ fn spread_fingers(tab: BrowserTab, target: Str, x: F64, y: F64, gap: F64 = 120.0
 test "a pinch on the placard, the strip or the figures leaves the exhibit at its usual size" {
   set_time_limit(720s)
   (width, height) = each((1280, 800), (390, 800))
-  tab = open_on_touch_screen(width, height)
+  tab = open_exhibit((width, height), device: :finger, gpu: :missing)
   whole = tab.bounding_box(css(".exhibit"))
   for part in [".placard", ".jacks", ".scoreboard dl"] {
     box = tab.bounding_box(css(part))
@@ -1188,7 +983,7 @@ test "a pinch on the placard, the strip or the figures leaves the exhibit at its
 test "wherever two fingers land, and even if one is already scrolling, the page keeps its size" {
   set_time_limit(720s)
   (width, height) = each((1280, 800), (390, 800), (667, 375), (390, 1600))
-  tab = open_on_touch_screen(width, height)
+  tab = open_exhibit((width, height), device: :finger, gpu: :missing)
   tab.tap("Work a shift")
   page = css("html")
   for row in 0..=4 {
@@ -1210,7 +1005,7 @@ test "wherever two fingers land, and even if one is already scrolling, the page 
 }
 
 test "on a phone, one finger moves the reserve's slider and scrolls the console" {
-  tab = open_on_touch_screen(390, 800)
+  tab = open_exhibit(phone, device: :finger, gpu: :missing)
   placard = tab.bounding_box(css(".placard"))
   tab.finger_down(css(".placard"), 100.0, 100.0)
   tab.finger_move(css(".placard"), 100.0, -100.0)
@@ -1226,82 +1021,47 @@ test "on a phone, one finger moves the reserve's slider and scrolls the console"
 
 // ## The exchanges' names
 
-// The point in the window that's this far across and down an exchange's plate, from 0 to 1, keeping
-// a pixel inside its edges.
-fn on_name(tab: BrowserTab, town: Exchange, across: F32 = 0.5, down: F32 = 0.5) -> Vec2 {
-  plate = tab.bounding_box("Spread some news in {exchanges.name(town)}")
-  inside = vec2(F32(plate.width), F32(plate.height)) - 2
-  vec2(F32(plate.x), F32(plate.y)) + 1 + inside * vec2(across, down)
-}
-
-type Hand = mouse | finger
-
-fn Hand.open_exhibit(self) -> BrowserTab {
-  if self == :mouse { return open_exhibit() }
-  tab = open_on_touch_screen(390, 800, has_gpu: true)
-  wait(500ms)
-  tab
-}
-
-fn Hand.drag(self, tab: BrowserTab, from: Vec2, to: Vec2) {
-  (map, start, end) = (css(".stage"), from.to_f64(), to.to_f64())
-  if self == :mouse {
-    tab.point_at(map, start.x, start.y)
-    tab.pointer_down()
-    tab.point_at(map, end.x, end.y)
-    tab.pointer_up()
-  } else {
-    tab.finger_down(map, start.x, start.y)
-    tab.finger_move(map, end.x, end.y)
-    tab.finger_up()
-  }
-}
-
 test "a drag can begin or end on an exchange's name" {
   set_time_limit(720s)
-  hand = each(Hand.mouse, Hand.finger)
-  tab = hand.open_exhibit()
+  (size, device) = each((desktop, Device.mouse), (phone, Device.finger))
+  tab = open_exhibit(size, device: device)
   (orchard, butterfield) = (survey(tab).town(5), survey(tab).town(2))
-  hand.drag(tab, on_name(tab, 5), on_name(tab, 2))
+  drag(tab, on_name(tab, 5), on_name(tab, 2), device: device)
   expect strip(tab) == "Orchard – Butterfield: 16 wires"
-  hand.drag(tab, on_name(tab, 2, across: 1), orchard)
+  drag(tab, on_name(tab, 2, across: 1), orchard, device: device)
   expect strip(tab) == "Orchard – Butterfield: 20 wires"
-  hand.drag(tab, butterfield, on_name(tab, 5))
+  drag(tab, butterfield, on_name(tab, 5), device: device)
   expect strip(tab) == "Orchard – Butterfield: 24 wires"
   expect undo(tab) == "Orchard – Butterfield: 20 wires"
 
-  hand.drag(tab, orchard, on_name(tab, 5))
+  drag(tab, orchard, on_name(tab, 5), device: device)
   expect strip(tab) == "Orchard – Butterfield: 20 wires"
   expect undo(tab) == "Orchard – Butterfield: 16 wires"
 }
 
 test "a tap on a name spreads news, and in a shift a drag between names takes wire from the drum" {
   set_time_limit(720s)
-  hand = each(Hand.mouse, Hand.finger)
-  tab = hand.open_exhibit()
-  hand.drag(tab, on_name(tab, 4), on_name(tab, 4))
-  expect becomes_true(4s, () => tab.texts(css(".placard h2")) == ["Have you heard?"])
+  (size, device) = each((desktop, Device.mouse), (phone, Device.finger))
+  tab = open_exhibit(size, device: device)
+  drag(tab, on_name(tab, 4), on_name(tab, 4), device: device)
+  expect becomes_true(4s, () => headline(tab) == "Have you heard?")
 
   start_a_shift(tab)
-  hand.drag(tab, on_name(tab, 4), on_name(tab, 4))
+  drag(tab, on_name(tab, 4), on_name(tab, 4), device: device)
   wait(4s)
-  expect tab.texts(css(".placard h2")) == ["A quiet evening"]
-  hand.drag(tab, on_name(tab, 3), on_name(tab, 0))
+  expect headline(tab) == "A quiet evening"
+  drag(tab, on_name(tab, 3), on_name(tab, 0), device: device)
   expect strip(tab) == "Harbor – Klondike: 20 wires" and stock(tab) == ("20", "0")
 }
 
 test "in any window, a drag finds each exchange at every corner of its name" {
   set_time_limit(720s)
   (width, height) = windows[each(0..windows.size)]
-  tab = open_exhibit(width: width, height: height)
+  tab = open_exhibit((width, height))
   for from in 0..7 {
     to = (from + 1) % 7
     for side in [F32(0), F32(1)] {
-      Hand.mouse.drag(
-        tab,
-        on_name(tab, from, across: side, down: 0),
-        on_name(tab, to, across: side, down: 1),
-      )
+      drag(tab, on_name(tab, from, across: side, down: 0), on_name(tab, to, across: side, down: 1))
       expect tab.value("Trunk") == "{exchanges.link_between(from, to)}"
       expect tab.is_visible("20 wires")
       tab.press_in("Undo", "enter")
@@ -1318,41 +1078,23 @@ fn is_on_name(tab: BrowserTab, town: Exchange, point: Vec2) -> Bool {
 // It takes a tiny window to crowd the names onto the dials and the trunks.
 test "a name gives way to another exchange's dial, but not to a trunk" {
   set_time_limit(720s)
-  tab = open_exhibit(width: 120, height: 400)
+  tab = open_exhibit((120, 400))
   (klondike, harbor) = (survey(tab).town(0), survey(tab).town(3))
   expect is_on_name(tab, 1, klondike)
-  Hand.mouse.drag(tab, klondike, harbor)
+  drag(tab, klondike, harbor)
   expect strip(tab) == "Harbor – Klondike: 20 wires"
 
   on_trunk = klondike.mix(harbor, 0.7)
   expect is_on_name(tab, 2, on_trunk)
-  Hand.mouse.drag(tab, on_trunk, klondike)
+  drag(tab, on_trunk, klondike)
   expect strip(tab) == "Butterfield – Klondike: 20 wires"
 }
 
 // ## Double presses
 
-fn middle_of(tab: BrowserTab, target: Str) -> Vec2 {
-  box = tab.bounding_box(target)
-  vec2(F32(box.x + box.width / 2.0), F32(box.y + box.height / 2.0))
-}
-
-// Presses a point of the window, whatever is there.
-fn Hand.press(self, tab: BrowserTab, at: Vec2) {
-  (x, y) = (F64(at.x), F64(at.y) - tab.bounding_box(css("html")).y)
-  if self == :mouse {
-    press_at(tab, css("html"), x, y)
-  } else {
-    tab.finger_down(css("html"), x, y)
-    tab.finger_up()
-  }
-}
-
-fn is_in_a_shift(tab: BrowserTab) -> Bool { tab.count(css(".shift")) == 1 }
-
 test "a double click on the rush's button or the shift's counts once, and on Add or Undo twice" {
   set_time_limit(720s)
-  tab = open_exhibit()
+  tab = open_exhibit(desktop)
   for (button, callers) in [("Start a rush", "43"), ("End the rush", "27")] {
     tab.double_click(button)
     expect tab.value("Callers") == callers
@@ -1362,7 +1104,7 @@ test "a double click on the rush's button or the shift's counts once, and on Add
   tab.double_click("Work a shift")
   expect is_in_a_shift(tab)
   wait(5s)
-  drag(tab, 0, 1)
+  patch(tab, 0, 1)
   tab.double_click("Leave the shift")
   expect not is_in_a_shift(tab) and strip(tab) == "Juniper – Klondike: 20 wires"
   for (button, size) in [("Add a wire", 22), ("Undo", 20), ("Take out a wire", 18)] {
@@ -1373,19 +1115,19 @@ test "a double click on the rush's button or the shift's counts once, and on Add
 
 test "on a small phone, a double tap on Close doesn't move the slider that takes its place" {
   set_time_limit(720s)
-  tab = open_on_touch_screen(320, 568, has_gpu: true)
+  tab = open_exhibit(small_phone, device: :finger)
   tab.tap("Work a shift")
   wait(91s)
   scroll_toward(tab, "Close", 500)
   spot = middle_of(tab, "Close")
-  Hand.finger.press(tab, spot)
+  press(tab, spot, device: :finger)
   wait(200ms)
-  Hand.finger.press(tab, spot)
+  press(tab, spot, device: :finger)
   expect card(tab).is_empty() and not is_in_a_shift(tab)
   expect tab.texts(css(".setting")) == ["27 calls a second", "0 wires a link"]
 
   wait(1s)
-  Hand.finger.press(tab, spot)
+  press(tab, spot, device: :finger)
   expect tab.value("Callers") == "46"
 }
 
@@ -1400,24 +1142,24 @@ fn settings(tab: BrowserTab) -> (List<Text>, Bool) {
 
 // Presses the button at `spot`, and then brings the other control there. A press that's a little
 // off changes nothing just before half a second is up, and counts just after.
-fn expect_counted_once(tab: BrowserTab, hand: Hand, button: Str, other: Str, spot: Vec2) {
+fn expect_counted_once(tab: BrowserTab, device: Device, button: Str, other: Str, spot: Vec2) {
   scroll_toward(tab, button, spot.y)
   before = settings(tab)
-  hand.press(tab, spot)
+  press(tab, spot, device: device)
   after = settings(tab)
   expect after != before
   for (pause, counts) in [(490ms, false), (20ms, true)] {
     wait(pause)
     scroll_toward(tab, other, spot.y)
-    hand.press(tab, spot + vec2(8, 4))
+    press(tab, spot + vec2(8, 4), device: device)
     expect (settings(tab) != after) == counts
   }
 }
 
 test "a second press within half a second changes nothing, whatever is there by then" {
   set_time_limit(720s)
-  hand = each(Hand.mouse, Hand.finger)
-  tab = open_on_touch_screen(320, 568)
+  device = each(Device.mouse, Device.finger)
+  tab = open_exhibit(small_phone, device: :finger, gpu: :missing)
   for (button, other, x) in [
     ("Start a rush", "End the rush", 80),
     ("Start a rush", "Callers", 80),
@@ -1432,86 +1174,84 @@ test "a second press within half a second changes nothing, whatever is there by 
 
     // The page can't scroll far enough to bring its ends to the same place.
     y = if other == "Add a wire" { middle_of(tab, other).y } else { 535 }
-    expect_counted_once(tab, hand, button, other, vec2(F32(x), y))
+    expect_counted_once(tab, device, button, other, vec2(F32(x), y))
   }
 }
 
 test "a second press on the card's buttons changes nothing either" {
   set_time_limit(720s)
   (button, x) = each(("Try again", 80), ("Close", 240))
-  tab = open_on_touch_screen(320, 568, has_gpu: true)
+  tab = open_exhibit(small_phone, device: :finger)
   tab.tap("Work a shift")
-  wait_unseen(tab, 91s, width: 320, height: 568)
+  wait_unseen(tab, 91s, small_phone)
   expect_counted_once(tab, :finger, button, "Reserve for direct calls", vec2(F32(x), 450))
 }
 
 test "a quick press counts if it's somewhere else, or made with a key" {
-  hand = each(Hand.mouse, Hand.finger)
-  tab = open_on_touch_screen(1280, 800)
+  device = each(Device.mouse, Device.finger)
+  tab = open_exhibit(desktop, device: :finger, gpu: :missing)
   rush = middle_of(tab, "Start a rush")
-  for _ in 0..2 { hand.press(tab, rush) }
+  for _ in 0..2 { press(tab, rush, device: device) }
   tab.press_in("End the rush", "enter")
   expect tab.value("Callers") == "27"
-  hand.press(tab, vec2(rush.x, middle_of(tab, "Callers").y))
+  press(tab, vec2(rush.x, middle_of(tab, "Callers").y), device: device)
   expect tab.value("Callers") == "18"
 }
 
 // ## Watching the violet
 
-fn remark(tab: BrowserTab) -> List<Text> { tab.texts(css(".placard :is(h2, .suggestion)")) }
-
 test "when a large reserve leaves no detours to watch, the guide suggests a smaller one" {
   set_time_limit(720s)
-  tab = open_exhibit(width: 390, height: 800)
-  drag(tab, 5, 2)
+  tab = open_exhibit(phone)
+  patch(tab, 5, 2)
   tab.type("Callers", "36")
   tab.type("Reserve for direct calls", "8")
-  wait_unseen(tab, 44500ms)
-  expect remark(tab) == ["Holding a few wires back", "Try a smaller reserve."]
+  wait_unseen(tab, 44500ms, phone)
+  expect headline(tab) == "Holding a few wires back"
+  expect suggestion(tab) == "Try a smaller reserve."
   expect tab.has_text(css(".placard"), "The last free wires on each link, in green")
 }
 
 test "when a small reserve has no detours to clear, the guide points to the figures" {
   set_time_limit(720s)
-  tab = open_exhibit(width: 390, height: 800)
-  for name in tab.texts(css("option")) {
-    tab.type("Trunk", name)
-    while tab.is_enabled("Add a wire") { tab.press_in("Add a wire", "enter") }
-  }
-
+  tab = open_exhibit(phone)
+  fill_trunks(tab, trunk_names(tab))
   tab.type("Reserve for direct calls", "3")
-  wait_unseen(tab, 20s)
+  wait_unseen(tab, 20s, phone)
   tab.click("Start a rush")
-  wait_unseen(tab, 5s)
-  expect remark(tab) == ["Holding a few wires back", "Compare the three figures."]
+  wait_unseen(tab, 5s, phone)
+  expect headline(tab) == "Holding a few wires back"
+  expect suggestion(tab) == "Compare the three figures."
 }
 
 test "when a reserve is set in a tangle, the guide says to watch the violet" {
   set_time_limit(720s)
-  tab = open_exhibit(width: 390, height: 800)
-  drag(tab, 5, 2)
+  tab = open_exhibit(phone)
+  patch(tab, 5, 2)
   tab.click("Start a rush")
-  wait_unseen(tab, 30s)
+  wait_unseen(tab, 30s, phone)
   tab.type("Reserve for direct calls", "3")
   wait(3s)
-  expect remark(tab) == ["Holding a few wires back", "Watch the violet give way to gold."]
-  wait_unseen(tab, 27s)
-  expect remark(tab)[0] == "Straight through"
+  expect headline(tab) == "Holding a few wires back"
+  expect suggestion(tab) == "Watch the violet give way to gold."
+  wait_unseen(tab, 27s, phone)
+  expect headline(tab) == "Straight through"
 }
 
 // ## A fresh start
 
+const free_play_parts = "canvas, .undo, .placard, .controls button, .scoreboard dl > div"
 const shift_parts = "canvas, .undo, .timetable, .shift dl, .placard, .reserve"
 
 test "on a phone that's been scrolled, a shift begins with Undo and the strip in sight" {
   set_time_limit(720s)
-  tab = open_on_touch_screen(390, 800)
+  tab = open_exhibit(phone, device: :finger, gpu: :missing)
   for distance in [0.0, 60.0, 100.0, 130.0, 150.0, 200.0, 250.0] {
     tab.scroll_by(css("canvas"), 0.0, distance)
     expect tab.bounding_box(css("html")).y == -distance
-    Hand.finger.press(tab, middle_of(tab, "Work a shift"))
-    expect_in_sight_together(tab, shift_parts, 6, 390.0, 800.0)
-    expect_in_sight_together(tab, "canvas, .jacks", 2, 390.0, 800.0)
+    press(tab, middle_of(tab, "Work a shift"), device: :finger)
+    expect_in_sight_together(tab, shift_parts, 6, phone)
+    expect_in_sight_together(tab, "canvas, .jacks", 2, phone)
     wait(1s)
     tab.reload()
     tab.scroll_by(css("canvas"), 0.0, -1000.0)
@@ -1519,14 +1259,13 @@ test "on a phone that's been scrolled, a shift begins with Undo and the strip in
 }
 
 test "on a phone, Start over brings the demonstration's placard back from under the map" {
-  tab = open_on_touch_screen(390, 800)
+  tab = open_exhibit(phone, device: :finger, gpu: :missing)
   tab.tap("Work a shift")
   tab.scroll_by(css("canvas"), 0.0, 1000.0)
   wait(1s)
-  Hand.finger.press(tab, middle_of(tab, "Start over"))
+  press(tab, middle_of(tab, "Start over"), device: :finger)
   expect is_demonstrating(tab)
-  parts = "canvas, .undo, .placard, .controls button, .scoreboard dl > div"
-  expect_in_sight_together(tab, parts, 8, 390.0, 800.0)
+  expect_in_sight_together(tab, free_play_parts, 8, phone)
 }
 
 // Depending on the window, that scrolls the page or the console.
@@ -1538,17 +1277,17 @@ fn scroll_and_press(tab: BrowserTab, button: Str, distance: F64) {
 
 test "in any window, the last scrolling makes no difference to the strip or to starting over" {
   set_time_limit(720s)
-  tab = open_on_touch_screen(1280, 800)
+  tab = open_exhibit(desktop, device: :finger, gpu: :missing)
   parts = css("canvas, .jacks, .placard, .figures, footer")
   for (width, height) in windows {
     tab.resize(width, height)
     tab.visit("/")
     opened = tab.bounding_boxes(parts)
-    var strips = List<test_tabs.BoundingBox>()
+    var strips = List<BoundingBox>()
     for distance in [0.0, 130.0, 2000.0] {
       scroll_and_press(tab, "Work a shift", distance)
       strips.push(tab.bounding_box(css(".jacks")))
-      expect_in_sight_together(tab, "canvas, .shift", 2, F64(width), F64(height))
+      expect_in_sight_together(tab, "canvas, .shift", 2, (width, height))
       scroll_and_press(tab, "Start over", distance)
       expect tab.bounding_boxes(parts) == opened
     }
@@ -1559,24 +1298,24 @@ test "in any window, the last scrolling makes no difference to the strip or to s
 
 test "on a phone, Try again begins a shift with all of its parts in sight" {
   set_time_limit(720s)
-  tab = open_on_touch_screen(390, 800, has_gpu: true)
+  tab = open_exhibit(phone, device: :finger)
   tab.tap("Work a shift")
-  wait_unseen(tab, 91s)
+  wait_unseen(tab, 91s, phone)
   for step in [-2000.0, 130.0] { tab.scroll_by(css("canvas"), 0.0, step) }
   expect tab.bounding_box(css(".undo")).overlaps(tab.bounding_box(css("canvas")))
-  Hand.finger.press(tab, middle_of(tab, "Try again"))
-  expect_in_sight_together(tab, shift_parts, 6, 390.0, 800.0)
+  press(tab, middle_of(tab, "Try again"), device: :finger)
+  expect_in_sight_together(tab, shift_parts, 6, phone)
 }
 
 // The page scrolls back to its top under the finger, which is then over "Work a shift".
 test "a double tap on Start over leaves the demonstration playing" {
-  tab = open_on_touch_screen(390, 800)
+  tab = open_exhibit(phone, device: :finger, gpu: :missing)
   tab.scroll_by(css("canvas"), 0.0, 1000.0)
   spot = middle_of(tab, "Start over")
-  hand = each(Hand.mouse, Hand.finger)
-  for _ in 0..2 { hand.press(tab, spot) }
+  device = each(Device.mouse, Device.finger)
+  for _ in 0..2 { press(tab, spot, device: device) }
   expect is_demonstrating(tab) and tab.bounding_box(css("html")).y == 0.0
   wait(1s)
-  hand.press(tab, spot)
+  press(tab, spot, device: device)
   expect is_in_a_shift(tab)
 }
