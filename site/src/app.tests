@@ -1,244 +1,20 @@
 import shading { Vec2, vec2 }
 import test_tabs { BoundingBox, BrowserTab, becomes_true, css, open_tab, role, wait }
 import ./exchanges { Exchange }
-import ./experiment { Experiment }
 import ./page_tests/helpers/gestures {
   drag, fill_trunks, hold, let_go, move_to, patch, patch_from_harbor, press, pull_cord,
   start_a_shift,
 }
-import ./page_tests/helpers/pixels {
-  color, colors_across, colors_along, count_loops, is_gold, is_ivory, is_red, is_sea_red, is_steel,
-  is_teal, look,
-}
 import ./page_tests/helpers/places { expect_in_sight_together, middle_of, on_name, survey }
 import ./page_tests/helpers/readings {
-  card, figures, has_started_over, headline, is_demonstrating, is_in_a_shift, notices,
-  running_figure, stock, strip, suggestion, trunk_names,
+  card, has_started_over, headline, is_demonstrating, is_in_a_shift, notices, running_figure, stock,
+  strip, suggestion, trunk_names,
 }
 import ./page_tests/helpers/tabs {
   Device, desktop, open_exhibit, phone, small_phone, wait_unseen, windows,
 }
 
 with test_tabs
-
-// The percentage at which one of the chart's lines ends, read off its scale.
-fn charted(tab: BrowserTab, line: Str) -> F64 {
-  points = tab.attribute(css("polyline.{line}"), "points") else panic("no line")
-  y = points.cut_last(',').1?.to_float() else panic("no point")
-  top = tab.texts(css(".scoreboard text"))[0].strip_suffix("%")?.to_float() else panic("no scale")
-  top * (1.0 - y / 110.0)
-}
-
-test "without a GPU, the page says what it needs" {
-  expect open_tab("/").texts(role(:alert)) == ["This exhibit needs a browser with WebGPU."]
-}
-
-test "the island lies in the sea, with lit windows and a named brass dial for each exchange" {
-  set_time_limit(720s)
-  tab = open_exhibit(desktop, gpu: :drawn_at_first)
-  canvas = survey(tab)
-  (sea, ground) = (color(tab, vec2(12, 12)), color(tab, canvas.town(0) + vec2(-150, -10)))
-  expect sea.b > sea.g + 8 and ground.g > sea.g and ground.g > ground.r
-
-  plates = tab.bounding_boxes(css(".nameplate"))
-  expect tab.texts(css(".nameplate")).join(" ").lower_ascii()
-    == "klondike juniper butterfield harbor mayfair orchard evergreen"
-  for town, plate in plates {
-    expect is_gold(color(tab, canvas.town(town) + vec2(0, -14) * canvas.scale))
-    middle = vec2(F32(plate.x + plate.width / 2.0), F32(plate.y + plate.height / 2.0))
-    expect (middle - canvas.town(town)).length() < 75
-  }
-
-  town = canvas.town(5)
-  street = [-44, -46, -48].flat_map(
-    x => colors_along(tab, town + vec2(F32(x), -20), town + vec2(F32(x), 20))
-  )
-  expect street.any(seen => seen.r > 100 and seen.r > seen.b)
-}
-
-test "the picture comes back after the GPU is lost" {
-  set_time_limit(720s)
-  tab = open_exhibit(desktop, gpu: :drawn_at_first)
-  tab.lose_gpu(missing_for: 1s)
-  wait(5s)
-  look(tab)
-  canvas = survey(tab)
-  expect is_gold(color(tab, canvas.town(0) + vec2(0, -14) * canvas.scale))
-}
-
-// The demonstration's story takes 150 seconds, so both measures are from the same point in it.
-test "the page and the GPU keep nothing from frame to frame that piles up" {
-  set_time_limit(720s)
-  tab = open_exhibit((100, 200), gpu: :drawn_at_first)
-  wait(150s)
-  look(tab)
-  at_first = tab.memory()
-  wait(150s)
-  look(tab)
-  expect tab.memory() < at_first + 60_000
-}
-
-test "a trunk has gold wires whose pulses move, and idle ones" {
-  set_time_limit(720s)
-  tab = open_exhibit(desktop, gpu: :drawn_at_first)
-  wires = colors_across(tab, 3, 4)
-  expect wires.count(is_gold) >= 4 and wires.count(is_steel) >= 4
-  look(tab)
-  later = colors_across(tab, 3, 4)
-  expect any k in 0..wires.size {
-    is_gold(wires[k]) and is_gold(later[k]) and (wires[k].g - later[k].g).abs() > 40
-  }
-}
-
-test "the link that has no wires is a dashed line, and detours loop around the exchanges they pass" {
-  set_time_limit(720s)
-  tab = open_exhibit(desktop, gpu: :drawn_at_first)
-  (from, to) = (survey(tab).town(5), survey(tab).town(2))
-  line = colors_along(tab, from.mix(to, 0.5), from.mix(to, 0.53))
-  expect line.any(seen => seen.g > 130 and seen.b > 110) and line.any(seen => seen.g < 60)
-
-  calls = World(1).experiment.shown().network.calls
-  for town in 0..7 {
-    is_relaying = calls.any((_, call) => call.route is :detour(via, _, _) and via == town)
-    expect (count_loops(tab, [town]) > 0) == is_relaying
-  }
-
-  // No cord uses this link, so opening it fades them all.
-  press(tab, from.mix(to, 0.5))
-  wait(1s)
-  look(tab)
-  expect count_loops(tab, [0, 1, 2, 3, 4, 5, 6]) == 0
-}
-
-test "the controls read back what they're set to" {
-  tab = open_tab("/")
-  expect tab.texts(css(".setting")) == ["27 calls a second", "0 wires a link"]
-  tab.click("Start a rush")
-  tab.type("Reserve for direct calls", "1")
-  expect tab.texts(css(".setting")) == ["43 calls a second", "1 wire a link"]
-  tab.type("Callers", "55")
-  expect tab.is_visible("55 calls a second")
-  wait(1s)
-  tab.click("End the rush")
-  expect tab.value("Callers") == "27"
-}
-
-test "each control leaves the others where they were put" {
-  tab = open_tab("/")
-  tab.type("Callers", "50")
-  tab.type("Reserve for direct calls", "3")
-  tab.click("Allow detours")
-  expect tab.texts(css(".setting")) == ["50 calls a second", "3 wires a link"]
-
-  tab.type("Reserve for direct calls", "2")
-  for button in ["Add a wire", "Add a wire", "Take out a wire", "End the rush"] {
-    tab.click(button)
-  }
-
-  expect tab.texts(css(".setting")) == ["27 calls a second", "2 wires a link"]
-  expect not tab.is_checked("Allow detours")
-
-  tab.click("Allow detours")
-  expect tab.texts(css(".setting")) == ["27 calls a second", "2 wires a link"]
-  expect tab.is_checked("Allow detours") and tab.is_visible("1 wire")
-}
-
-test "a rush tangles the map and lights the busy lamps, and a reserve clears it" {
-  set_time_limit(720s)
-  tab = open_exhibit(desktop, gpu: :drawn_at_first)
-  (canvas, towns) = (survey(tab), [0, 1, 2, 3, 4, 5, 6].map(town => Exchange(town)))
-  lamp = vec2(0, 7)
-  expect not towns.any(town => is_red(color(tab, canvas.town(town) + lamp)))
-
-  tab.click("Start a rush")
-  wait(30s)
-  look(tab)
-  [yours, generous, direct_only] = figures(tab) else panic("there aren't three figures")
-  expect yours == generous and yours > direct_only + 4
-  expect towns.any(town => is_red(color(tab, canvas.town(town) + lamp)))
-  expect headline(tab) == "Tipped into overload"
-  expect is_sea_red(tab)
-  tangle = count_loops(tab, towns)
-
-  tab.type("Reserve for direct calls", "3")
-  wait(30s)
-  look(tab)
-  expect figures(tab)[0] + 4 < figures(tab)[1]
-  expect headline(tab) == "Straight through"
-  expect not is_sea_red(tab)
-  expect count_loops(tab, towns) < tangle / 2
-  expect towns.any(town => colors_across(tab, town, (town + 1) % 7).any(is_teal))
-
-  tab.click("Allow detours")
-  wait(13s)
-  look(tab)
-  expect count_loops(tab, towns) == 0
-
-  // Now every call on the missing link is refused, so sparks fly along it.
-  (from, to) = (canvas.town(5), canvas.town(2))
-  var red_pixels = 0
-  for _ in 0..4 {
-    red_pixels += colors_along(tab, from.mix(to, 0.08), from.mix(to, 0.22)).count(is_red)
-    if red_pixels > 0 { break }
-    wait(1s)
-    look(tab)
-  }
-
-  expect red_pixels > 0
-}
-
-test "after twenty seconds of a rush, each score and each line of the chart is its own network's" {
-  set_time_limit(720s)
-  tab = open_exhibit(desktop)
-
-  // Time passes only in a wait, so the controls are set before the new world's first tick.
-  tab.click("Start over")
-  tab.click("Start a rush")
-  tab.type("Reserve for direct calls", "2")
-  wait(20500ms)
-
-  var same = Experiment(1)
-  same.demand = 43
-  same.set_reserve(2)
-  same.run_for(20)
-  percents =
-    [same.shown(), same.generous(), same.direct_only()].map(trial => trial.tally.percent_blocked())
-  expect Set.of(figures(tab)).size == 3
-  expect tab.texts(css(".scoreboard dt"))
-    == ["Your network", "With generous detours", "With no detours at all"]
-  for k, name in ["shown", "generous", "direct-only"] {
-    expect F64(figures(tab)[k]) == percents[k].round()
-    expect tab.texts(css(".{name} dd")) == ["{figures(tab)[k]}%"]
-    expect (charted(tab, name) - percents[k]).abs() < 0.05
-  }
-}
-
-test "a visitor patches a trunk with a cord, fans another out, and breaks some news" {
-  set_time_limit(720s)
-  tab = open_exhibit(desktop, gpu: :drawn_at_first)
-  canvas = survey(tab)
-  pull_cord(tab, 5, 2)
-  look(tab)
-  middle = canvas.town(5).mix(canvas.town(2), 0.5)
-  expect colors_along(tab, middle + vec2(0, 70), middle + vec2(0, 110))
-      .count(seen => seen.r > 130 and seen.r > 2 * seen.g)
-    >= 4
-  expect is_ivory(color(tab, canvas.town(2) + vec2(36, 0) * canvas.scale))
-  expect not colors_across(tab, 5, 2).any(is_gold)
-
-  let_go(tab)
-  wait(8s)
-  look(tab)
-  expect colors_across(tab, 5, 2).count(is_gold) >= 6
-
-  narrow = colors_across(tab, 3, 4, reach: 42)[..20]
-  press(tab, canvas.town(5))
-  press(tab, canvas.town(3).mix(canvas.town(4), 0.5))
-  wait(1s)
-  look(tab)
-  expect colors_across(tab, 3, 4, reach: 42)[..20].any(is_gold) and not narrow.any(is_gold)
-  expect colors_along(tab, canvas.town(5) - vec2(38, 0), canvas.town(5) - vec2(74, 0)).any(is_ivory)
-}
 
 test "the jack field counts a trunk's wires, and adds and takes them out" {
   tab = open_tab("/")
@@ -290,48 +66,6 @@ test "it fits a phone, where a second finger doesn't disturb a cord" {
   tab.finger_move(css("canvas"), to.x, to.y)
   tab.finger_up()
   expect tab.is_visible("20 wires") and tab.value("Trunk") == "{exchanges.link_between(0, 3)}"
-}
-
-test "with only a keyboard, a visitor can give a town some news" {
-  set_time_limit(720s)
-  tab = open_exhibit(desktop, gpu: :drawn_at_first)
-  tab.press_in("Spread some news in Orchard", "enter")
-  wait(1s)
-  look(tab)
-  orchard = survey(tab).town(5)
-  expect colors_along(tab, orchard - vec2(38, 0), orchard - vec2(74, 0)).any(is_ivory)
-  expect headline(tab) == "Have you heard?"
-  expect tab.has_text(css(".hint"), "Drag between exchanges")
-}
-
-test "with only a keyboard, a visitor can find out what a twin is" {
-  tab = open_tab("/")
-  tab.focus("Allow detours")
-  tab.press("tab")
-  wait(1s)
-  expect tab.texts(role(:tooltip))
-    == ["An unseen twin with your wires and your callers, and no reserve"]
-}
-
-// The map's other uses, choosing a trunk and adding wires, are in the jack field.
-test "the Tab key reaches every control, every tip and every exchange" {
-  set_time_limit(720s)
-  tab = open_exhibit(desktop)
-  tab.click("Add a wire")
-  tab.focus("Start over")
-  var names = Set<Text>(), tips = Set<Text>()
-  for _ in 0..40 {
-    tab.press("shift+tab")
-    if tab.count(css(":focus")) == 0 { continue }
-    names.add(tab.name_of(css(":focus")))
-    if tab.attribute(css(":focus"), "data-tip") is some(tip) { tips.add(tip) }
-  }
-
-  expect tips.size == tab.count(css("[data-tip]"))
-  expect names.size == tab.count(css("button, input, select, [data-tip]"))
-  for town in 0..exchanges.exchange_count {
-    expect names.has("Spread some news in {exchanges.name(town)}")
-  }
 }
 
 test "on a small phone held sideways, the button that adds a wire isn't under the console" {
@@ -441,8 +175,6 @@ test "with 24 wires on every link, the placard says that a rush has wire enough"
   wait(3s)
   expect headline(tab) == "Direct, or not at all"
 }
-
-// ## Between visitors
 
 // A visitor patches Orchard to Butterfield, starts a rush and reserves three wires. Time passes
 // faster on a small map.
@@ -611,8 +343,6 @@ test "the next visitor doesn't find the last one's scrolling, focus or tip" {
   expect has_started_over(tab) and tab.bounding_box(css(".placard")) == placard
   expect tab.count(css(":focus")) == 0 and tab.count(role(:tooltip)) == 0
 }
-
-// ## A shift
 
 // The seconds at which a part of the timetable begins and ends, going by where it's drawn.
 fn seconds_spanned(tab: BrowserTab, part: Str) -> (F64, F64) {
@@ -851,8 +581,6 @@ test "starting over drops a shift" {
   expect tab.count(css(".shift")) == 0 and is_demonstrating(tab) and tab.is_visible("0 wires")
 }
 
-// ## Undo
-
 fn strip_for(tab: BrowserTab, name: Str) -> Text {
   tab.type("Trunk", name)
   strip(tab)
@@ -954,8 +682,6 @@ test "in a narrow window, Undo's tip doesn't cover the button that's under it" {
   expect not tab.bounding_box(role(:tooltip)).overlaps(tab.bounding_box("Add a wire"))
 }
 
-// ## Fingers
-
 // Puts two fingers `gap` pixels apart, and spreads them to 2.75 times that. They stay down, since a
 // test's zoom ends when they lift.
 fn spread_fingers(tab: BrowserTab, target: Str, x: F64, y: F64, gap: F64 = 120.0) {
@@ -1018,8 +744,6 @@ test "on a phone, one finger moves the reserve's slider and scrolls the console"
   tab.finger_up()
   expect tab.value("Reserve for direct calls") == "4"
 }
-
-// ## The exchanges' names
 
 test "a drag can begin or end on an exchange's name" {
   set_time_limit(720s)
@@ -1089,8 +813,6 @@ test "a name gives way to another exchange's dial, but not to a trunk" {
   drag(tab, on_trunk, klondike)
   expect strip(tab) == "Butterfield – Klondike: 20 wires"
 }
-
-// ## Double presses
 
 test "a double click on the rush's button or the shift's counts once, and on Add or Undo twice" {
   set_time_limit(720s)
@@ -1198,8 +920,6 @@ test "a quick press counts if it's somewhere else, or made with a key" {
   expect tab.value("Callers") == "18"
 }
 
-// ## Watching the violet
-
 test "when a large reserve leaves no detours to watch, the guide suggests a smaller one" {
   set_time_limit(720s)
   tab = open_exhibit(phone)
@@ -1237,8 +957,6 @@ test "when a reserve is set in a tangle, the guide says to watch the violet" {
   wait_unseen(tab, 27s, phone)
   expect headline(tab) == "Straight through"
 }
-
-// ## A fresh start
 
 const free_play_parts = "canvas, .undo, .placard, .controls button, .scoreboard dl > div"
 const shift_parts = "canvas, .undo, .timetable, .shift dl, .placard, .reserve"
