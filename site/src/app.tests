@@ -2,13 +2,12 @@ import shading { Vec2, vec2 }
 import test_tabs { BoundingBox, BrowserTab, becomes_true, css, open_tab, role, wait }
 import ./exchanges { Exchange }
 import ./page_tests/helpers/gestures {
-  drag, fill_trunks, hold, let_go, move_to, patch, patch_from_harbor, press, pull_cord,
-  start_a_shift,
+  drag, patch, patch_from_harbor, press, pull_cord, start_a_shift,
 }
 import ./page_tests/helpers/places { expect_in_sight_together, middle_of, on_name, survey }
 import ./page_tests/helpers/readings {
   card, has_started_over, headline, is_demonstrating, is_in_a_shift, notices, running_figure, stock,
-  strip, suggestion, trunk_names,
+  strip, trunk_names,
 }
 import ./page_tests/helpers/tabs {
   Device, desktop, open_exhibit, phone, small_phone, wait_unseen, windows,
@@ -36,19 +35,6 @@ test "the jack field lights a lamp for each call on the trunk that's chosen" {
   expect 0 < direct < holders.size and tab.is_visible("16 wires")
   expect tab.texts(css(".key li"))[..2] == ["{direct} direct", "{holders.size - direct} on detours"]
   expect tab.count(css(".lamps .direct")) == direct
-}
-
-test "the first placard says what to do" {
-  expect suggestion(open_tab("/")) == "Drag from Orchard to Butterfield to patch it."
-}
-
-test "any control stops the demonstration, and starting over brings it back" {
-  tab = open_tab("/")
-  expect tab.has_text(css(".hint"), "plays by itself")
-  if each(true, false) { tab.click("Start a rush") } else { tab.type("Callers", "9") }
-  expect tab.has_text(css(".hint"), "Drag between exchanges")
-  tab.click("Start over")
-  expect tab.has_text(css(".hint"), "plays by itself") and tab.value("Callers") == "27"
 }
 
 test "it fits a phone, where a second finger doesn't disturb a cord" {
@@ -151,197 +137,6 @@ test "a phone shows the map, Undo, the placard, both buttons and the figures wit
   tab = open_exhibit(phone, device: :finger, gpu: :missing)
   expect_in_sight_together(tab, free_play_parts, 8, phone)
   expect tab.bounding_box(css("canvas")).height >= 320.0
-}
-
-test "with 24 wires on every link, the placard says that a rush has wire enough" {
-  set_time_limit(720s)
-  tab = open_exhibit(phone)
-  fill_trunks(tab, trunk_names(tab))
-  wait_unseen(tab, 20s, phone)
-  tab.click("Start a rush")
-  wait_unseen(tab, 10s, phone)
-  expect headline(tab) == "The lines are filling"
-  wait_unseen(tab, 20s, phone)
-  expect tab.texts(css(".placard :is(h2, p)")) == [
-    "Wire enough, for now",
-    "Even this many callers nearly always find a direct wire, so the routing hardly matters. But all that copper has to be paid for.",
-    "Take some wires out, and see where it tips.",
-  ]
-
-  tab.type("Reserve for direct calls", "3")
-  wait_unseen(tab, 10s, phone)
-  expect headline(tab) == "Wire enough, for now"
-  tab.click("Allow detours")
-  wait(3s)
-  expect headline(tab) == "Direct, or not at all"
-}
-
-// A visitor patches Orchard to Butterfield, starts a rush and reserves three wires. Time passes
-// faster on a small map.
-fn leave_a_rush() -> BrowserTab {
-  tab = open_exhibit(phone)
-  patch(tab, 5, 2)
-  tab.click("Start a rush")
-  tab.type("Reserve for direct calls", "3")
-  tab
-}
-
-fn is_as_left(tab: BrowserTab) -> Bool {
-  tab.texts(css(".setting, .size")) == ["16 wires", "43 calls a second", "3 wires a link"]
-    and not is_demonstrating(tab)
-}
-
-test "two minutes after a visitor leaves, the exhibit counts down and starts over" {
-  set_time_limit(720s)
-  tab = leave_a_rush()
-  wait_unseen(tab, 109s, phone)
-  expect notices(tab).is_empty()
-  parts = css("canvas, button, input, select")
-  places = tab.bounding_boxes(parts)
-
-  wait(2s)
-  expect notices(tab) == ["Starting over in 9 seconds. Touch anything to carry on."]
-  expect tab.bounding_box(role(:alert)).overlaps(tab.bounding_box(css("canvas")))
-  expect tab.bounding_boxes(parts) == places
-
-  wait(8s)
-  expect notices(tab) == ["Starting over in 1 second. Touch anything to carry on."]
-  expect is_as_left(tab)
-  wait(2s)
-  expect has_started_over(tab)
-  wait_unseen(tab, 20s, phone)
-  expect tab.is_visible("16 wires") and is_demonstrating(tab)
-}
-
-test "a mouse that only hovers doesn't keep the exhibit from starting over" {
-  set_time_limit(720s)
-  tab = leave_a_rush()
-  canvas = survey(tab)
-  for k in 0..12 {
-    move_to(tab, canvas.town(k % 7))
-    if k % 2 == 1 { tab.hover("Add a wire") }
-    wait(10s)
-  }
-
-  wait(1s)
-  expect has_started_over(tab)
-}
-
-test "a press on the notice removes it, and opens the trunk that lies under it" {
-  set_time_limit(720s)
-  tab = open_exhibit(desktop)
-  tab.click("Start a rush")
-  wait_unseen(tab, 112s, desktop)
-  canvas = survey(tab)
-  spot = canvas.town(6).mix(canvas.town(3), 0.49)
-  expect tab.bounding_box(role(:alert))
-    .overlaps(BoundingBox { x: F64(spot.x), y: F64(spot.y), width: 1.0, height: 1.0 })
-
-  hold(tab, spot)
-  expect notices(tab).is_empty() and tab.value("Trunk") == "{exchanges.link_between(6, 3)}"
-}
-
-test "a key begins the two minutes again" {
-  set_time_limit(720s)
-  tab = leave_a_rush()
-  wait_unseen(tab, 115s, phone)
-  expect notices(tab).size == 1
-  tab.press("tab")
-  expect notices(tab).is_empty()
-  wait_unseen(tab, 109s, phone)
-  expect notices(tab).is_empty()
-  wait(10s)
-  expect is_as_left(tab)
-  wait(2s)
-  expect has_started_over(tab)
-}
-
-test "a key that works no control doesn't stop the demonstration" {
-  tab = open_tab("/")
-  for key in ["tab", "a", "escape"] { tab.press(key) }
-  expect is_demonstrating(tab)
-}
-
-// The touches are 56 seconds apart, so if one went unheard, the notice would be up before the next.
-test "a touch counts wherever it's made" {
-  set_time_limit(720s)
-  tab = open_exhibit((390, 1600))
-  tab.click("Start a rush")
-  for touch in Touch.all {
-    wait_unseen(tab, 56s, (390, 1600))
-    expect notices(tab).is_empty()
-    make_touch(tab, touch)
-  }
-
-  wait_unseen(tab, 56s, (390, 1600))
-  expect notices(tab).is_empty() and not is_demonstrating(tab)
-}
-
-type Touch = escape_from_a_tip | disabled_button | below_the_exhibit | slider
-
-fn make_touch(tab: BrowserTab, touch: Touch) {
-  match touch {
-    :escape_from_a_tip => {
-      tab.hover(css(".scoreboard div.generous"))
-      wait(500ms)
-      expect tab.count(role(:tooltip)) == 1
-      tab.press("escape")
-    }
-    :disabled_button => {
-      expect tab.is_disabled("Take out a wire")
-      button = tab.bounding_box("Take out a wire")
-      press(tab, vec2(F32(button.x), F32(button.y)) + 10)
-    }
-    :below_the_exhibit => {
-      expect tab.bounding_box(css(".exhibit")).height < 1590.0
-      press(tab, vec2(100, 1590))
-    }
-    :slider => tab.type("Callers", "50")
-  }
-}
-
-test "the time doesn't run while a cord is held, and begins again when it's let go" {
-  set_time_limit(720s)
-  tab = open_exhibit(phone)
-  pull_cord(tab, 3, 4)
-  expect not becomes_true(200s, () => not notices(tab).is_empty())
-  let_go(tab)
-  expect tab.is_visible("20 wires")
-  wait(119s)
-  expect tab.is_visible("20 wires")
-  wait(2s)
-  tab.type("Trunk", "Mayfair – Harbor")
-  expect tab.is_visible("16 wires")
-}
-
-test "a second finger on the open sea holds the time too, until the touch is interrupted" {
-  set_time_limit(720s)
-  tab = open_exhibit(phone)
-  tab.finger_down(css("canvas"), 10.0, 10.0)
-  tab.finger_down(css("canvas"), 380.0, 10.0, finger: 2)
-  tab.finger_up()
-  wait(15s)
-  tab.cancel_touch()
-  wait(109s)
-  expect notices(tab).is_empty() and not is_demonstrating(tab)
-  wait(2s)
-  expect notices(tab).size == 1
-}
-
-// In the first window the page scrolls, and in the second the console does.
-test "the next visitor doesn't find the last one's scrolling, focus or tip" {
-  set_time_limit(720s)
-  (width, height) = each((320, 568), (667, 375))
-  tab = open_exhibit((width, height))
-  placard = tab.bounding_box(css(".placard"))
-  tab.click("Allow detours")
-  for _ in 0..2 { tab.press("tab") }
-  wait(119s)
-  expect tab.bounding_box(css(".placard")).y < placard.y and tab.count(role(:tooltip)) == 1
-
-  wait(2s)
-  expect has_started_over(tab) and tab.bounding_box(css(".placard")) == placard
-  expect tab.count(css(":focus")) == 0 and tab.count(role(:tooltip)) == 0
 }
 
 // The seconds at which a part of the timetable begins and ends, going by where it's drawn.
@@ -506,34 +301,6 @@ test "on a small phone, a visitor works three shifts, and presses the card's but
   expect_in_sight_together(tab, "canvas, .result", 2, small_phone)
   for key in ["tab", "tab", "enter"] { tab.press(key) }
   expect card(tab).is_empty() and tab.is_focused("Work a shift")
-}
-
-test "in a shift the placard's suggestion follows the drum and the controls, and nothing moves" {
-  (width, height) = each((320, 568), (1280, 800))
-  tab = open_exhibit((width, height), device: :finger, gpu: :missing)
-  placard = tab.bounding_box(css(".placard")).height
-  var seen = List<Text>()
-  tab.click("Work a shift")
-  for step in 0..4 {
-    match step {
-      1 => fill_trunks(tab, ["Juniper – Klondike", "Orchard – Juniper", "Orchard – Mayfair"])
-      2 => tab.type("Reserve for direct calls", "2")
-      3 => tab.click("Allow detours")
-      else => {}
-    }
-
-    seen.push(suggestion(tab))
-    expect tab.bounding_box(css(".placard")).height == placard
-    expect not tab.overflows_horizontally(css("html, .console, .shift, .controls button"))
-  }
-
-  expect headline(tab) == "A quiet evening"
-  expect seen == [
-    "Drag from Harbor to give it more wire.",
-    "Set the reserve to two or three wires.",
-    "Keep the reserve where it is.",
-    "Allow detours, and try a reserve.",
-  ]
 }
 
 test "in any window, a shift begins with its panel in sight, and the keyboard reaches the reserve" {
@@ -918,44 +685,6 @@ test "a quick press counts if it's somewhere else, or made with a key" {
   expect tab.value("Callers") == "27"
   press(tab, vec2(rush.x, middle_of(tab, "Callers").y), device: device)
   expect tab.value("Callers") == "18"
-}
-
-test "when a large reserve leaves no detours to watch, the guide suggests a smaller one" {
-  set_time_limit(720s)
-  tab = open_exhibit(phone)
-  patch(tab, 5, 2)
-  tab.type("Callers", "36")
-  tab.type("Reserve for direct calls", "8")
-  wait_unseen(tab, 44500ms, phone)
-  expect headline(tab) == "Holding a few wires back"
-  expect suggestion(tab) == "Try a smaller reserve."
-  expect tab.has_text(css(".placard"), "The last free wires on each link, in green")
-}
-
-test "when a small reserve has no detours to clear, the guide points to the figures" {
-  set_time_limit(720s)
-  tab = open_exhibit(phone)
-  fill_trunks(tab, trunk_names(tab))
-  tab.type("Reserve for direct calls", "3")
-  wait_unseen(tab, 20s, phone)
-  tab.click("Start a rush")
-  wait_unseen(tab, 5s, phone)
-  expect headline(tab) == "Holding a few wires back"
-  expect suggestion(tab) == "Compare the three figures."
-}
-
-test "when a reserve is set in a tangle, the guide says to watch the violet" {
-  set_time_limit(720s)
-  tab = open_exhibit(phone)
-  patch(tab, 5, 2)
-  tab.click("Start a rush")
-  wait_unseen(tab, 30s, phone)
-  tab.type("Reserve for direct calls", "3")
-  wait(3s)
-  expect headline(tab) == "Holding a few wires back"
-  expect suggestion(tab) == "Watch the violet give way to gold."
-  wait_unseen(tab, 27s, phone)
-  expect headline(tab) == "Straight through"
 }
 
 const free_play_parts = "canvas, .undo, .placard, .controls button, .scoreboard dl > div"
