@@ -3,6 +3,7 @@ import shading { Vec2 }
 import test_tabs { BrowserTab, css, role, wait }
 import ../../exchanges { Exchange }
 import ./places { survey }
+import ./readings { strip }
 import ./tabs { Device }
 
 // Goes to a point, whatever is there. A finger has to be down already.
@@ -71,6 +72,12 @@ pub fn fill_trunks(tab: BrowserTab, names: [Text]) {
     tab.type("Trunk", name)
     while tab.is_enabled(button) { tab.press_in(button, "enter") }
   }
+}
+
+// Gives what the strip then shows.
+pub fn undo(tab: BrowserTab) -> Text {
+  tab.click("Undo")
+  strip(tab)
 }
 
 // It ends half a second into the shift, so that later waits end in the middle of a second.
