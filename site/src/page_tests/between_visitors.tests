@@ -42,7 +42,7 @@ fn is_as_left(tab: BrowserTab) -> Bool {
 }
 
 test "two minutes after a visitor leaves, the exhibit counts down and starts over" {
-  set_time_limit(720s)
+  set_time_limit(5m)
   tab = leave_a_rush()
   wait_unseen(tab, 109s, phone)
   expect notices(tab).is_empty()
@@ -65,7 +65,7 @@ test "two minutes after a visitor leaves, the exhibit counts down and starts ove
 
 // In the first window the page scrolls, and in the second the console does.
 test "the next visitor doesn't find the last one's scrolling, focus or tip" {
-  set_time_limit(720s)
+  set_time_limit(5m)
   (width, height) = each((320, 568), (667, 375))
   tab = open_exhibit((width, height))
   placard = tab.bounding_box(css(".placard"))
@@ -82,7 +82,7 @@ test "the next visitor doesn't find the last one's scrolling, focus or tip" {
 // ## What counts as a touch
 
 test "a mouse that only hovers doesn't keep the exhibit from starting over" {
-  set_time_limit(720s)
+  set_time_limit(5m)
   tab = leave_a_rush()
   canvas = survey(tab)
   for k in 0..12 {
@@ -96,7 +96,7 @@ test "a mouse that only hovers doesn't keep the exhibit from starting over" {
 }
 
 test "a press on the notice removes it, and opens the trunk that lies under it" {
-  set_time_limit(720s)
+  set_time_limit(2m)
   tab = open_exhibit(desktop)
   tab.click("Start a rush")
   wait_unseen(tab, 112s, desktop)
@@ -110,7 +110,7 @@ test "a press on the notice removes it, and opens the trunk that lies under it" 
 }
 
 test "a key begins the two minutes again" {
-  set_time_limit(720s)
+  set_time_limit(5m)
   tab = leave_a_rush()
   wait_unseen(tab, 115s, phone)
   expect notices(tab).size == 1
@@ -149,7 +149,7 @@ fn make_touch(tab: BrowserTab, touch: Touch) {
 
 // The touches are 56 seconds apart, so if one went unheard, the notice would be up before the next.
 test "a touch counts wherever it's made" {
-  set_time_limit(720s)
+  set_time_limit(5m)
   tab = open_exhibit((390, 1600))
   tab.click("Start a rush")
   for touch in Touch.all {
@@ -163,7 +163,7 @@ test "a touch counts wherever it's made" {
 }
 
 test "the time doesn't run while a cord is held, and begins again when it's let go" {
-  set_time_limit(720s)
+  set_time_limit(10m)
   tab = open_exhibit(phone)
   pull_cord(tab, 3, 4)
   expect not becomes_true(200s, () => not notices(tab).is_empty())
@@ -177,7 +177,7 @@ test "the time doesn't run while a cord is held, and begins again when it's let 
 }
 
 test "a second finger on the open sea holds the time too, until the touch is interrupted" {
-  set_time_limit(720s)
+  set_time_limit(5m)
   tab = open_exhibit(phone)
   tab.finger_down(css("canvas"), 10.0, 10.0)
   tab.finger_down(css("canvas"), 380.0, 10.0, finger: 2)

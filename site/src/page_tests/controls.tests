@@ -48,7 +48,7 @@ fn charted(tab: BrowserTab, line: Str) -> F64 {
 }
 
 test "after twenty seconds of a rush, each score and each line of the chart is its own network's" {
-  set_time_limit(720s)
+  set_time_limit(2m)
   tab = open_exhibit(desktop)
 
   // Time passes only in a wait, so the controls are set before the new world's first tick.

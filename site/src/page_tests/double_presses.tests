@@ -34,7 +34,7 @@ fn expect_counted_once(tab: BrowserTab, device: Device, button: Str, other: Str,
 }
 
 test "a double click on the rush's button or the shift's counts once, and on Add or Undo twice" {
-  set_time_limit(720s)
+  set_time_limit(2m)
   tab = open_exhibit(desktop)
   for (button, callers) in [("Start a rush", "43"), ("End the rush", "27")] {
     tab.double_click(button)
@@ -55,7 +55,7 @@ test "a double click on the rush's button or the shift's counts once, and on Add
 }
 
 test "on a small phone, a double tap on Close doesn't move the slider that takes its place" {
-  set_time_limit(720s)
+  set_time_limit(2m)
   tab = open_exhibit(small_phone, device: :finger)
   tab.tap("Work a shift")
   wait(91s)
@@ -86,7 +86,7 @@ test "a double tap on Start over leaves the demonstration playing" {
 }
 
 test "a second press within half a second changes nothing, whatever is there by then" {
-  set_time_limit(720s)
+  set_time_limit(2m)
   device = each(Device.mouse, Device.finger)
   tab = open_exhibit(small_phone, device: :finger, gpu: :missing)
   for (button, other, x) in [
@@ -108,7 +108,7 @@ test "a second press within half a second changes nothing, whatever is there by 
 }
 
 test "a second press on the card's buttons changes nothing either" {
-  set_time_limit(720s)
+  set_time_limit(2m)
   (button, x) = each(("Try again", 80), ("Close", 240))
   tab = open_exhibit(small_phone, device: :finger)
   tab.tap("Work a shift")

@@ -10,7 +10,6 @@ import ./helpers/tabs { Device, desktop, open_exhibit, phone, windows }
 with test_tabs
 
 test "it fits a phone, where a second finger doesn't disturb a cord" {
-  set_time_limit(720s)
   tab = open_exhibit(phone)
   expect not tab.overflows_horizontally(css("html"))
   expect tab.bounding_boxes(css(".nameplate"))
@@ -27,7 +26,7 @@ test "it fits a phone, where a second finger doesn't disturb a cord" {
 }
 
 test "a drag can begin or end on an exchange's name" {
-  set_time_limit(720s)
+  set_time_limit(2m)
   (size, device) = each((desktop, Device.mouse), (phone, Device.finger))
   tab = open_exhibit(size, device: device)
   (orchard, butterfield) = (survey(tab).town(5), survey(tab).town(2))
@@ -45,7 +44,7 @@ test "a drag can begin or end on an exchange's name" {
 }
 
 test "a tap on a name spreads news, and in a shift a drag between names takes wire from the drum" {
-  set_time_limit(720s)
+  set_time_limit(2m)
   (size, device) = each((desktop, Device.mouse), (phone, Device.finger))
   tab = open_exhibit(size, device: device)
   drag(tab, on_name(tab, 4), on_name(tab, 4), device: device)
@@ -60,7 +59,7 @@ test "a tap on a name spreads news, and in a shift a drag between names takes wi
 }
 
 test "in any window, a drag finds each exchange at every corner of its name" {
-  set_time_limit(720s)
+  set_time_limit(5m)
   (width, height) = windows[each(0..windows.size)]
   tab = open_exhibit((width, height))
   for from in 0..7 {
@@ -82,7 +81,6 @@ fn is_on_name(tab: BrowserTab, town: Exchange, point: Vec2) -> Bool {
 
 // It takes a tiny window to crowd the names onto the dials and the trunks.
 test "a name gives way to another exchange's dial, but not to a trunk" {
-  set_time_limit(720s)
   tab = open_exhibit((120, 400))
   (klondike, harbor) = (survey(tab).town(0), survey(tab).town(3))
   expect is_on_name(tab, 1, klondike)

@@ -19,7 +19,7 @@ test "without a GPU, the page says what it needs" {
 }
 
 test "the island lies in the sea, with lit windows and a named brass dial for each exchange" {
-  set_time_limit(720s)
+  set_time_limit(5m)
   tab = open_exhibit(desktop, gpu: :drawn_at_first)
   canvas = survey(tab)
   (sea, ground) = (color(tab, vec2(12, 12)), color(tab, canvas.town(0) + vec2(-150, -10)))
@@ -42,7 +42,7 @@ test "the island lies in the sea, with lit windows and a named brass dial for ea
 }
 
 test "the picture comes back after the GPU is lost" {
-  set_time_limit(720s)
+  set_time_limit(5m)
   tab = open_exhibit(desktop, gpu: :drawn_at_first)
   tab.lose_gpu(missing_for: 1s)
   wait(5s)
@@ -53,7 +53,7 @@ test "the picture comes back after the GPU is lost" {
 
 // The demonstration's story takes 150 seconds, so both measures are from the same point in it.
 test "the page and the GPU keep nothing from frame to frame that piles up" {
-  set_time_limit(720s)
+  set_time_limit(10m)
   tab = open_exhibit((100, 200), gpu: :drawn_at_first)
   wait(150s)
   look(tab)
@@ -64,7 +64,7 @@ test "the page and the GPU keep nothing from frame to frame that piles up" {
 }
 
 test "a trunk has gold wires whose pulses move, and idle ones" {
-  set_time_limit(720s)
+  set_time_limit(5m)
   tab = open_exhibit(desktop, gpu: :drawn_at_first)
   wires = colors_across(tab, 3, 4)
   expect wires.count(is_gold) >= 4 and wires.count(is_steel) >= 4
@@ -76,7 +76,7 @@ test "a trunk has gold wires whose pulses move, and idle ones" {
 }
 
 test "the link that has no wires is a dashed line, and detours loop around the exchanges they pass" {
-  set_time_limit(720s)
+  set_time_limit(5m)
   tab = open_exhibit(desktop, gpu: :drawn_at_first)
   (from, to) = (survey(tab).town(5), survey(tab).town(2))
   line = colors_along(tab, from.mix(to, 0.5), from.mix(to, 0.53))
@@ -96,7 +96,7 @@ test "the link that has no wires is a dashed line, and detours loop around the e
 }
 
 test "a rush tangles the map and lights the busy lamps, and a reserve clears it" {
-  set_time_limit(720s)
+  set_time_limit(10m)
   tab = open_exhibit(desktop, gpu: :drawn_at_first)
   (canvas, towns) = (survey(tab), [0, 1, 2, 3, 4, 5, 6].map(town => Exchange(town)))
   lamp = vec2(0, 7)
@@ -140,7 +140,7 @@ test "a rush tangles the map and lights the busy lamps, and a reserve clears it"
 }
 
 test "a visitor patches a trunk with a cord, fans another out, and breaks some news" {
-  set_time_limit(720s)
+  set_time_limit(10m)
   tab = open_exhibit(desktop, gpu: :drawn_at_first)
   canvas = survey(tab)
   pull_cord(tab, 5, 2)

@@ -14,7 +14,6 @@ fn spread_fingers(tab: BrowserTab, target: Str, x: F64, y: F64, gap: F64 = 120.0
 }
 
 test "a pinch on the placard, the strip or the figures leaves the exhibit at its usual size" {
-  set_time_limit(720s)
   (width, height) = each((1280, 800), (390, 800))
   tab = open_exhibit((width, height), device: :finger, gpu: :missing)
   whole = tab.bounding_box(css(".exhibit"))
@@ -29,7 +28,7 @@ test "a pinch on the placard, the strip or the figures leaves the exhibit at its
 // In the second window the page scrolls, in the third the console does, and the last has room below
 // the exhibit.
 test "wherever two fingers land, and even if one is already scrolling, the page keeps its size" {
-  set_time_limit(720s)
+  set_time_limit(2m)
   (width, height) = each((1280, 800), (390, 800), (667, 375), (390, 1600))
   tab = open_exhibit((width, height), device: :finger, gpu: :missing)
   tab.tap("Work a shift")

@@ -11,7 +11,7 @@ test "the first placard says what to do" {
 }
 
 test "with 24 wires on every link, the placard says that a rush has wire enough" {
-  set_time_limit(720s)
+  set_time_limit(10m)
   tab = open_exhibit(phone)
   fill_trunks(tab, trunk_names(tab))
   wait_unseen(tab, 20s, phone)
@@ -36,7 +36,7 @@ test "with 24 wires on every link, the placard says that a rush has wire enough"
 // ## Holding a few wires back
 
 test "when a reserve is set in a tangle, the guide says to watch the violet" {
-  set_time_limit(720s)
+  set_time_limit(2m)
   tab = open_exhibit(phone)
   patch(tab, 5, 2)
   tab.click("Start a rush")
@@ -50,7 +50,7 @@ test "when a reserve is set in a tangle, the guide says to watch the violet" {
 }
 
 test "when a large reserve leaves no detours to watch, the guide suggests a smaller one" {
-  set_time_limit(720s)
+  set_time_limit(2m)
   tab = open_exhibit(phone)
   patch(tab, 5, 2)
   tab.type("Callers", "36")
@@ -62,7 +62,7 @@ test "when a large reserve leaves no detours to watch, the guide suggests a smal
 }
 
 test "when a small reserve has no detours to clear, the guide points to the figures" {
-  set_time_limit(720s)
+  set_time_limit(5m)
   tab = open_exhibit(phone)
   fill_trunks(tab, trunk_names(tab))
   tab.type("Reserve for direct calls", "3")

@@ -10,7 +10,7 @@ import ./helpers/tabs { open_exhibit, phone, small_phone, wait_unseen }
 with test_tabs
 
 test "a shift locks the callers, the rush and the news, until it's left" {
-  set_time_limit(720s)
+  set_time_limit(2m)
   tab = open_exhibit(phone)
   locked = ["Callers", "Start a rush", "Spread some news in Mayfair"]
   tab.type("Callers", "60")
@@ -43,7 +43,7 @@ fn seconds_spanned(tab: BrowserTab, part: Str) -> (F64, F64) {
 }
 
 test "a shift's timetable shows the whole evening and marks the present, even while the map is held" {
-  set_time_limit(720s)
+  set_time_limit(2m)
   tab = open_exhibit(phone)
   start_a_shift(tab)
   expect tab.texts(css(".timetable p")) == [
@@ -73,7 +73,7 @@ fn is_last_lamp_lit(tab: BrowserTab, size: Int) -> Bool {
 }
 
 test "in a shift, the drum runs out, and a busy wire that's taken out is shown as waiting" {
-  set_time_limit(720s)
+  set_time_limit(5m)
   tab = open_exhibit(phone)
   start_a_shift(tab)
   expect stock(tab) == ("24", "0")
@@ -104,7 +104,7 @@ test "in a shift, the drum runs out, and a busy wire that's taken out is shown a
 // ## The card
 
 test "an untouched shift earns no star, and its card doesn't hide the countdown" {
-  set_time_limit(720s)
+  set_time_limit(5m)
   tab = open_exhibit(small_phone)
   start_a_shift(tab)
   wait(44s)
@@ -142,7 +142,7 @@ test "an untouched shift earns no star, and its card doesn't hide the countdown"
 }
 
 test "on a small phone, a visitor works three shifts, and presses the card's buttons by keyboard" {
-  set_time_limit(720s)
+  set_time_limit(10m)
   tab = open_exhibit(small_phone, device: :finger)
   start_a_shift(tab)
   tab.type("Reserve for direct calls", "3")

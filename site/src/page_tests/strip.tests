@@ -38,7 +38,6 @@ fn strip_for(tab: BrowserTab, name: Str) -> Text {
 }
 
 test "Undo is disabled at first, and the demonstration's patch doesn't enable it" {
-  set_time_limit(720s)
   tab = open_exhibit(phone)
   expect tab.is_disabled("Undo") and tab.attribute("Undo", "data-tip") == "Undo"
   wait_unseen(tab, 20s, phone)
@@ -46,7 +45,6 @@ test "Undo is disabled at first, and the demonstration's patch doesn't enable it
 }
 
 test "Undo takes back each drag and each press in turn, and starting over forgets them" {
-  set_time_limit(720s)
   tab = open_exhibit(phone)
   for _ in 0..2 { patch(tab, 5, 2) }
   tab.click("Add a wire")
@@ -61,7 +59,7 @@ test "Undo takes back each drag and each press in turn, and starting over forget
 }
 
 test "Undo chooses the trunk that it changes, by keyboard too, and leaves the other controls" {
-  set_time_limit(720s)
+  set_time_limit(2m)
   tab = open_exhibit(phone)
   patch(tab, 0, 1)
   tab.type("Trunk", "Harbor – Klondike")
@@ -81,7 +79,7 @@ test "Undo chooses the trunk that it changes, by keyboard too, and leaves the ot
 }
 
 test "in a shift Undo returns a stray drag to the drum, and afterward it leaves the card as it is" {
-  set_time_limit(720s)
+  set_time_limit(5m)
   tab = open_exhibit(phone)
   patch(tab, 5, 2)
   start_a_shift(tab)

@@ -9,7 +9,7 @@ with test_tabs
 
 // A touch screen has larger text and controls.
 test "in any window, the panels fit, and each control can be seen when it has the focus" {
-  set_time_limit(720s)
+  set_time_limit(5m)
   tab = open_exhibit(desktop, device: each(Device.finger, Device.mouse), gpu: :missing)
   tab.type("Trunk", "Orchard – Juniper")
   tab.click("Add a wire")
@@ -32,7 +32,7 @@ test "in any window, the panels fit, and each control can be seen when it has th
 }
 
 test "from 320 pixels up, the jack field has room for every trunk's name, and for its other parts" {
-  set_time_limit(720s)
+  set_time_limit(5m)
   tab = open_exhibit((1920, 1080), device: each(Device.finger, Device.mouse), gpu: :missing)
   needed = tab.bounding_box("Trunk").width
   for name in trunk_names(tab) {
@@ -52,7 +52,6 @@ test "from 320 pixels up, the jack field has room for every trunk's name, and fo
 }
 
 test "in any window, a shift begins with its panel in sight, and the keyboard reaches the reserve" {
-  set_time_limit(720s)
   tab = open_exhibit(desktop, device: :finger, gpu: :missing)
   for (width, height) in windows {
     tab.resize(width, height)
@@ -71,7 +70,7 @@ test "in any window, a shift begins with its panel in sight, and the keyboard re
 
 // A card with no star is the tallest.
 test "at 1280 by 800, a shift and its card leave the figures, the goal and Start over in sight" {
-  set_time_limit(720s)
+  set_time_limit(2m)
   tab = open_exhibit(desktop, device: each(Device.finger, Device.mouse))
   controls = tab.bounding_box(css(".controls"))
   always_there = ".placard, .controls, .figures, .hint, footer button"
@@ -96,7 +95,7 @@ fn scroll_and_press(tab: BrowserTab, button: Str, distance: F64) {
 }
 
 test "in any window, the last scrolling makes no difference to the strip or to starting over" {
-  set_time_limit(720s)
+  set_time_limit(2m)
   tab = open_exhibit(desktop, device: :finger, gpu: :missing)
   parts = css("canvas, .jacks, .placard, .figures, footer")
   for (width, height) in windows {
