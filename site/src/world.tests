@@ -133,6 +133,19 @@ test "left alone, the exhibit tells its story, and then tells it again" {
   expect topics_over(edit world, 300) == [guide.Topic.missing_trunk] + story + story
 }
 
+test "each time that the demonstration tells its story, the next town has the news" {
+  var world = World(1)
+  for (second, towns) in [
+    (150, ["Klondike"]),
+    (160, []),
+    (300, ["Juniper"]),
+    (450, ["Butterfield"]),
+  ] {
+    while world.experiment.now < (20 + second) * 60 { world.step() }
+    expect towns_with_news(world).map(town => exchanges.name(Exchange(town))) == towns
+  }
+}
+
 test "as detours come and go, each suggestion about the reserve stays up for three seconds" {
   var world = World(1), age = 0, changes = 0
   drag_through(edit world, [5, 2])

@@ -2,9 +2,9 @@
 import shading { Vec2 }
 import test_tabs { BrowserTab, becomes_true, css, wait }
 import ../exchanges { Exchange }
-import ./helpers/gestures { drag, start_a_shift, undo }
-import ./helpers/places { on_name, survey }
-import ./helpers/readings { headline, stock, strip }
+import ./helpers/gestures { drag, hold, let_go, move_to, press, start_a_shift, undo }
+import ./helpers/places { middle_of, on_name, survey }
+import ./helpers/readings { headline, stock, strip, suggestion }
 import ./helpers/tabs { Device, desktop, open_exhibit, phone, windows }
 
 with test_tabs
@@ -56,6 +56,36 @@ test "a tap on a name spreads news, and in a shift a drag between names takes wi
   expect headline(tab) == "A quiet evening"
   drag(tab, on_name(tab, 3), on_name(tab, 0), device: device)
   expect strip(tab) == "Harbor – Klondike: 20 wires" and stock(tab) == ("20", "0")
+}
+
+test "a cord that's let go off the map lays nothing, but one that comes back does" {
+  set_time_limit(2m)
+  tab = open_exhibit(desktop)
+  (orchard, placard) = (on_name(tab, 5), middle_of(tab, css(".placard")))
+  drag(tab, orchard, placard)
+  expect strip(tab) == "Orchard – Butterfield: 0 wires" and tab.is_disabled("Undo")
+  wait(4s)
+  expect headline(tab) == "One trunk is missing"
+
+  hold(tab, orchard)
+  for stop in [placard, on_name(tab, 2)] { move_to(tab, stop) }
+  let_go(tab)
+  expect strip(tab) == "Orchard – Butterfield: 16 wires"
+}
+
+test "only the mouse's main button spreads news" {
+  set_time_limit(2m)
+  tab = open_exhibit(desktop)
+  mayfair = on_name(tab, 4)
+  tab.point_at(css("canvas"), F64(mayfair.x), F64(mayfair.y))
+  tab.right_click(css("canvas"))
+  wait(4s)
+  expect headline(tab) == "One trunk is missing"
+
+  press(tab, mayfair)
+  wait(4s)
+  expect headline(tab) == "Have you heard?"
+  expect suggestion(tab) == "Tap a trunk to see who holds its wires."
 }
 
 test "in any window, a drag finds each exchange at every corner of its name" {

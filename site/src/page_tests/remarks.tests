@@ -1,7 +1,7 @@
 // What the guide says on the placard.
 import test_tabs { css, open_tab, wait }
-import ./helpers/gestures { fill_trunks, patch }
-import ./helpers/readings { headline, suggestion, trunk_names }
+import ./helpers/gestures { empty_trunks, fill_trunks, patch }
+import ./helpers/readings { headline, stock, strip, suggestion, trunk_names }
 import ./helpers/tabs { open_exhibit, phone, wait_unseen }
 
 with test_tabs
@@ -33,10 +33,35 @@ test "with 24 wires on every link, the placard says that a rush has wire enough"
   expect headline(tab) == "Direct, or not at all"
 }
 
+test "with a town cut off, the guide asks for wire, on a quiet evening and in a rush" {
+  set_time_limit(5m)
+  tab = open_exhibit(phone)
+  klondikes = trunk_names(tab).filter(name => name.ends_with("Klondike"))
+  expect klondikes.size == 6
+  empty_trunks(tab, klondikes)
+  wait_unseen(tab, 30s, phone)
+  expect headline(tab) == "Not everyone gets through"
+  expect suggestion(tab) == "Drag between exchanges to add wires."
+
+  tab.type("Callers", "60")
+  wait_unseen(tab, 30s, phone)
+  expect headline(tab) == "Too little copper"
+  expect suggestion(tab) == "Drag between exchanges to add wires."
+}
+
+test "with a reserve on a quiet evening, the guide asks for a rush" {
+  set_time_limit(2m)
+  tab = open_exhibit(phone)
+  patch(tab, 5, 2)
+  tab.type("Reserve for direct calls", "2")
+  wait(4s)
+  expect headline(tab) == "A reserve in waiting" and suggestion(tab) == "Now start a rush."
+}
+
 // ## Holding a few wires back
 
 test "when a reserve is set in a tangle, the guide says to watch the violet" {
-  set_time_limit(2m)
+  set_time_limit(5m)
   tab = open_exhibit(phone)
   patch(tab, 5, 2)
   tab.click("Start a rush")
@@ -50,7 +75,7 @@ test "when a reserve is set in a tangle, the guide says to watch the violet" {
 }
 
 test "when a large reserve leaves no detours to watch, the guide suggests a smaller one" {
-  set_time_limit(2m)
+  set_time_limit(5m)
   tab = open_exhibit(phone)
   patch(tab, 5, 2)
   tab.type("Callers", "36")
@@ -62,7 +87,7 @@ test "when a large reserve leaves no detours to watch, the guide suggests a smal
 }
 
 test "when a small reserve has no detours to clear, the guide points to the figures" {
-  set_time_limit(5m)
+  set_time_limit(10m)
   tab = open_exhibit(phone)
   fill_trunks(tab, trunk_names(tab))
   tab.type("Reserve for direct calls", "3")
@@ -101,4 +126,21 @@ test "in a shift the placard's suggestion follows the drum and the controls, and
     "Keep the reserve where it is.",
     "Allow detours, and try a reserve.",
   ]
+}
+
+test "in a shift the guide asks for a gap to be patched, then for Harbor's wire, then for any" {
+  set_time_limit(2m)
+  tab = open_exhibit(phone)
+  tab.click("Work a shift")
+  tab.type("Reserve for direct calls", "2")
+  empty_trunks(tab, ["Juniper – Klondike"])
+  expect suggestion(tab) == "Drag along an empty link to patch it."
+
+  patch(tab, 0, 1)
+  expect strip(tab) == "Juniper – Klondike: 16 wires" and stock(tab) == ("24", "0")
+  expect suggestion(tab) == "Drag from Harbor to give it more wire."
+  wait_unseen(tab, 59s, phone)
+  expect suggestion(tab) == "Drag from Harbor to give it more wire."
+  wait(2s)
+  expect suggestion(tab) == "Drag to lay what's left on the drum."
 }

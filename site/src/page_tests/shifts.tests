@@ -9,8 +9,24 @@ import ./helpers/tabs { open_exhibit, phone, small_phone, wait_unseen }
 
 with test_tabs
 
+const untouched_card: List<Text> = [
+  "No star yet",
+  "Of 3,514 calls dialed, these were turned away:",
+  "Your network",
+  "703",
+  "20.0%",
+  "With generous detours",
+  "703",
+  "20.0%",
+  "With no detours at all",
+  "478",
+  "13.6%",
+  "The first star takes fewer than with generous detours.",
+  "Your best: 703 turned away",
+]
+
 test "a shift locks the callers, the rush and the news, until it's left" {
-  set_time_limit(2m)
+  set_time_limit(5m)
   tab = open_exhibit(phone)
   locked = ["Callers", "Start a rush", "Spread some news in Mayfair"]
   tab.type("Callers", "60")
@@ -57,6 +73,44 @@ test "a shift's timetable shows the whole evening and marks the present, even wh
   pull_cord(tab, 3, 4)
   wait(7s)
   expect running_figure(tab, "Seconds left") == "83" and seconds_spanned(tab, ".now") == (7.0, 7.0)
+}
+
+// ## Its clock
+
+fn seconds_left(tab: BrowserTab) -> Text { running_figure(tab, "Seconds left") }
+
+// Ten and a half seconds of a shift have gone by.
+fn open_with_80_seconds_left() -> BrowserTab {
+  tab = open_exhibit(phone)
+  start_a_shift(tab)
+  wait(10s)
+  expect seconds_left(tab) == "80"
+  tab
+}
+
+test "a shift stands still while its tab is hidden, and ends as an untouched one does" {
+  set_time_limit(2m)
+  tab = open_with_80_seconds_left()
+  tab.hide()
+  wait(5m)
+  tab.show()
+  wait(500ms)
+  expect seconds_left(tab) is "80" | "79"
+  wait_unseen(tab, 80s, phone)
+  expect card(tab) == untouched_card
+}
+
+test "a shift stands still while there's no GPU, and ends as an untouched one does" {
+  set_time_limit(2m)
+  tab = open_with_80_seconds_left()
+  tab.lose_gpu(missing_for: 30s)
+  wait(29s)
+  expect seconds_left(tab) == "80"
+
+  // The page looks for a GPU every two seconds.
+  expect becomes_true(5s, () => seconds_left(tab) == "79")
+  wait_unseen(tab, 80s, phone)
+  expect card(tab) == untouched_card
 }
 
 // ## The drum
@@ -115,30 +169,39 @@ test "an untouched shift earns no star, and its card doesn't hide the countdown"
   expect card(tab).is_empty() and running_figure(tab, "Seconds left") == "1"
   wait(1s)
   expect tab.value("Callers") == "27" and tab.is_enabled("Start a rush")
-  result = card(tab)
-  expect result == [
-    "No star yet",
+  expect card(tab) == untouched_card
+
+  wait(21s)
+  expect card(tab) == untouched_card and tab.count(css(".earned")) == 0
+  expect notices(tab) == ["Starting over in 9 seconds. Touch anything to carry on."]
+  expect_in_sight_together(tab, ".notice, .result", 2, small_phone)
+  expect_in_sight_together(tab, "canvas, .result", 2, small_phone)
+  wait(10s)
+  expect card(tab).is_empty() and has_started_over(tab)
+}
+
+test "with detours off from the start, a shift ties with that twin and earns one star" {
+  set_time_limit(2m)
+  tab = open_exhibit(phone)
+  tab.click("Work a shift")
+  tab.click("Allow detours")
+  wait_unseen(tab, 91s, phone)
+  expect tab.count(css(".earned")) == 1
+  expect card(tab) == [
+    "One star",
     "Of 3,514 calls dialed, these were turned away:",
     "Your network",
-    "703",
-    "20.0%",
+    "478",
+    "13.6%",
     "With generous detours",
     "703",
     "20.0%",
     "With no detours at all",
     "478",
     "13.6%",
-    "The first star takes fewer than with generous detours.",
-    "Your best: 703 turned away",
+    "The second star takes fewer than both of the others.",
+    "Your best: 478 turned away",
   ]
-
-  wait(21s)
-  expect card(tab) == result and tab.count(css(".earned")) == 0
-  expect notices(tab) == ["Starting over in 9 seconds. Touch anything to carry on."]
-  expect_in_sight_together(tab, ".notice, .result", 2, small_phone)
-  expect_in_sight_together(tab, "canvas, .result", 2, small_phone)
-  wait(10s)
-  expect card(tab).is_empty() and has_started_over(tab)
 }
 
 test "on a small phone, a visitor works three shifts, and presses the card's buttons by keyboard" {

@@ -67,8 +67,17 @@ pub fn patch_from_harbor(tab: BrowserTab, towns: [Exchange]) {
 
 // Gives each of these trunks all the wires that it can get.
 pub fn fill_trunks(tab: BrowserTab, names: [Text]) {
-  button = role(:button, "Add a wire")
-  for name in names {
+  press_until_disabled(tab, "Add a wire", names)
+}
+
+pub fn empty_trunks(tab: BrowserTab, names: [Text]) {
+  press_until_disabled(tab, "Take out a wire", names)
+}
+
+fn press_until_disabled(tab: BrowserTab, label: Str, trunks: [Text]) {
+  // The button's tip has the same words.
+  button = role(:button, label)
+  for name in trunks {
     tab.type("Trunk", name)
     while tab.is_enabled(button) { tab.press_in(button, "enter") }
   }

@@ -1,7 +1,7 @@
 // Opening the exhibit in a test's browser, and letting time pass there.
 //
 // A run of a test has 30 seconds, and Stet lets only the test's own block ask for more. One that's
-// slow asks for about six times what it takes, so that it passes on a slower machine too.
+// slow asks for several times what it takes, so that it passes on a slower machine too.
 import test_tabs { BrowserTab, open_blank_tab, wait }
 
 // A window's width and height, in pixels.
