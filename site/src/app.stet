@@ -60,7 +60,7 @@ view Page() {
       </hgroup>
       <Placard topic={@world.guide.topic} advice={@world.advice()}/>
       if @world.shift is some(working) {
-        <ShiftPanel working={working} lines={@world.experiment.shown().network}/>
+        <ShiftPanel working={working} lines={@world.experiment.yours.network}/>
       }
       if @world.card is some(result) and @world.best is some(best) {
         <Card

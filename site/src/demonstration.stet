@@ -20,9 +20,9 @@ pub fn Demonstration.step(edit self, edit experiment: Experiment) {
 
   second = (@ticks - pull_ends) / ticks_a_second
   match second % story_seconds {
-    10 => experiment.demand = callers.rush
+    10 => experiment.set_demand(callers.rush)
     50 => experiment.set_reserve(3)
-    90 => experiment.demand = callers.calm
+    90 => experiment.set_demand(callers.calm)
     115 => experiment.set_reserve(0)
     125 => experiment.break_news(second / story_seconds % exchange_count)
     else => {}

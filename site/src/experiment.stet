@@ -15,8 +15,11 @@ pub const missing_link: Link = exchanges.link_between(2, 5)
 
 const news_ticks = 15 * ticks_a_second
 
+// The three networks: the visitor's, a twin that allows every detour, and a twin that allows none.
+pub type Contender = yours | generous | direct_only
+
 pub type Experiment {
-  pub demand: Demand = callers.calm,
+  pub readonly demand: Demand = callers.calm,
   pub readonly now: Tick = 0,
   // How long the demand has stood at the tipping point or above, without a break.
   pub readonly busy_ticks: Tick = 0,
@@ -25,17 +28,20 @@ pub type Experiment {
   // When each town that has news will be done with sharing it.
   pub readonly news_ends: Map<Exchange, Tick> = Map(),
   people: Callers,
-  trials: [Trial; 3],
+  pub readonly yours: Trial,
+  pub readonly generous: Trial,
+  pub readonly direct_only: Trial,
 }
   // No call outlasts its time, in any of the networks.
-  claim every trial in @trials { trial.carries_only(@attempts) }
+  claim every who: Contender { @trial(who).carries_only(@attempts) }
   claim every attempt in @attempts { attempt.starts <= @now < attempt.ends }
   // Until its time is over, a call keeps the very same wires, and one that was refused gets none.
   claim every method {
     every attempt in old @attempts {
       if @now < attempt.ends {
-        @attempts.has(attempt) and every k in 0..3 {
-          @trials[k].network.calls.get(attempt.id) == (old @trials)[k].network.calls.get(attempt.id)
+        @attempts.has(attempt) and every who: Contender {
+          @trial(who).network.calls.get(attempt.id)
+            == (old self).trial(who).network.calls.get(attempt.id)
         }
       }
     }
@@ -43,7 +49,7 @@ pub type Experiment {
   // No control touches the clock, the callers or a score.
   claim every method except [step, run_for] {
     identical((@now, @busy_ticks, @people, @attempts), old (@now, @busy_ticks, @people, @attempts))
-      and every k in 0..3 { identical(@trials[k].tally, (old @trials)[k].tally) }
+      and every who: Contender { identical(@trial(who).tally, (old self).trial(who).tally) }
   }
   // No id is used twice.
   claim are_in_order(@attempts) and every attempt in @attempts { attempt.id <= @people.last_id }
@@ -52,18 +58,18 @@ pub type Experiment {
     @people.last_id - attempt.id < exchange_count * (@now - attempt.starts + 1)
   }
   // The comparison is fair: the twins always have their own policies, and the visitor's wires.
-  claim @trials[1].network.policy == Policy { allows_detours: true, reserve: 0 }
-  claim not @trials[2].network.policy.allows_detours
-  claim every trial in @trials { trial.has_wires_of(@trials[0]) }
+  claim @generous.network.policy == Policy { allows_detours: true, reserve: 0 }
+  claim not @direct_only.network.policy.allows_detours
+  claim every who: Contender { @trial(who).has_wires_of(@yours) }
   // What the visitor has set stays as it is, until its own control changes it.
   claim every method except [set_reserve] {
-    @trials[0].network.policy.reserve == (old @trials)[0].network.policy.reserve
+    @yours.network.policy.reserve == (old @yours).network.policy.reserve
   }
   claim every method except [allow_detours] {
-    @trials[0].network.policy.allows_detours == (old @trials)[0].network.policy.allows_detours
+    @yours.network.policy.allows_detours == (old @yours).network.policy.allows_detours
   }
   claim every method except [add_wires, patch] {
-    @trials[0].has_wires_of((old @trials)[0]) and @trials[0].has_no_more_laid_than((old @trials)[0])
+    @yours.has_wires_of(old @yours) and @yours.has_no_more_laid_than(old @yours)
   }
 
 // It starts with calls in progress, as if it had been running all along.
@@ -72,14 +78,19 @@ pub fn Experiment.new(seed: Int, unwired: Link? = missing_link) -> Experiment {
   claim result.demand == 27 and result.news_ends.is_empty()
   claim every link: Link {
     size = if link == unwired { 0 } else { 16 }
-    result.size_of(link) == size and result.shown().network.trunks[link].laid_count() == size
+    result.size_of(link) == size and result.yours.network.trunks[link].laid_count() == size
   }
 
-  trials = [Trial(Policy {}), Trial(Policy {}), Trial(Policy { allows_detours: false })]
-  var experiment = Experiment { people: Callers(seed), trials }
+  var experiment = Experiment {
+    people: Callers(seed),
+    yours: Trial(Policy {}),
+    generous: Trial(Policy {}),
+    direct_only: Trial(Policy { allows_detours: false }),
+  }
+
   for link in 0..link_count {
     invariant every other: Link {
-      cable = experiment.shown().network.trunks[other]
+      cable = experiment.yours.network.trunks[other]
       cable.size == (if other < link and other != unwired { 16 } else { 0 })
         and every wire: Wire { cable.holders[wire] is none }
     }
@@ -91,39 +102,41 @@ pub fn Experiment.new(seed: Int, unwired: Link? = missing_link) -> Experiment {
   experiment
 }
 
-pub fn Experiment.shown(self) -> read Trial { @trials[0] }
+pub fn Experiment.trial(self, who: Contender) -> read Trial {
+  claim if who == :generous {
+    result.network.policy.allows_detours and result.network.policy.reserve == 0
+  }
 
-pub fn Experiment.generous(self) -> read Trial {
-  claim result.network.policy.allows_detours and result.network.policy.reserve == 0
+  claim if who == :direct_only { not result.network.policy.allows_detours }
 
-  @trials[1]
+  match who {
+    :yours => @yours
+    :generous => @generous
+    :direct_only => @direct_only
+  }
 }
 
-pub fn Experiment.direct_only(self) -> read Trial {
-  claim not result.network.policy.allows_detours
+pub fn Experiment.policy(self) -> Policy { @yours.network.policy }
 
-  @trials[2]
-}
-
-pub fn Experiment.policy(self) -> Policy { @shown().network.policy }
+pub fn Experiment.set_demand(edit self, demand: Demand) { @demand = demand }
 
 pub fn Experiment.set_reserve(edit self, reserve: WireCount) {
-  claim @shown().network.policy.reserve == reserve
-  claim differ_only_in_shown(self, old self)
+  claim @yours.network.policy.reserve == reserve
+  claim differ_only_in_yours(self, old self)
 
   policy = Policy { ..@policy(), reserve }
-  @trials[0].network.set_policy(policy)
+  @yours.network.set_policy(policy)
 }
 
 pub fn Experiment.allow_detours(edit self, allows_detours: Bool) {
-  claim @shown().network.policy.allows_detours == allows_detours
-  claim differ_only_in_shown(self, old self)
+  claim @yours.network.policy.allows_detours == allows_detours
+  claim differ_only_in_yours(self, old self)
 
   policy = Policy { ..@policy(), allows_detours }
-  @trials[0].network.set_policy(policy)
+  @yours.network.set_policy(policy)
 }
 
-pub fn Experiment.size_of(self, link: Link) -> WireCount { @shown().network.trunks[link].size }
+pub fn Experiment.size_of(self, link: Link) -> WireCount { @yours.network.trunks[link].size }
 
 // A negative count takes wires out. Either way, it stops where the trunk is full or empty.
 pub fn Experiment.add_wires(edit self, link: Link, count: Int) {
@@ -133,11 +146,13 @@ pub fn Experiment.add_wires(edit self, link: Link, count: Int) {
   }
 
   claim every other: Link {
-    @trials[0].network.trunks[other].holders == (old @trials)[0].network.trunks[other].holders
+    @yours.network.trunks[other].holders == (old @yours).network.trunks[other].holders
   }
 
   size = (@size_of(link) + count).clamp(0, most_wires)
-  for edit trial in @trials { trial.network.set_size(link, size) }
+  @yours.network.set_size(link, size)
+  @generous.network.set_size(link, size)
+  @direct_only.network.set_size(link, size)
 }
 
 // A patch lays a whole trunk where there's none, and otherwise adds a few wires.
@@ -179,7 +194,7 @@ pub fn Experiment.step(edit self) {
   // Each new call is offered to all three networks, and only one that has no way for it refuses.
   claim every attempt in @attempts {
     if attempt.starts == @now {
-      every trial in @trials { trial.has_answered(attempt) }
+      every who: Contender { @trial(who).has_answered(attempt) }
     }
   }
 
@@ -189,13 +204,12 @@ pub fn Experiment.step(edit self) {
   @news_ends.retain((_, ends) => ends > now)
   dialed = @people.dial(now, @demand, @news_ends.keys())
 
-  // With a loop here, the prover can't compare two runs, as twins_ignore_the_shown_network does.
-  @trials[0].step(now, @attempts, dialed)
-  @trials[1].step(now, @attempts, dialed)
-  @trials[2].step(now, @attempts, dialed)
+  @yours.step(now, @attempts, dialed)
+  @generous.step(now, @attempts, dialed)
+  @direct_only.step(now, @attempts, dialed)
 
   @attempts.retain(attempt => attempt.ends > now)
-  prove every k in 0..3 { @trials[k].carries_only(@attempts + dialed) }
+  prove every who: Contender { @trial(who).carries_only(@attempts + dialed) }
   @attempts.append(dialed)
 }
 
@@ -207,12 +221,17 @@ pub proof fn keeps_only_recent_calls(experiment: Experiment) {
   }
 
   claim experiment.attempts.size <= most_calls
-  claim every trial in experiment.trials { trial.network.calls.size <= most_calls }
+  claim every who: Contender { experiment.trial(who).network.calls.size <= most_calls }
 
   next_id = experiment.people.last_id + 1
   pigeonhole_in_range(experiment.attempts, attempt => attempt.id, next_id - most_calls, next_id)
-  prove every trial in experiment.trials { trial.network.calls.size <= most_calls } by {
-    pigeonhole_in_range(trial.network.calls.keys(), id => id, next_id - most_calls, next_id)
+  prove every who: Contender { experiment.trial(who).network.calls.size <= most_calls } by {
+    pigeonhole_in_range(
+      experiment.trial(who).network.calls.keys(),
+      id => id,
+      next_id - most_calls,
+      next_id,
+    )
   }
 }
 
@@ -228,28 +247,29 @@ pub spec fn have_same_callers(a: Experiment, b: Experiment) -> Bool {
 pub spec fn Experiment.keeps_calls_of(self, earlier: Experiment) -> Bool {
   every attempt in earlier.attempts {
     if @now < attempt.ends {
-      every k in 0..3 {
-        @trials[k].network.calls.get(attempt.id) == earlier.trials[k].network.calls.get(attempt.id)
+      every who: Contender {
+        @trial(who).network.calls.get(attempt.id)
+          == earlier.trial(who).network.calls.get(attempt.id)
       }
     }
   }
 }
 
 // Whether two experiments are the same in everything but the visitor's own network and its score.
-spec fn differ_only_in_shown(a: Experiment, b: Experiment) -> Bool {
+spec fn differ_only_in_yours(a: Experiment, b: Experiment) -> Bool {
   identical(
     (a.demand, a.now, a.busy_ticks, a.attempts, a.news_ends, a.people),
     (b.demand, b.now, b.busy_ticks, b.attempts, b.news_ends, b.people),
   )
-    and identical(a.trials[1], b.trials[1])
-    and identical(a.trials[2], b.trials[2])
+    and identical(a.generous, b.generous)
+    and identical(a.direct_only, b.direct_only)
 }
 
 // Nothing in the visitor's network ever affects who dials, or what becomes of a call in a twin.
 // This is only here to be proved.
-pub fn twins_ignore_the_shown_network(edit a: Experiment, edit b: Experiment) {
-  proved require differ_only_in_shown(a, b)
-  claim differ_only_in_shown(a, b)
+pub fn twins_ignore_your_network(edit a: Experiment, edit b: Experiment) {
+  proved require differ_only_in_yours(a, b)
+  claim differ_only_in_yours(a, b)
 
   a.step()
   b.step()

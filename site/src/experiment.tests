@@ -1,7 +1,7 @@
 fn patched(seed: Int, demand: Demand) -> Experiment {
   var experiment = Experiment(seed)
   experiment.patch(missing_link)
-  experiment.demand = demand
+  experiment.set_demand(demand)
   experiment
 }
 
@@ -10,22 +10,22 @@ fn mean_blocked(trial: Trial) -> F64 { trial.tally.history.sum() / F64(trial.tal
 test "when it's calm, detours save calls" {
   var experiment = patched(each(1..=3), callers.calm)
   experiment.run_for(150)
-  expect mean_blocked(experiment.shown()) < 0.1
-  expect mean_blocked(experiment.direct_only()) > 0.5
+  expect mean_blocked(experiment.yours) < 0.1
+  expect mean_blocked(experiment.direct_only) > 0.5
 }
 
 test "in a rush, generous detours block far more calls than having none" {
   var experiment = patched(each(1..=3), callers.rush)
   experiment.run_for(150)
-  expect mean_blocked(experiment.shown()) > 1.6 * mean_blocked(experiment.direct_only())
+  expect mean_blocked(experiment.yours) > 1.6 * mean_blocked(experiment.direct_only)
 }
 
 test "in a rush, a reserve of two does better than either twin" {
   var experiment = patched(each(1..=3), callers.rush)
   experiment.set_reserve(2)
   experiment.run_for(150)
-  expect mean_blocked(experiment.shown()) < 0.5 * mean_blocked(experiment.generous())
-  expect mean_blocked(experiment.shown()) < mean_blocked(experiment.direct_only())
+  expect mean_blocked(experiment.yours) < 0.5 * mean_blocked(experiment.generous)
+  expect mean_blocked(experiment.yours) < mean_blocked(experiment.direct_only)
 }
 
 test "a twin with the same policy carries the same calls on the same wires" {
@@ -33,8 +33,8 @@ test "a twin with the same policy carries the same calls on the same wires" {
   experiment.add_wires(4, -9)
   experiment.break_news(3)
   experiment.run_for(30)
-  expect experiment.shown().network.calls == experiment.generous().network.calls
-  expect experiment.shown().tally.history == experiment.generous().tally.history
+  expect experiment.yours.network.calls == experiment.generous.network.calls
+  expect experiment.yours.tally.history == experiment.generous.tally.history
 }
 
 test "the reserve, the detour switch and the wires leave each other alone" {
@@ -57,9 +57,9 @@ test "the twins carry the same calls, whatever the visitor does with the routing
     touched.allow_detours(allows_detours)
     touched.run_for(6)
     untouched.run_for(6)
-    expect touched.shown().network.calls != untouched.shown().network.calls
-    expect touched.generous() == untouched.generous()
-    expect touched.direct_only() == untouched.direct_only()
+    expect touched.yours.network.calls != untouched.yours.network.calls
+    expect touched.generous == untouched.generous
+    expect touched.direct_only == untouched.direct_only
   }
 }
 
@@ -67,11 +67,11 @@ test "a call is up until its time is over, and no longer" {
   var experiment = Experiment(1)
   call = experiment.attempts.last() else panic("nobody has dialed")
   while experiment.now < call.ends {
-    expect experiment.shown().network.calls.has(call.id)
+    expect experiment.yours.network.calls.has(call.id)
     experiment.step()
   }
 
-  expect experiment.trials.all(trial => not trial.network.calls.has(call.id))
+  expect Contender.all.all(who => not experiment.trial(who).network.calls.has(call.id))
 }
 
 test "patching lays a trunk, and then adds to it until it's full" {
@@ -94,10 +94,10 @@ test "news goes stale" {
 test "the callers are busy from 36 a second, and the briefest lull begins the count again" {
   var experiment = patched(1, 36)
   experiment.run_for(2)
-  experiment.demand = 60
+  experiment.set_demand(60)
   experiment.run_for(1)
   expect experiment.busy_ticks == 180
-  experiment.demand = 35
+  experiment.set_demand(35)
   experiment.step()
   expect experiment.busy_ticks == 0
 }

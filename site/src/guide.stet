@@ -26,22 +26,21 @@ pub type Topic =
 spec fn is_rush_absorbed(experiment: Experiment) -> Bool {
   experiment.demand >= 36
     and experiment.busy_ticks >= 15 * ticks_a_second
-    and experiment.shown().tally.percent_blocked() < 3.0
-    and experiment.generous().tally.percent_blocked() < 3.0
-    and experiment.direct_only().tally.percent_blocked() < 3.0
+    and experiment.yours.tally.percent_blocked() < 3.0
+    and experiment.generous.tally.percent_blocked() < 3.0
+    and experiment.direct_only.tally.percent_blocked() < 3.0
 }
 
 // Whether what the placard says of a topic fits the figures and the controls that are beside it.
 spec fn is_borne_out(topic: Topic, experiment: Experiment) -> Bool {
-  yours = experiment.shown().tally.percent_blocked()
-  generous = experiment.generous().tally.percent_blocked()
-  direct_only = experiment.direct_only().tally.percent_blocked()
+  yours = experiment.yours.tally.percent_blocked()
+  generous = experiment.generous.tally.percent_blocked()
+  direct_only = experiment.direct_only.tally.percent_blocked()
   policy = experiment.policy()
   has_room = not (yours > 10.0 and generous > 10.0)
   has_reserve = policy.allows_detours and policy.reserve > 0
   may_be_jammed = not is_rush_absorbed(experiment)
-  has_violet =
-    experiment.shown().network.calls.count((_, call) => call.route is not :direct(_)) >= 5
+  has_violet = experiment.yours.network.calls.count((_, call) => call.route is not :direct(_)) >= 5
 
   match topic {
     :missing_trunk => has_room and policy.allows_detours and experiment.size_of(missing_link) == 0
@@ -115,12 +114,12 @@ fn topic_of(experiment: Experiment) -> Topic {
   claim (result == :wire_enough)
     == (experiment.policy().allows_detours and is_rush_absorbed(experiment))
 
-  blocked = experiment.shown().tally.percent_blocked()
-  if_generous = experiment.generous().tally.percent_blocked()
-  if_direct_only = experiment.direct_only().tally.percent_blocked()
+  yours = experiment.yours.tally.percent_blocked()
+  generous = experiment.generous.tally.percent_blocked()
+  direct_only = experiment.direct_only.tally.percent_blocked()
   is_busy = experiment.demand >= callers.tipping_point
-  figures = [blocked, if_generous, if_direct_only]
-  is_strained = blocked > strained_percent and if_generous > strained_percent
+  figures = [yours, generous, direct_only]
+  is_strained = yours > strained_percent and generous > strained_percent
 
   if figures.all(lost => lost > hopeless_percent) { return :swamped }
   if not experiment.policy().allows_detours { return :no_detours }
@@ -132,7 +131,7 @@ fn topic_of(experiment: Experiment) -> Topic {
   }
 
   if experiment.policy().reserve > 0 {
-    if blocked + clear_margin < if_generous { return :cleared }
+    if yours + clear_margin < generous { return :cleared }
     if not is_busy {
       return if is_strained { :strained } else { :spare_reserve }
     }
@@ -142,7 +141,7 @@ fn topic_of(experiment: Experiment) -> Topic {
     return if is_large { :large_reserve } else { :small_reserve }
   }
 
-  if blocked > if_direct_only + clear_margin and is_tangled(experiment) { return :jammed }
+  if yours > direct_only + clear_margin and is_tangled(experiment) { return :jammed }
   if is_busy { return :filling }
   if any town in 0..exchange_count { experiment.has_news(town) } { return :news }
   if is_strained { return :strained }
@@ -150,9 +149,9 @@ fn topic_of(experiment: Experiment) -> Topic {
 }
 
 fn is_tangled(experiment: Experiment) -> Bool {
-  detour_count(experiment) > experiment.shown().network.calls.size / 5
+  detour_count(experiment) > experiment.yours.network.calls.size / 5
 }
 
 fn detour_count(experiment: Experiment) -> Int {
-  experiment.shown().network.calls.count((_, call) => call.route is :detour(_, _, _))
+  experiment.yours.network.calls.count((_, call) => call.route is :detour(_, _, _))
 }

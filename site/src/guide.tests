@@ -6,7 +6,7 @@ test "the guide follows a visit from the first patch to the reserve" {
   visit.break_news(6)
   expect topic_of(visit) == :news
 
-  visit.demand = callers.rush
+  visit.set_demand(callers.rush)
   expect topic_of(visit) == :filling
   visit.run_for(30)
   expect topic_of(visit) == :jammed
@@ -16,7 +16,7 @@ test "the guide follows a visit from the first patch to the reserve" {
   visit.run_for(30)
   expect topic_of(visit) == :cleared
 
-  visit.demand = callers.calm
+  visit.set_demand(callers.calm)
   visit.run_for(30)
   expect topic_of(visit) == :spare_reserve
   visit.allow_detours(false)
@@ -50,11 +50,11 @@ fn is_at_klondike(link: exchanges.Link) -> Bool { exchanges.ends(link).0 == 0 }
 
 test "when detours through one hub carry nearly every call, the guide doesn't call routing useless" {
   var visit = Experiment(1)
-  visit.demand = callers.least_demand
+  visit.set_demand(callers.least_demand)
   take_out_trunks(edit visit, link => not is_at_klondike(link))
   visit.run_for(30)
-  expect visit.shown().tally.percent_blocked() < 10.0
-  expect visit.direct_only().tally.percent_blocked() > 60.0
+  expect visit.yours.tally.percent_blocked() < 10.0
+  expect visit.direct_only.tally.percent_blocked() > 60.0
   expect topic_of(visit) == :missing_trunk
 }
 
@@ -64,7 +64,7 @@ test "when a town is cut off, the guide doesn't say that there's room" {
   visit.set_reserve(each(0, 2))
   take_out_trunks(edit visit, is_at_klondike)
   visit.run_for(30)
-  expect visit.shown().tally.percent_blocked() > 20.0
+  expect visit.yours.tally.percent_blocked() > 20.0
   expect topic_of(visit) == :strained
 }
 
@@ -77,16 +77,16 @@ fn with_wires_everywhere(seed: Int, size: Int) -> Experiment {
 test "when a rush finds wire enough, the guide doesn't describe a jam" {
   var visit = with_wires_everywhere(1, 24)
   visit.set_reserve(each(0, 3))
-  visit.demand = callers.rush
+  visit.set_demand(callers.rush)
   visit.run_for(30)
-  expect visit.shown().tally.percent_blocked() == 0.0
+  expect visit.yours.tally.percent_blocked() == 0.0
   expect topic_of(visit) == :wire_enough
 }
 
 test "there's wire enough only after 15 whole seconds of 36 calls or more" {
   var visit = with_wires_everywhere(1, 24)
   visit.run_for(20)
-  visit.demand = 36
+  visit.set_demand(36)
   for _ in 0..2 {
     for _ in 0..15 * 60 {
       expect topic_of(visit) == :filling
@@ -94,10 +94,10 @@ test "there's wire enough only after 15 whole seconds of 36 calls or more" {
     }
 
     expect topic_of(visit) == :wire_enough
-    visit.demand = 35
+    visit.set_demand(35)
     expect topic_of(visit) == :calm
     visit.step()
-    visit.demand = 43
+    visit.set_demand(43)
   }
 }
 
@@ -105,7 +105,7 @@ test "with 16 wires on every link, a rush never finds wire enough" {
   var visit = with_wires_everywhere(each(1..=3), 16)
   visit.set_reserve(each(0, 3))
   visit.run_for(each(0, 20))
-  visit.demand = callers.rush
+  visit.set_demand(callers.rush)
   for _ in 0..100 * 60 {
     visit.step()
     expect topic_of(visit) != :wire_enough

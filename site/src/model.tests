@@ -93,9 +93,7 @@ fn Model.step(edit self) {
   }
 }
 
-fn trials(real: Experiment) -> [read Trial; 3] {
-  [real.shown(), real.generous(), real.direct_only()]
-}
+fn trials(real: Experiment) -> [read Trial; 3] { [real.yours, real.generous, real.direct_only] }
 
 fn Model.expect_same_wires(self, real: Experiment) {
   for k, trial in trials(real) {
@@ -151,7 +149,10 @@ fn Pair.act(edit self, action: Action) {
       @real.add_wires(link, count)
       @model.set_size(link, max(0, min(@model.networks[0].sizes[link] + count, 24)))
     }
-    :demand(demand) => (@real.demand, @model.demand) = (demand, demand)
+    :demand(demand) => {
+      @real.set_demand(demand)
+      @model.demand = demand
+    }
     :news(town) => {
       @real.break_news(town)
       @model.news.push((town, @model.now + 15 * 60))
@@ -293,7 +294,7 @@ fn ShiftPair.act(edit self, action: Action) {
 }
 
 fn ShiftPair.expect_same_drum(self) {
-  lines = @real.experiment.shown().network
+  lines = @real.experiment.yours.network
   expect drum.spare(lines) == @drum and drum.waiting(lines) == @waiting.size
   expect @drum >= 0 and lines.trunks.sum(cable => cable.size) + @waiting.size + @drum == 360
 }

@@ -18,9 +18,9 @@ spec fn refusals(running: Experiment, trial: Trial) -> Int {
 // Whether this is `earlier` and the calls of the experiment's latest tick, each counted once.
 pub spec fn Score.follows(self, earlier: Score, running: Experiment) -> Bool {
   @dialed == earlier.dialed + running.attempts.count(call => call.starts == running.now)
-    and @yours == earlier.yours + refusals(running, running.shown())
-    and @generous == earlier.generous + refusals(running, running.generous())
-    and @direct_only == earlier.direct_only + refusals(running, running.direct_only())
+    and @yours == earlier.yours + refusals(running, running.yours)
+    and @generous == earlier.generous + refusals(running, running.generous)
+    and @direct_only == earlier.direct_only + refusals(running, running.direct_only)
 }
 
 // Adds the calls that have just been dialed.
@@ -29,9 +29,9 @@ pub fn Score.add_tick(edit self, running: Experiment) {
 
   dialed = running.attempts.filter(call => call.starts == running.now)
   @dialed += dialed.size
-  @yours += dialed.count(call => not running.shown().network.calls.has(call.id))
-  @generous += dialed.count(call => not running.generous().network.calls.has(call.id))
-  @direct_only += dialed.count(call => not running.direct_only().network.calls.has(call.id))
+  @yours += dialed.count(call => not running.yours.network.calls.has(call.id))
+  @generous += dialed.count(call => not running.generous.network.calls.has(call.id))
+  @direct_only += dialed.count(call => not running.direct_only.network.calls.has(call.id))
 }
 
 pub fn Score.stars(self) -> Stars {

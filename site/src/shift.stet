@@ -34,15 +34,15 @@ pub fn Shift.step(edit self, edit running: Experiment) {
   proved require @is_on_schedule(running)
   claim @is_on_schedule(running) and @time == old @time + 1 and running.now == old running.now + 1
   claim @score.follows(old @score, running)
-  claim drum.spare(running.shown().network) >= drum.spare((old running).shown().network)
+  claim drum.spare(running.yours.network) >= drum.spare((old running).yours.network)
   claim running.keeps_calls_of(old running)
   claim running.policy() == (old running).policy()
-    and running.shown().has_wires_of((old running).shown())
+    and running.yours.has_wires_of((old running).yours)
 
   running.step()
   @score.add_tick(running)
   @time += 1
-  running.demand = evening.demand_at(@time)
+  running.set_demand(evening.demand_at(@time))
   if @time == evening.news_starts {
     running.break_news(evening.harbor, ticks: evening.news_ends - evening.news_starts)
   }

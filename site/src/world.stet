@@ -82,7 +82,7 @@ pub type World {
     @idle_ticks <= working.time < 90 * ticks_a_second and working.is_on_schedule(@experiment)
   }
   // A shift never uses wire that it doesn't have.
-  claim @shift is none or drum.spare(@experiment.shown().network) >= 0
+  claim @shift is none or drum.spare(@experiment.yours.network) >= 0
   // Nothing that's pressed in a shift changes its clock, its score, or who will dial.
   claim every method except [step, start_shift, leave_shift, start_over] {
     identical(@shift, old @shift)
@@ -95,14 +95,14 @@ pub type World {
   // The card stays as it is, and only a shift that's finished changes the best.
   claim every method except [step, start_shift, close_card, start_over] { @card == old @card }
   claim every method except [step, start_over] { @best == old @best }
-  claim if @card is some(shown) {
-    @shift is none and @best is some(fewest) and fewest <= shown.yours
+  claim if @card is some(earned) {
+    @shift is none and @best is some(fewest) and fewest <= earned.yours
   }
   // Undo has at most 20 changes, and none of them is the demonstration's.
   claim @changes.size <= 20 and (@demonstration is none or @changes.is_empty())
   // Nothing else is a change, or resizes a trunk behind Undo's back.
   claim every method except [step, add_wires, patch, release, undo, start_shift, start_over] {
-    @changes == old @changes and @experiment.shown().has_wires_of((old @experiment).shown())
+    @changes == old @changes and @experiment.yours.has_wires_of((old @experiment).yours)
   }
 
 pub fn World.new(seed: Int) -> World {
@@ -141,7 +141,7 @@ pub fn World.step(edit self) {
       and @idle_ticks == old @idle_ticks + 1
       and @experiment.policy() == before.policy()
       and (old @shift is not none or @experiment.demand == before.demand)
-      and @experiment.shown().has_wires_of(before.shown())
+      and @experiment.yours.has_wires_of(before.yours)
   }
 
   // Until then, neither time nor the end of a shift adds a change or forgets one.
@@ -199,7 +199,7 @@ pub fn World.step(edit self) {
   }
 
   @guide.watch(@experiment, is_in_shift: @shift is not none)
-  blocked = F32(@experiment.shown().tally.percent_blocked())
+  blocked = F32(@experiment.yours.tally.percent_blocked())
   @overload = mix(@overload, smoothstep(11, 23, blocked), easing / 5)
 
   hovered = @link_under_pointer()
@@ -213,7 +213,7 @@ pub fn World.step(edit self) {
 // ## A shift
 
 pub fn World.start_shift(edit self) {
-  claim identical(@experiment, shift.opening()) and drum.spare(@experiment.shown().network) == 24
+  claim identical(@experiment, shift.opening()) and drum.spare(@experiment.yours.network) == 24
   claim @shift is some(working) and working.time == 0 and working.score == Score {}
   claim @experiment.policy().allows_detours and @experiment.policy().reserve == 0
   claim every link: Link { @experiment.size_of(link) == 16 }
@@ -230,7 +230,7 @@ pub fn World.start_shift(edit self) {
 }
 
 pub fn World.leave_shift(edit self) {
-  claim @shift is none and identical(@experiment.shown(), (old @experiment).shown())
+  claim @shift is none and identical(@experiment.yours, (old @experiment).yours)
   claim if old @shift is not none {
     @experiment.demand == 27 and @experiment.news_ends.is_empty()
   }
@@ -238,12 +238,12 @@ pub fn World.leave_shift(edit self) {
   if @shift.take() is not none { @experiment.calm_down() }
 }
 
-pub fn World.advice(self) -> Advice? { advice.of(@experiment.shown().network, (try @shift).time) }
+pub fn World.advice(self) -> Advice? { advice.of(@experiment.yours.network, (try @shift).time) }
 
 pub fn World.close_card(edit self) { @card = none }
 
 fn World.is_drum_empty(self) -> Bool {
-  @shift is not none and drum.spare(@experiment.shown().network) == 0
+  @shift is not none and drum.spare(@experiment.yours.network) == 0
 }
 
 pub fn World.warns_of_empty_drum(self) -> Bool {
@@ -254,7 +254,7 @@ pub fn World.warns_of_empty_drum(self) -> Bool {
 
 // In a shift, the callers and their news are the timetable's.
 pub fn World.set_demand(edit self, demand: Demand) {
-  if @shift is none { @experiment.demand = demand }
+  if @shift is none { @experiment.set_demand(demand) }
 }
 
 pub fn World.break_news(edit self, town: Exchange) {
@@ -266,20 +266,20 @@ pub fn World.set_reserve(edit self, reserve: WireCount) { @experiment.set_reserv
 pub fn World.allow_detours(edit self, are_allowed: Bool) { @experiment.allow_detours(are_allowed) }
 
 pub fn World.can_add_wire(self, link: Link) -> Bool {
-  spec lines = @experiment.shown().network
+  spec lines = @experiment.yours.network
   spec size = @experiment.size_of(link)
   claim result
     == (size < 24
       and (@shift is none or drum.spare(lines) > 0 or lines.trunks[link].holders[size] is not none))
 
   if @shift is none { return @experiment.size_of(link) < most_wires }
-  drum.supply(@experiment.shown().network, link, 1) == 1
+  drum.supply(@experiment.yours.network, link, 1) == 1
 }
 
 // A negative count takes wires out. In a shift, it adds only as many as can be had. Whatever it
 // does is one change.
 pub fn World.add_wires(edit self, link: Link, count: Int) {
-  spec before = (old @experiment).shown().network
+  spec before = (old @experiment).yours.network
   spec asked = max(0, min(before.trunks[link].size + count, 24))
   claim @experiment.size_of(link) == asked
     or (@shift is not none
@@ -289,9 +289,9 @@ pub fn World.add_wires(edit self, link: Link, count: Int) {
 
   size_before = @experiment.size_of(link)
   is_rationed = @shift is not none and count > 0
-  granted = if is_rationed { drum.supply(@experiment.shown().network, link, count) } else { count }
+  granted = if is_rationed { drum.supply(@experiment.yours.network, link, count) } else { count }
   @experiment.add_wires(link, granted)
-  proof drum.follows_resizing(before, @experiment.shown().network, link)
+  proof drum.follows_resizing(before, @experiment.yours.network, link)
   if @experiment.size_of(link) == size_before { return }
 
   // The demonstration mustn't patch a trunk between a change and its undoing.
@@ -311,7 +311,7 @@ spec fn World.size_after_undoing(self, presses: Int, link: Link) -> Int {
 // If any trunk's size differs, one press goes back to the earlier sizes, and each further press
 // does what the one before it would have done. Otherwise Undo has just what it had.
 spec fn World.is_at_most_one_change_from(self, earlier: World) -> Bool {
-  if @experiment.shown().has_wires_of(earlier.experiment.shown()) {
+  if @experiment.yours.has_wires_of(earlier.experiment.yours) {
     @changes == earlier.changes
   } else {
     @changes.size == min(earlier.changes.size + 1, 20) and every presses in 0..@changes.size {
@@ -325,7 +325,7 @@ spec fn World.is_at_most_one_change_from(self, earlier: World) -> Bool {
 // In a shift, a wire that was taken out may have been laid elsewhere, and have a call to finish
 // there. Then the change has to wait, since the drum can't go below 0.
 pub fn World.can_undo(self) -> Bool {
-  spec lines = @experiment.shown().network
+  spec lines = @experiment.yours.network
   claim result
     == (@changes.first() is some(change)
       and (@shift is none
@@ -335,7 +335,7 @@ pub fn World.can_undo(self) -> Bool {
 
   latest = @changes.first() else return false
   wanted = latest.size_before - @experiment.size_of(latest.link)
-  @shift is none or drum.supply(@experiment.shown().network, latest.link, wanted) >= wanted
+  @shift is none or drum.supply(@experiment.yours.network, latest.link, wanted) >= wanted
 }
 
 pub fn World.undo(edit self) {
@@ -364,14 +364,14 @@ pub fn World.undo(edit self) {
   // It alters no other control, and turns back neither the clock nor a figure.
   claim @experiment.policy() == before.experiment.policy()
   claim experiment.have_same_callers(@experiment, before.experiment)
-  claim identical(@experiment.shown().tally, before.experiment.shown().tally)
-    and identical(@experiment.generous().tally, before.experiment.generous().tally)
-    and identical(@experiment.direct_only().tally, before.experiment.direct_only().tally)
+  claim identical(@experiment.yours.tally, before.experiment.yours.tally)
+    and identical(@experiment.generous.tally, before.experiment.generous.tally)
+    and identical(@experiment.direct_only.tally, before.experiment.direct_only.tally)
 
   if not @can_undo() { return }
   Change { link, size_before } = @changes.remove(0)
   @experiment.add_wires(link, size_before - @experiment.size_of(link))
-  proof drum.follows_resizing(before.experiment.shown().network, @experiment.shown().network, link)
+  proof drum.follows_resizing(before.experiment.yours.network, @experiment.yours.network, link)
   @spring_open(link)
 }
 

@@ -16,7 +16,7 @@ fn drag_through(edit world: World, stops: [Exchange]) {
 }
 
 fn wire_count(world: World) -> Int {
-  world.experiment.shown().network.trunks.sum(cable => cable.size)
+  world.experiment.yours.network.trunks.sum(cable => cable.size)
 }
 
 test "a cord from one exchange to another patches that link alone, on any shape of screen" {
@@ -65,7 +65,7 @@ test "an exchange's name does whatever its dial does" (gestures: List<Gesture>) 
       }
     }
 
-    expect by_name.experiment.shown() == by_dial.experiment.shown()
+    expect by_name.experiment.yours == by_dial.experiment.yours
     expect towns_with_news(by_name) == towns_with_news(by_dial)
     expect (by_name.chosen, by_name.openings) == (by_dial.chosen, by_dial.openings)
     expect by_name.pulled_cord() == by_dial.pulled_cord()
@@ -181,7 +181,7 @@ test "120 seconds after the last touch, and not a tick sooner, the world is as g
   run_for(edit world, 5)
   world.take_over()
   drag_through(edit world, [5, 2])
-  world.experiment.demand = 43
+  world.experiment.set_demand(43)
   world.experiment.set_reserve(3)
   world.experiment.allow_detours(false)
   run_for(edit world, 115)
@@ -196,7 +196,7 @@ test "120 seconds after the last touch, and not a tick sooner, the world is as g
   new = World(7)
   expect world.is_demonstrating() and world.chosen == missing_link and world.pointer is none
   expect world.experiment.demand == 27 and not world.experiment.has_news(3)
-  expect world.experiment.shown() == new.experiment.shown() and world.guide == new.guide
+  expect world.experiment.yours == new.experiment.yours and world.guide == new.guide
 }
 
 test "each of the last ten seconds is counted down for one second" {
@@ -288,9 +288,7 @@ test "a shift begins afresh, whatever was going on" {
   world.open(3)
   world.start_shift()
   expect not world.is_demonstrating() and not world.is_open(3) and world.guide.topic == :calm
-  for trial in [
-    world.experiment.shown(), world.experiment.generous(), world.experiment.direct_only(),
-  ] {
+  for trial in [world.experiment.yours, world.experiment.generous, world.experiment.direct_only] {
     expect trial.network.trunks.all(cable => cable.size == 16) and trial.network.calls.size > 150
   }
 
@@ -325,9 +323,9 @@ test "leaving a shift leaves the network as it stands, unlocks the callers and f
   world.allow_detours(false)
   drag_from_harbor(edit world, other_towns)
   run_for(edit world, 50)
-  before = copy world.experiment.shown()
+  before = copy world.experiment.yours
   world.leave_shift()
-  expect world.shift is none and world.experiment.shown() == before
+  expect world.shift is none and world.experiment.yours == before
   for _ in 0..2 {
     expect world.experiment.demand == 27 and towns_with_news(world).is_empty()
     run_for(edit world, 1)
@@ -347,7 +345,7 @@ const other_towns: [Exchange; 6] = [0, 1, 2, 4, 5, 6]
 
 // The wires on the drum, and those that are waiting.
 fn stock(world: World) -> (Int, Int) {
-  lines = world.experiment.shown().network
+  lines = world.experiment.yours.network
   (drum.spare(lines), drum.waiting(lines))
 }
 
@@ -402,11 +400,10 @@ test "the drum is said to be empty only while it is" {
 test "a busy wire that's taken out waits for its call, and is free to put back" {
   var world = in_a_shift()
   drag_from_harbor(edit world, other_towns)
-  while not world.experiment.shown().network.trunks.any(is_last_wire_busy) { world.step() }
-  link = Link(
-    world.experiment.shown().network.trunks.find_where(is_last_wire_busy) else panic("none is")
-  )
-  cable = copy world.experiment.shown().network.trunks[link]
+  while not world.experiment.yours.network.trunks.any(is_last_wire_busy) { world.step() }
+  link =
+    Link(world.experiment.yours.network.trunks.find_where(is_last_wire_busy) else panic("none is"))
+  cable = copy world.experiment.yours.network.trunks[link]
   call = world.experiment.attempts.first_where(call => call.id == cable.holders[cable.size - 1])
     else panic("nobody holds it")
 
@@ -417,7 +414,7 @@ test "a busy wire that's taken out waits for its call, and is free to put back" 
 
   world.add_wires(link, -1)
   while world.experiment.now < call.ends {
-    expect stock(world) == (0, 1) and world.experiment.shown().network.calls.has(call.id)
+    expect stock(world) == (0, 1) and world.experiment.yours.network.calls.has(call.id)
     world.step()
   }
 
@@ -698,7 +695,7 @@ test "a drag that finds the drum empty isn't a change, and one that it cuts shor
 test "with an empty drum, undo puts back a wire that's still waiting" {
   var world = in_a_shift()
   drag_from_harbor(edit world, other_towns)
-  while not is_last_wire_busy(world.experiment.shown().network.trunks[0]) { world.step() }
+  while not is_last_wire_busy(world.experiment.yours.network.trunks[0]) { world.step() }
   world.add_wires(0, -1)
   expect stock(world) == (0, 1)
   world.undo()
@@ -711,7 +708,7 @@ test "a wire that was moved to another trunk can't be put back until its call th
   emptied = exchanges.link_between(harbor, 0)
   world.add_wires(emptied, -1)
   world.add_wires(juniper_klondike, 1)
-  while not is_last_wire_busy(world.experiment.shown().network.trunks[juniper_klondike]) {
+  while not is_last_wire_busy(world.experiment.yours.network.trunks[juniper_klondike]) {
     world.step()
   }
 

@@ -22,7 +22,7 @@ table lamp_for(state: WireState) -> Lamp {
 
 pub view JackField(edit world: World) {
   live size = @world.experiment.size_of(@world.chosen)
-  live lamps = wire_states.of(@world.experiment.shown().network, @world.chosen).map(lamp_for)
+  live lamps = wire_states.of(@world.experiment.yours.network, @world.chosen).map(lamp_for)
 
   fn add_wires(count: Int) {
     link = @world.chosen

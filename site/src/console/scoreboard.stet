@@ -6,9 +6,9 @@ const chart_width = 300.0
 const chart_height = 110.0
 
 pub view Scoreboard(experiment: Experiment) {
-  live shown = experiment.shown().tally.history
-  live generous = experiment.generous().tally.history
-  live direct_only = experiment.direct_only().tally.history
+  live shown = experiment.yours.tally.history
+  live generous = experiment.generous.tally.history
+  live direct_only = experiment.direct_only.tally.history
   live top = chart_top(@shown + @generous + @direct_only)
 
   <section class="scoreboard">
@@ -17,19 +17,19 @@ pub view Scoreboard(experiment: Experiment) {
       <dl>
         <Score
           label="Your network"
-          percent={experiment.shown().tally.percent_blocked()}
+          percent={experiment.yours.tally.percent_blocked()}
           class="shown"
         />
         <Score
           label="With generous detours"
-          percent={experiment.generous().tally.percent_blocked()}
+          percent={experiment.generous.tally.percent_blocked()}
           class="generous"
           tabindex="0"
           data-tip="An unseen twin with your wires and your callers, and no reserve"
         />
         <Score
           label="With no detours at all"
-          percent={experiment.direct_only().tally.percent_blocked()}
+          percent={experiment.direct_only.tally.percent_blocked()}
           class="direct-only"
           tabindex="0"
           data-tip="An unseen twin with your wires and your callers, and no detours"

@@ -58,11 +58,11 @@ test "after twenty seconds of a rush, each score and each line of the chart is i
   wait(20500ms)
 
   var same = Experiment(1)
-  same.demand = 43
+  same.set_demand(43)
   same.set_reserve(2)
   same.run_for(20)
   percents =
-    [same.shown(), same.generous(), same.direct_only()].map(trial => trial.tally.percent_blocked())
+    [same.yours, same.generous, same.direct_only].map(trial => trial.tally.percent_blocked())
   expect Set.of(figures(tab)).size == 3
   expect tab.texts(css(".scoreboard dt"))
     == ["Your network", "With generous detours", "With no detours at all"]

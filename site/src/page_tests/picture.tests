@@ -82,7 +82,7 @@ test "the link that has no wires is a dashed line, and detours loop around the e
   line = colors_along(tab, from.mix(to, 0.5), from.mix(to, 0.53))
   expect line.any(seen => seen.g > 130 and seen.b > 110) and line.any(seen => seen.g < 60)
 
-  calls = World(1).experiment.shown().network.calls
+  calls = World(1).experiment.yours.network.calls
   for town in 0..7 {
     is_relaying = calls.any((_, call) => call.route is :detour(via, _, _) and via == town)
     expect (count_loops(tab, [town]) > 0) == is_relaying

@@ -22,7 +22,7 @@ test "the jack field counts a trunk's wires, and adds and takes them out" {
 test "the jack field lights a lamp for each call on the trunk that's chosen" {
   tab = open_tab("/")
   tab.type("Trunk", "Orchard – Juniper")
-  lines = World(1).experiment.shown().network
+  lines = World(1).experiment.yours.network
   holders = lines.trunks[exchanges.link_between(5, 1)].holders.filter_map(holder => holder)
   direct = holders.count(id => lines.calls[id].route is :direct(_))
   expect 0 < direct < holders.size and tab.is_visible("16 wires")

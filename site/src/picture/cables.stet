@@ -50,7 +50,7 @@ fn lines_of(world: World, links: [Link]) -> List<Line> {
   for link in links {
     bundle = world.bundle(link)
     lines.push(Line { kind: if bundle.wires < 0.5 { :vacancy } else { :sheath }, bundle })
-    for wire, state in wire_states.of(world.experiment.shown().network, link) {
+    for wire, state in wire_states.of(world.experiment.yours.network, link) {
       plain = Line {
         kind: :wire,
         bundle,
@@ -113,8 +113,7 @@ test "each direct call lights one wire, whose pulses start at the caller" {
   (from, to) = (each(0, 3, 6), each(1, 4))
   lit = lines_of(world, [exchanges.link_between(from, to)]).filter(line => line.voice.remaining > 0)
   starts = lit.map(line => if line.runs_backward { line.bundle.to } else { line.bundle.from })
-  dialed = world.experiment.shown().network.calls
-    .values()
+  dialed = world.experiment.yours.network.calls.values()
     .filter(call => call.from == from and call.to == to)
   expect starts.count(start => start == world.map.place(from))
     == dialed.count(call => call.route is :direct(_))
@@ -130,5 +129,5 @@ test "in a rush, every direct call has a strand, even on a wire that's been take
   for _ in 0..60 { world.step() }
 
   lit = lines_of(world, world.links_from_bottom()).count(line => line.voice.strength() > 0)
-  expect lit == world.experiment.shown().network.calls.count((_, call) => call.route is :direct(_))
+  expect lit == world.experiment.yours.network.calls.count((_, call) => call.route is :direct(_))
 }

@@ -40,7 +40,7 @@ pub fn draw(edit pass: RenderPass, world: World, pixel_size: F32) {
 }
 
 fn cords_of(world: World) -> List<Cord> {
-  (map, calls) = (world.map, world.experiment.shown().network.calls)
+  (map, calls) = (world.map, world.experiment.yours.network.calls)
   world.experiment.attempts.filter_map(attempt => {
     call = try calls.get(attempt.id)
     :detour(via, _, _) = call.route else return none
@@ -122,7 +122,7 @@ test "opening a trunk leaves one cord for each of its wires that a detour holds"
   link = link_between(each(0, 1, 3, 4, 6), 5)
   world.open(link)
   for _ in 0..60 { world.step() }
-  states = wire_states.of(world.experiment.shown().network, link)
+  states = wire_states.of(world.experiment.yours.network, link)
   expect cords_of(world).count(cord => cord.emphasis > 0.5)
     == states.count(state => state == :detour)
 }
@@ -135,7 +135,7 @@ test "in a rush, every detour has one cord, from its caller and by way of its ow
 
   var paths = cords_of(world).map(cord => [cord.from, cord.via, cord.to])
   expect paths.size > 10
-  for _, call in world.experiment.shown().network.calls {
+  for _, call in world.experiment.yours.network.calls {
     :detour(via, _, _) = call.route else continue
     path = [world.map.place(call.from), world.map.place(via), world.map.place(call.to)]
     _ = paths.remove(paths.find(path) else panic("a detour has no cord"))

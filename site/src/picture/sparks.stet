@@ -16,7 +16,7 @@ const burst_radius = 19.0
 pub data Spark { start: Vec2, end: Vec2, age: F32 }
 
 pub fn of(world: World) -> List<Spark> {
-  calls = world.experiment.shown().network.calls
+  calls = world.experiment.yours.network.calls
   world.experiment.attempts.filter_map(attempt => {
     age = clock.seconds(world.experiment.now - attempt.starts)
     if calls.has(attempt.id) or age > flight_seconds + burst_seconds { return none }

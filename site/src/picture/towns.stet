@@ -20,7 +20,7 @@ pub fn dials(experiment: Experiment, map: Layout) -> List<Dial> {
   })
 
   for attempt in experiment.attempts {
-    if experiment.shown().network.calls.has(attempt.id) { continue }
+    if experiment.yours.network.calls.has(attempt.id) { continue }
     found[attempt.from].alarm = smoothstep(1.2, 0.2, clock.seconds(experiment.now - attempt.starts))
   }
 
