@@ -25,7 +25,7 @@ body { margin: 0; background: var(--panel); }
 
 .exhibit {
   display: grid;
-  grid-template: "stage console" minmax(0, 1fr) "jacks console" auto / minmax(0, 1fr) 340px;
+  grid-template: "stage console" minmax(0, 1fr) "strip console" auto / minmax(0, 1fr) 340px;
   height: 100dvh;
   background: var(--panel);
 }
@@ -41,7 +41,7 @@ body { margin: 0; background: var(--panel); }
 }
 
 /* A shift's panel and its card come after the controls, which then don't move as those come and go. */
-.shift, .result, .scoreboard, .console footer { order: 1; }
+.shift, .shift-card, .scoreboard, .console footer { order: 1; }
 
 .console footer { display: flex; align-items: center; justify-content: space-between; gap: 10px; margin-top: auto; }
 .console footer button { flex: none; }
@@ -68,16 +68,16 @@ h1 { margin: 0; color: var(--ivory); font-size: 30px; font-weight: 400; }
   .console { gap: 7px; padding-block: 8px 0; scroll-padding-bottom: 64px; }
   .console .controls { gap: 6px; }
   .console footer { position: sticky; bottom: 0; padding-bottom: 6px; background: var(--panel); }
-  :is(.shift, .result) ~ .scoreboard dl { margin-block: 0; }
-  :is(.shift, .result) ~ .scoreboard dd { font-size: 26px; }
+  :is(.shift, .shift-card) ~ .scoreboard dl { margin-block: 0; }
+  :is(.shift, .shift-card) ~ .scoreboard dd { font-size: 26px; }
   .shift ~ .scoreboard .chart { margin-top: 8px; }
-  .result ~ .scoreboard .chart { display: none; }
+  .shift-card ~ .scoreboard .chart { display: none; }
 }
 
 @media (max-width: 800px) and (orientation: portrait), (max-width: 639px) {
   /* The map stays in sight, so a control that gets the focus has to be scrolled clear of it. */
   :root { --map-height: min(110vw, 50dvh); scroll-padding-top: calc(var(--map-height) + 6px); }
-  .exhibit { grid-template: "stage" var(--map-height) "jacks" auto "console" auto / minmax(0, 1fr); height: auto; }
+  .exhibit { grid-template: "stage" var(--map-height) "strip" auto "console" auto / minmax(0, 1fr); height: auto; }
   .console { border-left: 0; }
 }
 
@@ -92,7 +92,7 @@ h1 { margin: 0; color: var(--ivory); font-size: 30px; font-weight: 400; }
   .controls, .chart { order: 1; }
 
   /* In a shift, its panel and the reserve take the place of the title and the figures. */
-  .shift, .result { order: -2; }
+  .shift, .shift-card { order: -2; }
   .shift ~ .controls { display: contents; }
   .shift ~ .controls .reserve { order: -1; }
   .console:has(.shift) .placard { order: -1; }

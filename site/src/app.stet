@@ -3,7 +3,7 @@ import browser
 import widgets/tooltips { Tooltips }
 import ./console/card { Card }
 import ./console/controls { Controls }
-import ./console/jack_field { JackField }
+import ./console/strip { Strip }
 import ./console/placard { Placard }
 import ./console/scoreboard { Scoreboard }
 import ./console/shift_panel { ShiftPanel }
@@ -52,7 +52,7 @@ view Page() {
     on.input={@world.take_over()}
   >
     <Stage world={edit @world} on.abandoned={tidy_up()}/>
-    <JackField world={edit @world}/>
+    <Strip world={edit @world}/>
     <aside id="console" class="console">
       <hgroup>
         <p>"The Telephone Museum"</p>
@@ -62,9 +62,9 @@ view Page() {
       if @world.shift is some(working) {
         <ShiftPanel working={working} lines={@world.experiment.yours.network}/>
       }
-      if @world.card is some(result) and @world.best is some(best) {
+      if @world.card is some(earned) and @world.best is some(best) {
         <Card
-          result={result}
+          score={earned}
           best={best}
           on.try_again={@world.start_shift()}
           on.close={close_card()}

@@ -1,5 +1,5 @@
 // How many calls were dialed in a shift, and how many of those each network turned away.
-import ./experiment { Experiment }
+import ./experiment { Contender, Experiment }
 import ./trial { Trial }
 
 pub data Score { dialed: Int = 0, yours: Int = 0, generous: Int = 0, direct_only: Int = 0 }
@@ -32,6 +32,14 @@ pub fn Score.add_tick(edit self, running: Experiment) {
   @yours += dialed.count(call => not running.yours.network.calls.has(call.id))
   @generous += dialed.count(call => not running.generous.network.calls.has(call.id))
   @direct_only += dialed.count(call => not running.direct_only.network.calls.has(call.id))
+}
+
+pub fn Score.turned_away(self, who: Contender) -> Int {
+  match who {
+    :yours => @yours
+    :generous => @generous
+    :direct_only => @direct_only
+  }
 }
 
 pub fn Score.stars(self) -> Stars {

@@ -1,14 +1,16 @@
-// The result of a shift.
+// The card, which gives a finished shift's score.
 import icons { Icon }
 import ../double_press { count_once }
+import ../experiment { Contender }
 import ../score { Score, Stars, target_percent }
+import ./legend
 
 // The card takes the focus, and not one of its buttons, which a key meant for the shift might
 // press.
-pub view Card(result: Score, best: Int, on.try_again, on.close) {
-  live stars = result.stars()
+pub view Card(score: Score, best: Int, on.try_again, on.close) {
+  live stars = score.stars()
 
-  <section class="result" aria-label="Your result" tabindex="-1" autofocus>
+  <section class="shift-card" aria-label="Your result" tabindex="-1" autofocus>
     <header>
       <h2>{verdict(@stars)}</h2>
       <div class="stars" aria-hidden="true">
@@ -17,21 +19,11 @@ pub view Card(result: Score, best: Int, on.try_again, on.close) {
         }
       </div>
     </header>
-    <p class="dialed">"Of {result.dialed.with_commas()} calls dialed, these were turned away:"</p>
+    <p class="dialed">"Of {score.dialed.with_commas()} calls dialed, these were turned away:"</p>
     <dl>
-      <Count label="Your network" refused={result.yours} dialed={result.dialed} class="shown"/>
-      <Count
-        label="With generous detours"
-        refused={result.generous}
-        dialed={result.dialed}
-        class="generous"
-      />
-      <Count
-        label="With no detours at all"
-        refused={result.direct_only}
-        dialed={result.dialed}
-        class="direct-only"
-      />
+      for who in Contender.all {
+        <Count who={who} refused={score.turned_away(who)} dialed={score.dialed}/>
+      }
     </dl>
     if next_star(@stars) is some(goal) { <p class="goal">{goal}</p> }
     <p class="best">"Your best: {best.with_commas()} turned away"</p>
@@ -57,9 +49,9 @@ pub view Card(result: Score, best: Int, on.try_again, on.close) {
   </section>
 }
 
-view Count(label: Str, refused: Int, dialed: Int, ...div) {
-  <div ...>
-    <dt>{label}</dt>
+view Count(who: Contender, refused: Int, dialed: Int) {
+  <div class={who.name} style.color={legend.color(who)}>
+    <dt>{legend.label(who)}</dt>
     <dd>{refused.with_commas()}</dd>
     <dd>"{(100.0 * F64(refused) / F64(dialed)).to_fixed(1)}%"</dd>
   </div>

@@ -1,39 +1,21 @@
 // How many callers hear the busy signal, in the visitor's network and in its twins.
-import ../experiment { Experiment }
+import ../experiment { Contender, Experiment }
 import ../tally { history_seconds }
+import ./legend
 
 const chart_width = 300.0
 const chart_height = 110.0
 
 pub view Scoreboard(experiment: Experiment) {
-  live shown = experiment.yours.tally.history
-  live generous = experiment.generous.tally.history
-  live direct_only = experiment.direct_only.tally.history
-  live top = chart_top(@shown + @generous + @direct_only)
+  live top = chart_top(Contender.all.flat_map(who => experiment.trial(who).tally.history))
 
   <section class="scoreboard">
     <div class="figures">
       <h2>"Calls turned away, last {tally.window_seconds} seconds"</h2>
       <dl>
-        <Score
-          label="Your network"
-          percent={experiment.yours.tally.percent_blocked()}
-          class="shown"
-        />
-        <Score
-          label="With generous detours"
-          percent={experiment.generous.tally.percent_blocked()}
-          class="generous"
-          tabindex="0"
-          data-tip="An unseen twin with your wires and your callers, and no reserve"
-        />
-        <Score
-          label="With no detours at all"
-          percent={experiment.direct_only.tally.percent_blocked()}
-          class="direct-only"
-          tabindex="0"
-          data-tip="An unseen twin with your wires and your callers, and no detours"
-        />
+        for who in Contender.all {
+          <Figure who={who} percent={experiment.trial(who).tally.percent_blocked()}/>
+        }
       </dl>
     </div>
     <div class="chart">
@@ -47,17 +29,36 @@ pub view Scoreboard(experiment: Experiment) {
           <line x1="0" x2={chart_width} y1={y} y2={y}/>
           <text x="0" y={y + 11.0}>"{level}%"</text>
         }
-        <polyline class="direct-only" points={trace_of(@direct_only, @top)}/>
-        <polyline class="generous" points={trace_of(@generous, @top)}/>
-        <polyline class="shown" points={trace_of(@shown, @top)}/>
+        // Yours comes last, so that it's on top.
+        for who in Contender.all.reversed() {
+          <Line who={who} history={experiment.trial(who).tally.history} top={@top}/>
+        }
       </svg>
       <p class="axis"><span>"Two minutes ago"</span><span>"Now"</span></p>
     </div>
   </section>
 }
 
-view Score(label: Str, percent: F64, ...div) {
-  <div ...><dt>{label}</dt><dd>"{percent.to_fixed(0)}%"</dd></div>
+view Figure(who: Contender, percent: F64) {
+  <div
+    class={who.name}
+    style.color={legend.color(who)}
+    tabindex={if tip(who) is none { none } else { 0 }}
+    data-tip={tip(who)}
+  >
+    <dt>{legend.label(who)}</dt>
+    <dd>"{percent.to_fixed(0)}%"</dd>
+  </div>
+}
+
+table tip(who: Contender) -> Str? {
+  :yours       => none
+  :generous    => "An unseen twin with your wires and your callers, and no reserve"
+  :direct_only => "An unseen twin with your wires and your callers, and no detours"
+}
+
+view Line(who: Contender, history: [F64], top: Int) {
+  <polyline class={who.name} style.color={legend.color(who)} points={trace_of(history, top)}/>
 }
 
 // The chart's scale goes up in steps of 20%, so that it seldom jumps.

@@ -25,15 +25,15 @@ pub view ShiftPanel(working: Shift, lines: Network) {
   >
     <Timetable second={working.time / ticks_a_second}/>
     <dl>
-      <Figure label="Seconds left" count={working.seconds_left()}/>
-      <Figure label="On the drum" count={drum.spare(lines)}/>
-      <Figure label="Wires waiting" count={drum.waiting(lines)}/>
-      <Figure label="Turned away" count={working.score.yours} class="yours"/>
+      <RunningFigure label="Seconds left" count={working.seconds_left()}/>
+      <RunningFigure label="On the drum" count={drum.spare(lines)}/>
+      <RunningFigure label="Wires waiting" count={drum.waiting(lines)}/>
+      <RunningFigure label="Turned away" count={working.score.yours} class="yours"/>
     </dl>
   </section>
 }
 
-view Figure(label: Str, count: Int, ...div) {
+view RunningFigure(label: Str, count: Int, ...div) {
   <div ...><dt>{label}</dt><dd>{count.with_commas()}</dd></div>
 }
 

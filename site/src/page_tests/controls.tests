@@ -1,6 +1,7 @@
 // The console's controls, and the scoreboard that answers them.
 import test_tabs { BrowserTab, css, open_tab, wait }
-import ../experiment { Experiment }
+import ../console/legend
+import ../experiment { Contender, Experiment }
 import ./helpers/readings { figures }
 import ./helpers/tabs { desktop, open_exhibit }
 
@@ -47,7 +48,7 @@ fn charted(tab: BrowserTab, line: Str) -> F64 {
   top * (1.0 - y / 110.0)
 }
 
-test "after twenty seconds of a rush, each score and each line of the chart is its own network's" {
+test "after twenty seconds of a rush, each figure and each line of the chart is its own network's" {
   set_time_limit(2m)
   tab = open_exhibit(desktop)
 
@@ -66,9 +67,13 @@ test "after twenty seconds of a rush, each score and each line of the chart is i
   expect Set.of(figures(tab)).size == 3
   expect tab.texts(css(".scoreboard dt"))
     == ["Your network", "With generous detours", "With no detours at all"]
-  for k, name in ["shown", "generous", "direct-only"] {
+  for k, name in ["yours", "generous", "direct_only"] {
     expect F64(figures(tab)[k]) == percents[k].round()
     expect tab.texts(css(".{name} dd")) == ["{figures(tab)[k]}%"]
     expect (charted(tab, name) - percents[k]).abs() < 0.05
+    for part in ["div", "polyline"] {
+      expect tab.attribute(css("{part}.{name}"), "style")?.contains(legend.color(Contender.all[k]))
+        == true
+    }
   }
 }

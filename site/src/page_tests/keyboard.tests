@@ -30,7 +30,7 @@ test "with only a keyboard, a visitor can find out what a twin is" {
     == ["An unseen twin with your wires and your callers, and no reserve"]
 }
 
-// The map's other uses, choosing a trunk and adding wires, are in the jack field.
+// The map's other uses, choosing a trunk and adding wires, are in the strip.
 test "the Tab key reaches every control, every tip and every exchange" {
   set_time_limit(2m)
   tab = open_exhibit(desktop)

@@ -60,7 +60,7 @@ test "on the smallest phone, Undo can be tapped beside the longest trunk's name"
   tab = open_exhibit(small_phone, device: :finger, gpu: :missing)
   tab.type("Trunk", "Evergreen – Butterfield")
   tab.tap("Add a wire")
-  expect_in_sight_together(tab, "canvas, .jacks :is(select, button, .size)", 6, small_phone)
+  expect_in_sight_together(tab, "canvas, .strip :is(select, button, .size)", 6, small_phone)
   tab.tap("Undo")
   expect strip(tab) == "Evergreen – Butterfield: 16 wires"
 }
@@ -89,7 +89,7 @@ test "a phone shows a shift's map, timetable, figures, reserve and Undo without 
   tab.click("Work a shift")
   expect_in_sight_together(
     tab,
-    "canvas, .jacks, .timetable, .shift dl, .placard, .reserve",
+    "canvas, .strip, .timetable, .shift dl, .placard, .reserve",
     6,
     phone,
   )
@@ -103,7 +103,7 @@ test "on a phone that's been scrolled, a shift begins with Undo and the strip in
     expect tab.bounding_box(css("html")).y == -distance
     press(tab, middle_of(tab, "Work a shift"), device: :finger)
     expect_in_sight_together(tab, shift_parts, 6, phone)
-    expect_in_sight_together(tab, "canvas, .jacks", 2, phone)
+    expect_in_sight_together(tab, "canvas, .strip", 2, phone)
     wait(1s)
     tab.reload()
     tab.scroll_by(css("canvas"), 0.0, -1000.0)

@@ -17,7 +17,7 @@ test "a pinch on the placard, the strip or the figures leaves the exhibit at its
   (width, height) = each((1280, 800), (390, 800))
   tab = open_exhibit((width, height), device: :finger, gpu: :missing)
   whole = tab.bounding_box(css(".exhibit"))
-  for part in [".placard", ".jacks", ".scoreboard dl"] {
+  for part in [".placard", ".strip", ".scoreboard dl"] {
     box = tab.bounding_box(css(part))
     spread_fingers(tab, css(part), box.width / 2.0, box.height / 2.0)
     expect tab.bounding_box(css(".exhibit")) == whole

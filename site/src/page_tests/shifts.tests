@@ -174,8 +174,8 @@ test "an untouched shift earns no star, and its card doesn't hide the countdown"
   wait(21s)
   expect card(tab) == untouched_card and tab.count(css(".earned")) == 0
   expect notices(tab) == ["Starting over in 9 seconds. Touch anything to carry on."]
-  expect_in_sight_together(tab, ".notice, .result", 2, small_phone)
-  expect_in_sight_together(tab, "canvas, .result", 2, small_phone)
+  expect_in_sight_together(tab, ".notice, .shift-card", 2, small_phone)
+  expect_in_sight_together(tab, "canvas, .shift-card", 2, small_phone)
   wait(10s)
   expect card(tab).is_empty() and has_started_over(tab)
 }
@@ -230,7 +230,7 @@ test "on a small phone, a visitor works three shifts, and presses the card's but
   wait(90s)
   expect card(tab)[0] == "No star yet" and card(tab)[3] == "479"
   expect card(tab).last() == "Your best: 271 turned away"
-  expect_in_sight_together(tab, "canvas, .result", 2, small_phone)
+  expect_in_sight_together(tab, "canvas, .shift-card", 2, small_phone)
   for key in ["tab", "tab", "enter"] { tab.press(key) }
   expect card(tab).is_empty() and tab.is_focused("Work a shift")
 }

@@ -8,7 +8,7 @@ import ./helpers/tabs { open_exhibit, phone, wait_unseen }
 
 with test_tabs
 
-test "the jack field counts a trunk's wires, and adds and takes them out" {
+test "the strip counts a trunk's wires, and adds and takes them out" {
   tab = open_tab("/")
   expect tab.is_visible("0 wires") and tab.is_disabled("Take out a wire")
   for _ in 0..24 { tab.click("Add a wire") }
@@ -19,7 +19,7 @@ test "the jack field counts a trunk's wires, and adds and takes them out" {
   expect tab.count(css(".lamps .reserved")) == 2 and tab.count(css(".lamps .absent")) == 1
 }
 
-test "the jack field lights a lamp for each call on the trunk that's chosen" {
+test "the strip lights a lamp for each call on the trunk that's chosen" {
   tab = open_tab("/")
   tab.type("Trunk", "Orchard – Juniper")
   lines = World(1).experiment.yours.network

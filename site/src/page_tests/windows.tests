@@ -16,7 +16,7 @@ test "in any window, the panels fit, and each control can be seen when it has th
   stops = tab.count(css("button, input, select, [tabindex]"))
   for (width, height) in windows {
     tab.resize(width, height)
-    expect not tab.overflows_horizontally(css("html, .jacks, .key, .console"))
+    expect not tab.overflows_horizontally(css("html, .strip, .key, .console"))
 
     window = BoundingBox { x: 0.0, y: 0.0, width: F64(width), height: F64(height) }
     tab.focus("Trunk")
@@ -31,7 +31,7 @@ test "in any window, the panels fit, and each control can be seen when it has th
   }
 }
 
-test "from 320 pixels up, the jack field has room for every trunk's name, and for its other parts" {
+test "from 320 pixels up, the strip has room for every trunk's name, and for its other parts" {
   set_time_limit(5m)
   tab = open_exhibit((1920, 1080), device: each(Device.finger, Device.mouse), gpu: :missing)
   needed = tab.bounding_box("Trunk").width
@@ -44,8 +44,8 @@ test "from 320 pixels up, the jack field has room for every trunk's name, and fo
     for height in [360, 1000] {
       tab.resize(width, height)
       expect tab.bounding_box("Trunk").width >= needed
-      expect not tab.overflows_horizontally(css("html, .jacks, .key"))
-      parts = tab.bounding_boxes(css(".jacks :is(select, .field, button, .size)"))
+      expect not tab.overflows_horizontally(css("html, .strip, .key"))
+      parts = tab.bounding_boxes(css(".strip :is(select, .field, button, .size)"))
       expect parts.all(part => parts.count(other => other.overlaps(part)) == 1)
     }
   }
@@ -81,7 +81,7 @@ test "at 1280 by 800, a shift and its card leave the figures, the goal and Start
 
   wait_unseen(tab, 90500ms, desktop)
   expect card(tab)[0] == "No star yet"
-  expect_in_sight_together(tab, "{always_there}, .result", 6, desktop)
+  expect_in_sight_together(tab, "{always_there}, .shift-card", 6, desktop)
   expect tab.bounding_box(css(".controls")) == controls
   tab.click("Close")
   expect_in_sight_together(tab, "{always_there}, .chart", 6, desktop)
@@ -97,7 +97,7 @@ fn scroll_and_press(tab: BrowserTab, button: Str, distance: F64) {
 test "in any window, the last scrolling makes no difference to the strip or to starting over" {
   set_time_limit(2m)
   tab = open_exhibit(desktop, device: :finger, gpu: :missing)
-  parts = css("canvas, .jacks, .placard, .figures, footer")
+  parts = css("canvas, .strip, .placard, .figures, footer")
   for (width, height) in windows {
     tab.resize(width, height)
     tab.visit("/")
@@ -105,7 +105,7 @@ test "in any window, the last scrolling makes no difference to the strip or to s
     var strips = List<BoundingBox>()
     for distance in [0.0, 130.0, 2000.0] {
       scroll_and_press(tab, "Work a shift", distance)
-      strips.push(tab.bounding_box(css(".jacks")))
+      strips.push(tab.bounding_box(css(".strip")))
       expect_in_sight_together(tab, "canvas, .shift", 2, (width, height))
       scroll_and_press(tab, "Start over", distance)
       expect tab.bounding_boxes(parts) == opened

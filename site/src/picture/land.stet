@@ -1,4 +1,4 @@
-// The island at night, engraved like an old chart.
+// The island at night, engraved like an old map.
 import graphics { Fragment, Texture }
 import shading { Rgb, Vec2, abs, direction, exp, fract, noise, rgb, saturate, smoothstep, vec2 }
 import ../exchanges { exchange_count }
@@ -18,7 +18,7 @@ pub fn engrave(map: Layout, width: graphics.Extent, height: graphics.Extent) -> 
   )
 }
 
-// In an overload, the chart is lit as if by a warning lamp.
+// In an overload, the engraving is lit as if by a warning lamp.
 pub fn lit(color: Rgb, overload: F32) -> Rgb { color.mix(rgb(1.6, 0.14, 0.22) * color.b, overload) }
 
 fn color_at(pixel: Fragment, map: Layout) -> Rgb {

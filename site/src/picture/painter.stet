@@ -14,23 +14,23 @@ import ./sparks
 import ./towns
 
 // This is all that's kept on the GPU, so the world outlives the loss of one.
-pub type Painter { chart: Texture? = none }
+pub type Painter { engraving: Texture? = none }
 
 pub fn Painter.new() -> Painter { Painter {} }
 
 pub fn Painter.draw(edit self, world: World, canvas: HTMLCanvasElement) {
   var frame = Frame.new(canvas)
   (width, height) = (frame.width, frame.height)
-  chart = match @chart {
+  engraving = match @engraving {
     some(kept) if kept.width == width and kept.height == height => kept
     else => land.engrave(world.map, width, height)
   }
 
-  @chart = chart
+  @engraving = engraving
   pixel_size = world.map.size.y / F32(height)
   scene = frame.render_to_texture(width, height, shading.transparent, (edit pass) => {
     pass.camera = world.map.camera()
-    pass.fill(pixel => land.lit(pixel.sample(chart, pixel.uv).rgb(), world.overload))
+    pass.fill(pixel => land.lit(pixel.sample(engraving, pixel.uv).rgb(), world.overload))
     draw_houses(edit pass, world)
     draw_network(edit pass, world, pixel_size)
     draw_sparks(edit pass, world)

@@ -50,4 +50,4 @@ pub fn stock(tab: BrowserTab) -> (Text, Text) {
 }
 
 // The card's lines, without its buttons.
-pub fn card(tab: BrowserTab) -> List<Text> { tab.texts(css(".result :is(h2, p, dt, dd)")) }
+pub fn card(tab: BrowserTab) -> List<Text> { tab.texts(css(".shift-card :is(h2, p, dt, dd)")) }

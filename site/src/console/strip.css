@@ -1,5 +1,5 @@
-.jacks {
-  grid-area: jacks;
+.strip {
+  grid-area: strip;
   display: grid;
   grid-template-columns: auto minmax(0, 500px) auto auto;
   align-items: center;
@@ -39,7 +39,7 @@ i.absent { --lamp: #060504; border-color: #352b1a; }
 }
 
 @media (max-width: 1100px) {
-  .jacks { grid-template-columns: 1fr auto auto; }
+  .strip { grid-template-columns: 1fr auto auto; }
   select { justify-self: start; width: auto; }
   .field { grid-area: 2 / 1 / 3 / 4; }
 }
@@ -47,7 +47,7 @@ i.absent { --lamp: #060504; border-color: #352b1a; }
 /* The name and the buttons don't fit on one line, so the stepper's go on each side of the lamps. */
 @media (max-width: 520px), (min-width: 640px) and (max-width: 800px) and (orientation: landscape),
   (min-width: 801px) and (max-width: 860px) {
-  .jacks {
+  .strip {
     grid-template: "name name size undo" "fewer field field more" / auto minmax(0, 1fr) auto auto;
     gap: 6px;
     padding: 8px 10px;
@@ -64,6 +64,6 @@ i.absent { --lamp: #060504; border-color: #352b1a; }
 
 /* Beside the name there's room only for Undo, so the size goes over the lamps. */
 @media (max-width: 359px), (min-width: 640px) and (max-width: 699px) and (orientation: landscape) {
-  .jacks { grid-template: "name name undo" "fewer size more" "fewer field more" / auto minmax(0, 1fr) auto; row-gap: 4px; }
+  .strip { grid-template: "name name undo" "fewer size more" "fewer field more" / auto minmax(0, 1fr) auto; row-gap: 4px; }
   .size { justify-self: center; line-height: 1; }
 }

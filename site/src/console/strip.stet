@@ -1,4 +1,4 @@
-// A strip of switchboard for one link, with a lamp for each wire.
+// The strip under the map: a piece of switchboard for one trunk, with a lamp for each wire.
 import icons { Icon }
 import ../exchanges { Link, link_count }
 import ../wire_states { WireState }
@@ -20,7 +20,7 @@ table lamp_for(state: WireState) -> Lamp {
   :absent       => :absent
 }
 
-pub view JackField(edit world: World) {
+pub view Strip(edit world: World) {
   live size = @world.experiment.size_of(@world.chosen)
   live lamps = wire_states.of(@world.experiment.yours.network, @world.chosen).map(lamp_for)
 
@@ -29,7 +29,7 @@ pub view JackField(edit world: World) {
     @world.add_wires(link, count)
   }
 
-  <section class="jacks" aria-label="The chosen trunk">
+  <section class="strip" aria-label="The chosen trunk">
     <select aria-label="Trunk" value={@world.chosen} on.change={@world.open(value)}>
       for link in 0..link_count {
         <option value={link}>{title(link)}</option>
