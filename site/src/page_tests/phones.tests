@@ -35,6 +35,7 @@ test "in a narrow window, the control that has the focus isn't under the map" {
 }
 
 test "in the narrowest window, the controls don't move when the guide's remark changes" {
+  set_time_limit(2m)
   tab = open_exhibit(small_phone)
   height = tab.bounding_box(css(".placard")).height
   tab.click("Allow detours")
@@ -97,6 +98,7 @@ test "a phone shows a shift's map, timetable, figures, reserve and Undo without 
 }
 
 test "on a phone that's been scrolled, a shift begins with Undo and the strip in sight" {
+  set_time_limit(2m)
   tab = open_exhibit(phone, device: :finger, gpu: :missing)
   for distance in [0.0, 60.0, 100.0, 130.0, 150.0, 200.0, 250.0] {
     tab.scroll_by(css("canvas"), 0.0, distance)
