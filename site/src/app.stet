@@ -58,7 +58,7 @@ view Page() {
         <p>"The Telephone Museum"</p>
         <h1>"All Lines Are Busy"</h1>
       </hgroup>
-      <Placard topic={@world.guide.topic} advice={@world.advice()}/>
+      <Placard said={@world.guide.remark} advice={@world.advice()}/>
       if @world.shift is some(working) {
         <ShiftPanel working={working} lines={@world.experiment.yours.network}/>
       }

@@ -3,23 +3,8 @@ import ./callers
 import ./clock { Tick, ticks_a_second }
 import ./exchanges { Exchange, exchange_count }
 import ./experiment { Experiment, missing_link }
+import ./remark { Remark, Showing, Suggestion, Topic }
 import ./tally
-
-pub type Topic =
-  | missing_trunk
-  | calm
-  | news
-  | filling
-  | wire_enough
-  | jammed
-  | untangling
-  | large_reserve
-  | small_reserve
-  | cleared
-  | spare_reserve
-  | no_detours
-  | strained
-  | swamped
 
 // Whether the callers have been busy for all of the 15 seconds that the figures cover, and yet next
 // to none were turned away.
@@ -31,8 +16,8 @@ spec fn is_rush_absorbed(experiment: Experiment) -> Bool {
     and experiment.direct_only.tally.percent_blocked() < 3.0
 }
 
-// Whether what the placard says of a topic fits the figures and the controls that are beside it.
-spec fn is_borne_out(topic: Topic, experiment: Experiment) -> Bool {
+// Whether what the placard says fits the figures and the controls that are beside it.
+spec fn is_borne_out(said: Remark, experiment: Experiment) -> Bool {
   yours = experiment.yours.tally.percent_blocked()
   generous = experiment.generous.tally.percent_blocked()
   direct_only = experiment.direct_only.tally.percent_blocked()
@@ -42,16 +27,21 @@ spec fn is_borne_out(topic: Topic, experiment: Experiment) -> Bool {
   may_be_jammed = not is_rush_absorbed(experiment)
   has_violet = experiment.yours.network.calls.count((_, call) => call.route is not :direct(_)) >= 5
 
-  match topic {
+  suggestion_fits = said.topic.suggestions.has(said.suggestion) and match said.suggestion {
+    :watch_violet => has_violet
+    :lower_reserve => not has_violet and policy.reserve >= 4
+    :compare_figures => not has_violet and policy.reserve < 4
+    else => true
+  }
+
+  suggestion_fits and match said.topic {
     :missing_trunk => has_room and policy.allows_detours and experiment.size_of(missing_link) == 0
     :calm => has_room and policy.allows_detours
     :news => any town: Exchange { experiment.has_news(town) }
     :filling => may_be_jammed and policy.allows_detours and experiment.demand > callers.calm
     :wire_enough => policy.allows_detours and is_rush_absorbed(experiment)
     :jammed => may_be_jammed and policy.allows_detours and yours > direct_only
-    :untangling => may_be_jammed and has_reserve and has_violet
-    :large_reserve => may_be_jammed and has_reserve and not has_violet and policy.reserve >= 4
-    :small_reserve => may_be_jammed and has_reserve and not has_violet and policy.reserve < 4
+    :holding_back => may_be_jammed and has_reserve
     :cleared => may_be_jammed and has_reserve and yours < generous
     :spare_reserve => has_reserve and has_room
     :no_detours => not policy.allows_detours
@@ -60,36 +50,31 @@ spec fn is_borne_out(topic: Topic, experiment: Experiment) -> Bool {
   }
 }
 
-// A topic stays up at least this long, so that it can't flicker.
+// A remark stays up at least this long, so that it can't flicker.
 const shortest_remark = 3 * ticks_a_second
 
-pub type Guide { pub readonly topic: Topic, since: Tick = 0 }
+// `since` is when the remark was last a new one.
+pub type Guide { pub readonly remark: Remark, since: Tick = 0 }
 
-pub fn Guide.new(experiment: Experiment) -> Guide { Guide { topic: topic_of(experiment) } }
+pub fn Guide.new(experiment: Experiment) -> Guide { Guide { remark: remark_on(experiment) } }
 
 // Only in its first three seconds can a remark be out of date.
 pub spec fn Guide.keeps_up_with(self, experiment: Experiment) -> Bool {
-  is_borne_out(@topic, experiment) or experiment.now - @since < 3 * ticks_a_second
+  is_borne_out(@remark, experiment) or experiment.now - @since < 3 * ticks_a_second
 }
 
-pub fn Guide.watch(edit self, experiment: Experiment, is_in_shift: Bool = false) {
+pub fn Guide.watch(edit self, experiment: Experiment, showing: Showing) {
   // A remark stays for its three seconds, and only then can it be out of date.
   claim experiment.now - old @since >= 3 * ticks_a_second or identical(self, old self)
-  claim (@topic == topic_of(experiment) and is_borne_out(@topic, experiment))
+  claim (@remark == remark_on(experiment) and is_borne_out(@remark, experiment))
     or (identical(self, old self) and experiment.now - @since < 3 * ticks_a_second)
-  claim @topic != old @topic or @since == old @since
+  claim @remark != old @remark or @since == old @since
 
   if experiment.now - @since < shortest_remark { return }
-  topic = topic_of(experiment)
-
-  // A shift has its own suggestions, so there a change of the topic's alone isn't a new remark.
-  looks_the_same = topic == @topic or (is_in_shift and is_holding(topic) and is_holding(@topic))
-  if not looks_the_same { @since = experiment.now }
-  @topic = topic
+  latest = remark_on(experiment)
+  if latest.is_new_after(@remark, showing) { @since = experiment.now }
+  @remark = latest
 }
-
-// These share a headline and a text, and differ in their suggestions.
-fn is_holding(topic: Topic) -> Bool { topic is :untangling | :large_reserve | :small_reserve }
 
 // The guide only says that one policy beats another when the scoreboard shows it by this much.
 const clear_margin = 3.0
@@ -109,8 +94,26 @@ const visible_detours = 5
 // From this size up, a reserve that leaves next to no detours is likely to be refusing good ones.
 const needless_reserve = 4
 
-fn topic_of(experiment: Experiment) -> Topic {
+fn remark_on(experiment: Experiment) -> Remark {
   claim is_borne_out(result, experiment)
+  claim result.topic == topic_of(experiment)
+
+  topic = topic_of(experiment)
+  suggestion = if topic == :holding_back {
+    while_holding_back(experiment)
+  } else {
+    topic.suggestions[0]
+  }
+
+  Remark { topic, suggestion }
+}
+
+fn while_holding_back(experiment: Experiment) -> Suggestion {
+  if detour_count(experiment) >= visible_detours { return :watch_violet }
+  if experiment.policy().reserve >= needless_reserve { :lower_reserve } else { :compare_figures }
+}
+
+fn topic_of(experiment: Experiment) -> Topic {
   claim (result == :wire_enough)
     == (experiment.policy().allows_detours and is_rush_absorbed(experiment))
 
@@ -132,13 +135,8 @@ fn topic_of(experiment: Experiment) -> Topic {
 
   if experiment.policy().reserve > 0 {
     if yours + clear_margin < generous { return :cleared }
-    if not is_busy {
-      return if is_strained { :strained } else { :spare_reserve }
-    }
-
-    if detour_count(experiment) >= visible_detours { return :untangling }
-    is_large = experiment.policy().reserve >= needless_reserve
-    return if is_large { :large_reserve } else { :small_reserve }
+    if is_busy { return :holding_back }
+    return if is_strained { :strained } else { :spare_reserve }
   }
 
   if yours > direct_only + clear_margin and is_tangled(experiment) { return :jammed }

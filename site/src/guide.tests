@@ -12,7 +12,7 @@ test "the guide follows a visit from the first patch to the reserve" {
   expect topic_of(visit) == :jammed
 
   visit.set_reserve(2)
-  expect topic_of(visit) == :untangling
+  expect remark_on(visit) == Remark { topic: :holding_back, suggestion: :watch_violet }
   visit.run_for(30)
   expect topic_of(visit) == :cleared
 
@@ -31,12 +31,12 @@ test "a remark stays up long enough not to flicker" {
   var visit = Experiment(1)
   var guide = Guide(visit)
   visit.patch(missing_link)
-  guide.watch(visit)
+  guide.watch(visit, :whole_remark)
   visit.allow_detours(false)
   for topic in [Topic.calm, Topic.calm, Topic.no_detours] {
     visit.run_for(1)
-    guide.watch(visit)
-    expect guide.topic == topic
+    guide.watch(visit, :whole_remark)
+    expect guide.remark.topic == topic
   }
 }
 

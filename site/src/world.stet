@@ -198,7 +198,7 @@ pub fn World.step(edit self) {
     @experiment.step()
   }
 
-  @guide.watch(@experiment, is_in_shift: @shift is not none)
+  @guide.watch(@experiment, if @shift is none { :whole_remark } else { :topic_only })
   blocked = F32(@experiment.yours.tally.percent_blocked())
   @overload = mix(@overload, smoothstep(11, 23, blocked), easing / 5)
 

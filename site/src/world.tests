@@ -1,5 +1,6 @@
 import sim
 import ./network
+import ./remark { Remark, Topic }
 
 fn point_between(edit world: World, a: Exchange, b: Exchange) {
   world.point(world.map.place(a).mix(world.map.place(b), 0.5) / world.map.size)
@@ -115,22 +116,32 @@ test "an open trunk closes by itself" {
   expect not world.is_lifted(3)
 }
 
-fn topics_over(edit world: World, seconds: Int) -> List<guide.Topic> {
-  var topics: List<guide.Topic> = [world.guide.topic]
+// The topic of each remark in turn.
+fn topics_over(edit world: World, seconds: Int) -> List<Topic> {
+  var remarks: List<Remark> = [world.guide.remark]
   for _ in 0..seconds * 60 {
     world.step()
-    if topics.last() != world.guide.topic { topics.push(world.guide.topic) }
+    if remarks.last() != world.guide.remark { remarks.push(world.guide.remark) }
   }
 
-  topics
+  remarks.map(said => said.topic)
 }
 
 test "left alone, the exhibit tells its story, and then tells it again" {
   var world = World(1)
-  story: List<guide.Topic> = [
-    :calm, :filling, :jammed, :untangling, :cleared, :spare_reserve, :calm, :news,
+  story: List<Topic> = [
+    :calm, :filling, :jammed, :holding_back, :cleared, :spare_reserve, :calm, :news,
   ]
-  expect topics_over(edit world, 300) == [guide.Topic.missing_trunk] + story + story
+  expect topics_over(edit world, 300) == [Topic.missing_trunk] + story + story
+}
+
+test "the demonstration's reserve leaves violet to watch" {
+  var world = World(1)
+  for _ in 0..300 * 60 {
+    world.step()
+    expect world.guide.remark.topic != :holding_back
+      or world.guide.remark.suggestion == :watch_violet
+  }
 }
 
 test "each time that the demonstration tells its story, the next town has the news" {
@@ -152,10 +163,10 @@ test "as detours come and go, each suggestion about the reserve stays up for thr
   world.set_demand(36)
   world.set_reserve(each(3, 4))
   for _ in 0..100 * 60 {
-    before = world.guide.topic
+    before = world.guide.remark
     world.step()
     age += 1
-    if world.guide.topic == before { continue }
+    if world.guide.remark == before { continue }
     expect changes == 0 or age >= 3 * 60
     (age, changes) = (0, changes + 1)
   }
@@ -287,7 +298,7 @@ test "a shift begins afresh, whatever was going on" {
   if each(true, false) { make_a_mess(edit world) }
   world.open(3)
   world.start_shift()
-  expect not world.is_demonstrating() and not world.is_open(3) and world.guide.topic == :calm
+  expect not world.is_demonstrating() and not world.is_open(3) and world.guide.remark.topic == :calm
   for trial in [world.experiment.yours, world.experiment.generous, world.experiment.direct_only] {
     expect trial.network.trunks.all(cable => cable.size == 16) and trial.network.calls.size > 150
   }
@@ -549,13 +560,13 @@ test "in a shift, a suggestion that isn't shown doesn't hold up the next headlin
   var world = in_a_shift()
   world.set_reserve(8)
   run_for(edit world, 50)
-  expect world.guide.topic == :large_reserve
+  expect world.guide.remark == Remark { topic: :holding_back, suggestion: :lower_reserve }
   world.set_reserve(3)
   world.step()
-  expect world.guide.topic == :small_reserve
+  expect world.guide.remark == Remark { topic: :holding_back, suggestion: :compare_figures }
   world.allow_detours(false)
   world.step()
-  expect world.guide.topic == :no_detours
+  expect world.guide.remark.topic == :no_detours
 }
 
 test "wire that's still on the drum is wanted at Harbor until its news is over" {
