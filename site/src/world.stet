@@ -1,6 +1,7 @@
 // The experiment as it's laid out on the map, and what a visitor's hand does to it.
-import shading { Vec2, mix, smoothstep }
+import shading { Vec2, smoothstep }
 import ./advice { Advice }
+import ./animation { Animation }
 import ./bundle { Bundle }
 import ./callers { Demand }
 import ./clock { Tick, ticks_a_second }
@@ -9,19 +10,13 @@ import ./drum
 import ./exchanges { Exchange, Link, link_count }
 import ./experiment { Experiment, missing_link }
 import ./guide { Guide }
+import ./hand { Hand }
 import ./layout { Layout }
 import ./score { Score }
 import ./shift { Shift }
 import ./trunk { WireCount, most_wires }
 
-// A shape moves this much of the way to its goal at each tick.
-const easing = 0.1
-
-// A trunk swells this much under the pointer, to show that it can be opened.
-const swell = 0.12
-
-// An open trunk hides the other trunks' detours, so it closes by itself.
-const open_ticks = 10 * ticks_a_second
+part world/on_the_map
 
 // "The drum is empty" stays up this long after a drag that found it so.
 const warning_ticks = 3 * ticks_a_second
@@ -35,12 +30,6 @@ const most_changes = 20
 
 // One drag or one press, which gave a trunk another size.
 data Change { link: Link, size_before: WireCount }
-
-// Where the pointer is on the map, and the exchange whose name it's on.
-data Pointer { at: Vec2, named: Exchange? }
-
-// A press on an exchange is a tap, unless a cord is pulled out of it.
-data Grip { exchange: Exchange, is_pulling: Bool = false }
 
 pub type World {
   seed: Int,
@@ -61,13 +50,8 @@ pub type World {
   pub readonly chosen: Link = missing_link,
   open_until: Tick = 0,
   warns_until: Tick = 0,
-  pointer: Pointer? = none,
-  grip: Grip? = none,
-  // For each link, these follow its size and its openness smoothly.
-  widths: List<F32>,
-  pub readonly openings: List<F32> = List.filled(link_count, F32(0)),
-  // This goes from 0 to 1 as the network tips over, and turns the map red.
-  pub readonly overload: F32 = 0,
+  hand: Hand = Hand(),
+  pub readonly animation: Animation,
 }
   // The wait for a touch always runs out, and only a visitor is waited for.
   claim 0 <= @idle_ticks < 120 * ticks_a_second and (@demonstration is none or @idle_ticks == 0)
@@ -109,12 +93,7 @@ pub fn World.new(seed: Int) -> World {
   claim result.changes.is_empty()
 
   running = Experiment(seed)
-  World {
-    seed,
-    experiment: running,
-    guide: Guide(running),
-    widths: List.filled_by(link_count, link => F32(running.size_of(link))),
-  }
+  World { seed, experiment: running, guide: Guide(running), animation: Animation(running) }
 }
 
 pub fn World.start_over(edit self) {
@@ -199,15 +178,7 @@ pub fn World.step(edit self) {
   }
 
   @guide.watch(@experiment, if @shift is none { :whole_remark } else { :topic_only })
-  blocked = F32(@experiment.yours.tally.percent_blocked())
-  @overload = mix(@overload, smoothstep(11, 23, blocked), easing / 5)
-
-  hovered = @link_under_pointer()
-  for link in 0..link_count {
-    opening: F32 = if @is_open(link) { 1 } else if link == hovered { swell } else { 0 }
-    @openings[link] = mix(@openings[link], opening, easing)
-    @widths[link] = mix(@widths[link], F32(@experiment.size_of(link)), easing)
-  }
+  @animate()
 }
 
 // ## A shift
@@ -372,32 +343,7 @@ pub fn World.undo(edit self) {
   Change { link, size_before } = @changes.remove(0)
   @experiment.add_wires(link, size_before - @experiment.size_of(link))
   proof drum.follows_resizing(before.experiment.yours.network, @experiment.yours.network, link)
-  @spring_open(link)
-}
-
-// ## The trunks' shapes
-
-fn World.is_open(self, link: Link) -> Bool { link == @chosen and @experiment.now < @open_until }
-
-pub fn World.bundle(self, link: Link) -> Bundle {
-  (from, to) = exchanges.ends(link)
-  Bundle {
-    from: @map.place(from),
-    to: @map.place(to),
-    wires: @widths[link],
-    opened: @openings[link],
-  }
-}
-
-// A trunk that's fanned out is lifted above everything else.
-pub fn World.is_lifted(self, link: Link) -> Bool { @openings[link] > 2 * swell }
-
-// The links in the order that they lie on the map. The longest are at the bottom, but an empty one
-// is on top, where it can be seen.
-pub fn World.links_from_bottom(self) -> List<Link> {
-  var links = List<Link>()
-  for link in 0..link_count { links.push(link) }
-  links.sorted_by(link => (@is_lifted(link), @experiment.size_of(link) == 0, -exchanges.span(link)))
+  @show_resized(link)
 }
 
 // ## The visitor's hand
@@ -430,45 +376,6 @@ pub fn World.countdown(self) -> Int? {
   if left <= countdown_seconds { left } else { none }
 }
 
-// `at` runs from (0, 0) to (1, 1) across the canvas. `named` is the exchange whose name is there.
-pub fn World.point(edit self, at: Vec2, named: Exchange? = none) {
-  @pointer = Pointer { at: at * @map.size, named }
-  under = @exchange_under_pointer()
-  if edit @grip is some(grip) and under != grip.exchange { grip.is_pulling = true }
-}
-
-pub fn World.press(edit self) {
-  if @link_under_pointer() is some(link) and not @is_open(link) {
-    @open(link)
-  } else {
-    @open_until = 0
-    @grip = @exchange_under_pointer().map(exchange => Grip { exchange })
-  }
-}
-
-pub fn World.release(edit self) {
-  claim @experiment.policy() == old @experiment.policy()
-  claim @is_at_most_one_change_from(old self)
-
-  grip = @grip.take() else return
-  target = @exchange_under_pointer() else return
-  if target != grip.exchange {
-    @patch(exchanges.link_between(grip.exchange, target))
-  } else if not grip.is_pulling {
-    @break_news(target)
-  }
-}
-
-// The pointer has gone, and drops whatever it held.
-pub fn World.withdraw(edit self) { (@pointer, @grip) = (none, none) }
-
-pub fn World.open(edit self, link: Link) {
-  (@chosen, @open_until) = (link, @experiment.now + open_ticks)
-}
-
-// The trunk springs open for a moment, to show its new size.
-fn World.spring_open(edit self, link: Link) { (@chosen, @openings[link]) = (link, 1) }
-
 fn World.patch(edit self, link: Link) {
   claim @is_at_most_one_change_from(old self)
 
@@ -478,30 +385,5 @@ fn World.patch(edit self, link: Link) {
   }
 
   @add_wires(link, @experiment.patch_size(link))
-  @spring_open(link)
-}
-
-pub fn World.exchange_under_pointer(self) -> Exchange? {
-  pointer = try @pointer
-  @map.exchange_at(pointer.at, pointer.named)
-}
-
-pub fn World.link_under_pointer(self) -> Link? {
-  pointer = try @pointer
-  if @grip is not none or @exchange_under_pointer() is not none { return none }
-  @links_from_bottom().last_where(link => @bundle(link).covers(pointer.at))
-}
-
-// The ends of the cord that the visitor or the demonstration is pulling. The plug snaps to an
-// exchange that it's over.
-pub fn World.pulled_cord(self) -> (Vec2, Vec2)? {
-  if @demonstration?.pull() is some(progress) {
-    gap = @bundle(missing_link)
-    return (gap.to, gap.to.mix(gap.from, smoothstep(-0.15, 0.9, progress)))
-  }
-
-  grip = try @grip
-  if not grip.is_pulling { return none }
-  plug = @exchange_under_pointer().map(town => @map.place(town)) else (try @pointer).at
-  (@map.place(grip.exchange), plug)
+  @show_resized(link)
 }

@@ -68,7 +68,8 @@ test "an exchange's name does whatever its dial does" (gestures: List<Gesture>) 
 
     expect by_name.experiment.yours == by_dial.experiment.yours
     expect towns_with_news(by_name) == towns_with_news(by_dial)
-    expect (by_name.chosen, by_name.openings) == (by_dial.chosen, by_dial.openings)
+    expect (by_name.chosen, by_name.animation.openings)
+      == (by_dial.chosen, by_dial.animation.openings)
     expect by_name.pulled_cord() == by_dial.pulled_cord()
   }
 }
@@ -93,7 +94,7 @@ test "a cord that's dropped or interrupted patches nothing" {
   }
 
   world.release()
-  expect wire_count(world) == 320 and world.grip is none
+  expect wire_count(world) == 320 and world.pulled_cord() is none
 }
 
 test "a tap opens a trunk, and another closes it" {
@@ -103,7 +104,7 @@ test "a tap opens a trunk, and another closes it" {
     world.press()
     world.release()
     for _ in 0..60 { world.step() }
-    expect world.is_lifted(exchanges.link_between(3, 4)) == is_open
+    expect world.animation.is_lifted(exchanges.link_between(3, 4)) == is_open
   }
 }
 
@@ -111,9 +112,9 @@ test "an open trunk closes by itself" {
   var world = World(1)
   world.open(3)
   for _ in 0..open_ticks - 1 { world.step() }
-  expect world.is_lifted(3)
+  expect world.animation.is_lifted(3)
   for _ in 0..ticks_a_second { world.step() }
-  expect not world.is_lifted(3)
+  expect not world.animation.is_lifted(3)
 }
 
 // The topic of each remark in turn.
@@ -205,7 +206,7 @@ test "120 seconds after the last touch, and not a tick sooner, the world is as g
   expect wire_count(world) == 336 and not world.is_demonstrating()
   world.step()
   new = World(7)
-  expect world.is_demonstrating() and world.chosen == missing_link and world.pointer is none
+  expect world.is_demonstrating() and world.chosen == missing_link and world.hand == Hand()
   expect world.experiment.demand == 27 and not world.experiment.has_news(3)
   expect world.experiment.yours == new.experiment.yours and world.guide == new.guide
 }
@@ -298,7 +299,9 @@ test "a shift begins afresh, whatever was going on" {
   if each(true, false) { make_a_mess(edit world) }
   world.open(3)
   world.start_shift()
-  expect not world.is_demonstrating() and not world.is_open(3) and world.guide.remark.topic == :calm
+  expect not world.is_demonstrating()
+    and world.open_link() is none
+    and world.guide.remark.topic == :calm
   for trial in [world.experiment.yours, world.experiment.generous, world.experiment.direct_only] {
     expect trial.network.trunks.all(cable => cable.size == 16) and trial.network.calls.size > 150
   }

@@ -59,7 +59,7 @@ fn cords_of(world: World) -> List<Cord> {
 // While a trunk is open, the cords that use it shine and the others fade.
 fn emphasis_of(world: World, first: Link, second: Link) -> F32 {
   is_user = world.chosen == first or world.chosen == second
-  mix(1, if is_user { 3 } else { 0.04 }, smoothstep(0.2, 1, world.openings[world.chosen]))
+  mix(1, if is_user { 3 } else { 0.04 }, smoothstep(0.2, 1, world.animation.openings[world.chosen]))
 }
 
 // `distance` is roughly how much cord lies between the point and the middle of the loop.

@@ -30,7 +30,7 @@ pub fn Painter.draw(edit self, world: World, canvas: HTMLCanvasElement) {
   pixel_size = world.map.size.y / F32(height)
   scene = frame.render_to_texture(width, height, shading.transparent, (edit pass) => {
     pass.camera = world.map.camera()
-    pass.fill(pixel => land.lit(pixel.sample(engraving, pixel.uv).rgb(), world.overload))
+    pass.fill(pixel => land.lit(pixel.sample(engraving, pixel.uv).rgb(), world.animation.overload))
     draw_houses(edit pass, world)
     draw_network(edit pass, world, pixel_size)
     draw_sparks(edit pass, world)
@@ -53,9 +53,14 @@ fn draw_houses(edit pass: RenderPass, world: World) {
 
 fn draw_network(edit pass: RenderPass, world: World, pixel_size: F32) {
   links = world.links_from_bottom()
-  cables.draw(edit pass, world, links.filter(link => not world.is_lifted(link)), pixel_size)
+  cables.draw(
+    edit pass,
+    world,
+    links.filter(link => not world.animation.is_lifted(link)),
+    pixel_size,
+  )
   cords.draw(edit pass, world, pixel_size)
-  cables.draw(edit pass, world, links.filter(link => world.is_lifted(link)), pixel_size)
+  cables.draw(edit pass, world, links.filter(link => world.animation.is_lifted(link)), pixel_size)
 }
 
 fn draw_sparks(edit pass: RenderPass, world: World) {
