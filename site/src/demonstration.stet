@@ -2,7 +2,7 @@
 import ./callers
 import ./clock { Tick, ticks_a_second }
 import ./exchanges { exchange_count }
-import ./experiment { Experiment, missing_link }
+import ./experiment { Experiment, missing_link, standard_size }
 
 // The story begins once a cord has been pulled across the missing link.
 const pull_starts = 15 * ticks_a_second
@@ -15,7 +15,7 @@ pub fn Demonstration.new() -> Demonstration { Demonstration {} }
 
 pub fn Demonstration.step(edit self, edit experiment: Experiment) {
   @ticks += 1
-  if @ticks == pull_ends { experiment.patch(missing_link) }
+  if @ticks == pull_ends { experiment.add_wires(missing_link, standard_size) }
   if @ticks <= pull_ends or @ticks % ticks_a_second != 0 { return }
 
   second = (@ticks - pull_ends) / ticks_a_second

@@ -8,7 +8,6 @@ import ./trial { Trial }
 import ./trunk { Wire, WireCount, most_wires }
 
 pub const standard_size: WireCount = 16
-const extra_wires = 4
 
 // One link starts with no wires, for the visitor to patch.
 pub const missing_link: Link = exchanges.link_between(2, 5)
@@ -68,7 +67,7 @@ pub type Experiment {
   claim every method except [allow_detours] {
     @yours.network.policy.allows_detours == (old @yours).network.policy.allows_detours
   }
-  claim every method except [add_wires, patch] {
+  claim every method except [add_wires] {
     @yours.has_wires_of(old @yours) and @yours.has_no_more_laid_than(old @yours)
   }
 
@@ -153,20 +152,6 @@ pub fn Experiment.add_wires(edit self, link: Link, count: Int) {
   @yours.network.set_size(link, size)
   @generous.network.set_size(link, size)
   @direct_only.network.set_size(link, size)
-}
-
-// A patch lays a whole trunk where there's none, and otherwise adds a few wires.
-pub fn Experiment.patch_size(self, link: Link) -> WireCount {
-  if @size_of(link) == 0 { standard_size } else { extra_wires }
-}
-
-pub fn Experiment.patch(edit self, link: Link) {
-  claim @size_of(link) > old @size_of(link) or @size_of(link) == most_wires
-  claim every other: Link {
-    other == link or @size_of(other) == (old self).size_of(other)
-  }
-
-  @add_wires(link, @patch_size(link))
 }
 
 pub fn Experiment.break_news(edit self, town: Exchange, ticks: Tick = news_ticks) {

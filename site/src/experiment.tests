@@ -1,6 +1,6 @@
 fn patched(seed: Int, demand: Demand) -> Experiment {
   var experiment = Experiment(seed)
-  experiment.patch(missing_link)
+  experiment.add_wires(missing_link, standard_size)
   experiment.set_demand(demand)
   experiment
 }
@@ -44,7 +44,7 @@ test "the reserve, the detour switch and the wires leave each other alone" {
   expect experiment.policy() == Policy { allows_detours: false, reserve: 3 }
   experiment.set_reserve(2)
   experiment.add_wires(4, -1)
-  experiment.patch(missing_link)
+  experiment.add_wires(missing_link, standard_size)
   expect experiment.policy() == Policy { allows_detours: false, reserve: 2 }
   experiment.allow_detours(true)
   expect experiment.policy() == Policy { allows_detours: true, reserve: 2 }
@@ -72,14 +72,6 @@ test "a call is up until its time is over, and no longer" {
   }
 
   expect Contender.all.all(who => not experiment.trial(who).network.calls.has(call.id))
-}
-
-test "patching lays a trunk, and then adds to it until it's full" {
-  var experiment = Experiment(1)
-  for size in [0, 16, 20, 24, 24] {
-    expect experiment.size_of(missing_link) == size
-    experiment.patch(missing_link)
-  }
 }
 
 test "news goes stale" {

@@ -1,7 +1,7 @@
 test "the guide follows a visit from the first patch to the reserve" {
   var visit = Experiment(each(1..=3))
   expect topic_of(visit) == :missing_trunk
-  visit.patch(missing_link)
+  visit.add_wires(missing_link, experiment.standard_size)
   expect topic_of(visit) == :calm
   visit.break_news(6)
   expect topic_of(visit) == :news
@@ -30,7 +30,7 @@ test "the guide follows a visit from the first patch to the reserve" {
 test "a remark stays up long enough not to flicker" {
   var visit = Experiment(1)
   var guide = Guide(visit)
-  visit.patch(missing_link)
+  visit.add_wires(missing_link, experiment.standard_size)
   guide.watch(visit, :whole_remark)
   visit.allow_detours(false)
   for topic in [Topic.calm, Topic.calm, Topic.no_detours] {
@@ -60,7 +60,7 @@ test "when detours through one hub carry nearly every call, the guide doesn't ca
 
 test "when a town is cut off, the guide doesn't say that there's room" {
   var visit = Experiment(1)
-  if each(true, false) { visit.patch(missing_link) }
+  if each(true, false) { visit.add_wires(missing_link, experiment.standard_size) }
   visit.set_reserve(each(0, 2))
   take_out_trunks(edit visit, is_at_klondike)
   visit.run_for(30)

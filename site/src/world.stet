@@ -8,28 +8,20 @@ import ./clock { Tick, ticks_a_second }
 import ./demonstration { Demonstration }
 import ./drum
 import ./exchanges { Exchange, Link, link_count }
-import ./experiment { Experiment, missing_link }
+import ./experiment { Experiment, missing_link, standard_size }
 import ./guide { Guide }
 import ./hand { Hand }
+import ./history { Change, History }
 import ./layout { Layout }
 import ./score { Score }
 import ./shift { Shift }
 import ./trunk { WireCount, most_wires }
 
-part world/on_the_map
-
-// "The drum is empty" stays up this long after a drag that found it so.
-const warning_ticks = 3 * ticks_a_second
+part world/on_the_map, world/wires
 
 // A visitor who touches nothing for this long has gone.
 const patience = 120 * ticks_a_second
 const countdown_seconds = 10
-
-// Undo reaches back through this many changes.
-const most_changes = 20
-
-// One drag or one press, which gave a trunk another size.
-data Change { link: Link, size_before: WireCount }
 
 pub type World {
   seed: Int,
@@ -42,8 +34,7 @@ pub type World {
   pub readonly card: Score? = none,
   // The fewest calls that were turned away in any finished shift.
   pub readonly best: Int? = none,
-  // The visitor's changes of wires that are left to undo, the latest first.
-  changes: List<Change> = [],
+  history: History = History(),
   // How long it is since the visitor's last touch.
   idle_ticks: Tick = 0,
   // The link that the visitor last chose, and until when its wires are fanned out.
@@ -82,22 +73,23 @@ pub type World {
   claim if @card is some(earned) {
     @shift is none and @best is some(fewest) and fewest <= earned.yours
   }
-  // Undo has at most 20 changes, and none of them is the demonstration's.
-  claim @changes.size <= 20 and (@demonstration is none or @changes.is_empty())
+  // None of Undo's changes is the demonstration's.
+  claim @demonstration is none or @history.changes.is_empty()
   // Nothing else is a change, or resizes a trunk behind Undo's back.
   claim every method except [step, add_wires, patch, release, undo, start_shift, start_over] {
-    @changes == old @changes and @experiment.yours.has_wires_of((old @experiment).yours)
+    @history.changes == old @history.changes
+      and @experiment.yours.has_wires_of((old @experiment).yours)
   }
 
 pub fn World.new(seed: Int) -> World {
-  claim result.changes.is_empty()
+  claim result.history.changes.is_empty()
 
   running = Experiment(seed)
   World { seed, experiment: running, guide: Guide(running), animation: Animation(running) }
 }
 
 pub fn World.start_over(edit self) {
-  claim @changes.is_empty()
+  claim @history.changes.is_empty()
 
   self = World(@seed)
 }
@@ -124,7 +116,11 @@ pub fn World.step(edit self) {
   }
 
   // Until then, neither time nor the end of a shift adds a change or forgets one.
-  claim if is_abandoned { @changes.is_empty() } else { @changes == old @changes }
+  claim if is_abandoned {
+    @history.changes.is_empty()
+  } else {
+    @history.changes == old @history.changes
+  }
 
   // A shift counts each tick's calls once. After 90 seconds it leaves a card, and a quiet evening.
   claim if old @shift is some(working) {
@@ -188,12 +184,12 @@ pub fn World.start_shift(edit self) {
   claim @shift is some(working) and working.time == 0 and working.score == Score {}
   claim @experiment.policy().allows_detours and @experiment.policy().reserve == 0
   claim every link: Link { @experiment.size_of(link) == 16 }
-  claim @changes.is_empty()
+  claim @history.changes.is_empty()
 
   @take_over()
   @experiment = shift.opening()
   (@shift, @card) = (Shift(), none)
-  @changes.clear()
+  @history = History()
 
   // These go by the experiment's clock, which has begun again.
   @guide = Guide(@experiment)
@@ -213,14 +209,6 @@ pub fn World.advice(self) -> Advice? { advice.of(@experiment.yours.network, (try
 
 pub fn World.close_card(edit self) { @card = none }
 
-fn World.is_drum_empty(self) -> Bool {
-  @shift is not none and drum.spare(@experiment.yours.network) == 0
-}
-
-pub fn World.warns_of_empty_drum(self) -> Bool {
-  @experiment.now < @warns_until and @is_drum_empty()
-}
-
 // ## The controls
 
 // In a shift, the callers and their news are the timetable's.
@@ -235,116 +223,6 @@ pub fn World.break_news(edit self, town: Exchange) {
 pub fn World.set_reserve(edit self, reserve: WireCount) { @experiment.set_reserve(reserve) }
 
 pub fn World.allow_detours(edit self, are_allowed: Bool) { @experiment.allow_detours(are_allowed) }
-
-pub fn World.can_add_wire(self, link: Link) -> Bool {
-  spec lines = @experiment.yours.network
-  spec size = @experiment.size_of(link)
-  claim result
-    == (size < 24
-      and (@shift is none or drum.spare(lines) > 0 or lines.trunks[link].holders[size] is not none))
-
-  if @shift is none { return @experiment.size_of(link) < most_wires }
-  drum.supply(@experiment.yours.network, link, 1) == 1
-}
-
-// A negative count takes wires out. In a shift, it adds only as many as can be had. Whatever it
-// does is one change.
-pub fn World.add_wires(edit self, link: Link, count: Int) {
-  spec before = (old @experiment).yours.network
-  spec asked = max(0, min(before.trunks[link].size + count, 24))
-  claim @experiment.size_of(link) == asked
-    or (@shift is not none
-      and before.trunks[link].size <= @experiment.size_of(link) < asked
-      and not @can_add_wire(link))
-  claim @is_at_most_one_change_from(old self)
-
-  size_before = @experiment.size_of(link)
-  is_rationed = @shift is not none and count > 0
-  granted = if is_rationed { drum.supply(@experiment.yours.network, link, count) } else { count }
-  @experiment.add_wires(link, granted)
-  proof drum.follows_resizing(before, @experiment.yours.network, link)
-  if @experiment.size_of(link) == size_before { return }
-
-  // The demonstration mustn't patch a trunk between a change and its undoing.
-  @demonstration = none
-  @changes.insert(0, Change { link, size_before })
-  @changes.truncate(most_changes)
-}
-
-// ## Undo
-
-// The size that a trunk would have after this many presses of Undo.
-spec fn World.size_after_undoing(self, presses: Int, link: Link) -> Int {
-  @changes[..presses].last_where(change => change.link == link)?.size_before
-    else @experiment.size_of(link)
-}
-
-// If any trunk's size differs, one press goes back to the earlier sizes, and each further press
-// does what the one before it would have done. Otherwise Undo has just what it had.
-spec fn World.is_at_most_one_change_from(self, earlier: World) -> Bool {
-  if @experiment.yours.has_wires_of(earlier.experiment.yours) {
-    @changes == earlier.changes
-  } else {
-    @changes.size == min(earlier.changes.size + 1, 20) and every presses in 0..@changes.size {
-      every link: Link {
-        @size_after_undoing(presses + 1, link) == earlier.size_after_undoing(presses, link)
-      }
-    }
-  }
-}
-
-// In a shift, a wire that was taken out may have been laid elsewhere, and have a call to finish
-// there. Then the change has to wait, since the drum can't go below 0.
-pub fn World.can_undo(self) -> Bool {
-  spec lines = @experiment.yours.network
-  claim result
-    == (@changes.first() is some(change)
-      and (@shift is none
-        or change.size_before <= lines.trunks[change.link].size
-        or drum.cost(lines.trunks[change.link], change.size_before - lines.trunks[change.link].size)
-          <= drum.spare(lines)))
-
-  latest = @changes.first() else return false
-  wanted = latest.size_before - @experiment.size_of(latest.link)
-  @shift is none or drum.supply(@experiment.yours.network, latest.link, wanted) >= wanted
-}
-
-pub fn World.undo(edit self) {
-  spec before = old self
-
-  // It takes back all of the latest change or does nothing, and resizes no other trunk.
-  claim if before.can_undo() {
-    latest = before.changes[0]
-    @changes == before.changes[1..] and @chosen == latest.link and every link: Link {
-      @experiment.size_of(link)
-        == if link == latest.link { latest.size_before } else { before.experiment.size_of(link) }
-    }
-  } else {
-    identical(self, before)
-  }
-
-  // Pressing on leads back through the very sizes that the trunks had.
-  claim if before.can_undo() {
-    every presses in 0..=@changes.size {
-      every link: Link {
-        @size_after_undoing(presses, link) == before.size_after_undoing(presses + 1, link)
-      }
-    }
-  }
-
-  // It alters no other control, and turns back neither the clock nor a figure.
-  claim @experiment.policy() == before.experiment.policy()
-  claim experiment.have_same_callers(@experiment, before.experiment)
-  claim identical(@experiment.yours.tally, before.experiment.yours.tally)
-    and identical(@experiment.generous.tally, before.experiment.generous.tally)
-    and identical(@experiment.direct_only.tally, before.experiment.direct_only.tally)
-
-  if not @can_undo() { return }
-  Change { link, size_before } = @changes.remove(0)
-  @experiment.add_wires(link, size_before - @experiment.size_of(link))
-  proof drum.follows_resizing(before.experiment.yours.network, @experiment.yours.network, link)
-  @show_resized(link)
-}
 
 // ## The visitor's hand
 
@@ -374,16 +252,4 @@ pub fn World.countdown(self) -> Int? {
 
   left = (patience - @idle_ticks).ceil_div(ticks_a_second)
   if left <= countdown_seconds { left } else { none }
-}
-
-fn World.patch(edit self, link: Link) {
-  claim @is_at_most_one_change_from(old self)
-
-  if @is_drum_empty() and not @can_add_wire(link) {
-    @warns_until = @experiment.now + warning_ticks
-    return
-  }
-
-  @add_wires(link, @experiment.patch_size(link))
-  @show_resized(link)
 }

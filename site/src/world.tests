@@ -28,6 +28,14 @@ test "a cord from one exchange to another patches that link alone, on any shape 
   expect world.experiment.size_of(world.chosen) == 20 and wire_count(world) == 324
 }
 
+test "patching lays a trunk, and then adds to it until it's full" {
+  var world = World(1)
+  for size in [0, 16, 20, 24, 24] {
+    expect world.experiment.size_of(missing_link) == size
+    drag_through(edit world, [5, 2])
+  }
+}
+
 test "a tap on an exchange breaks news there, but a cord that's put back doesn't" {
   var world = World(1)
   drag_through(edit world, [3])
@@ -36,14 +44,14 @@ test "a tap on an exchange breaks news there, but a cord that's put back doesn't
   expect wire_count(world) == 320
 }
 
-type Gesture = point(Exchange) | press | release | tick | start_shift
+type Move = point(Exchange) | press | release | tick | start_shift
 
 // Here every name lies on the trunk between Harbor and Mayfair.
-test "an exchange's name does whatever its dial does" (gestures: List<Gesture>) {
+test "an exchange's name does whatever its dial does" (moves: List<Move>) {
   var by_dial = World(1), by_name = World(1)
   on_a_trunk = by_name.map.place(3).mix(by_name.map.place(4), 0.5) / by_name.map.size
-  for gesture in gestures {
-    match gesture {
+  for move in moves {
+    match move {
       :point(town) => {
         point_between(edit by_dial, town, town)
         by_name.point(on_a_trunk, named: town)
