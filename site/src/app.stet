@@ -62,7 +62,7 @@ view Page() {
       if @world.shift is some(working) {
         <ShiftPanel working={working} lines={@world.experiment.yours.network}/>
       }
-      if @world.card is some(earned) and @world.best is some(best) {
+      if @world.results.card is some(earned) and @world.results.best is some(best) {
         <Card
           score={earned}
           best={best}
@@ -74,7 +74,7 @@ view Page() {
       <Scoreboard experiment={@world.experiment}/>
       <footer>
         <p class="hint">
-          if @world.is_demonstrating() {
+          if @world.attendance.is_demonstrating() {
             "Left alone, the exhibit plays by itself. Touch anything to take over."
           } else if @world.shift is not none {
             "Turn away as few calls as you can. A wire that you take out goes back on the drum."

@@ -314,7 +314,7 @@ fn ShiftPair.run(edit self, ticks: Tick) {
   }
 
   @model.expect_same_wires(@real.experiment)
-  expect (@real.shift?.score else @real.card else panic("there's no score")) == @score()
+  expect (@real.shift?.score else @real.results.card else panic("there's no score")) == @score()
 }
 
 fn ShiftPair.score(self) -> Score {
@@ -339,7 +339,7 @@ test "through a whole shift of moving wires about, the drum and the card are as 
     pair.run(6)
   }
 
-  expect pair.real.card == pair.score() and refusals > 20 and free_wires > 20
+  expect pair.real.results.card == pair.score() and refusals > 20 and free_wires > 20
 }
 
 test "the model agrees, whatever a visitor does in a shift" (visit: Visit) {

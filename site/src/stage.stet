@@ -24,7 +24,7 @@ pub view Stage(edit world: World, on.abandoned) {
   // Every pointer that's held down on the map, whether or not it's followed.
   var held = Set<Int>()
   live map = @world.map
-  live countdown = @world.countdown()
+  live countdown = @world.attendance.countdown()
   live is_over_something =
     @world.exchange_under_pointer() is not none or @world.link_under_pointer() is not none
 
@@ -50,14 +50,14 @@ pub view Stage(edit world: World, on.abandoned) {
       now = await Window.next_frame()
       unspent += min(now - last_frame, longest_frame_ms)
       last_frame = now
-      had_visitor = not @world.is_demonstrating()
+      had_visitor = not @world.attendance.is_demonstrating()
       while unspent >= tick_ms {
         @world.step()
         if not @held.is_empty() { @world.touch() }
         unspent -= tick_ms
       }
 
-      if had_visitor and @world.is_demonstrating() { on.abandoned() }
+      if had_visitor and @world.attendance.is_demonstrating() { on.abandoned() }
       graphics.resize_to_display(canvas)
       @world.map = Layout(F32(max(canvas.width, 1)) / F32(max(canvas.height, 1)))
       painter.draw(@world, canvas)

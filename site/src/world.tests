@@ -211,10 +211,12 @@ test "120 seconds after the last touch, and not a tick sooner, the world is as g
 
   for _ in 0..120 * 60 - 1 { world.step() }
   expect world.experiment.demand == 43 and world.experiment.policy().reserve == 3
-  expect wire_count(world) == 336 and not world.is_demonstrating()
+  expect wire_count(world) == 336 and not world.attendance.is_demonstrating()
   world.step()
   new = World(7)
-  expect world.is_demonstrating() and world.chosen == missing_link and world.hand == Hand()
+  expect world.attendance.is_demonstrating()
+    and world.chosen == missing_link
+    and world.hand == Hand()
   expect world.experiment.demand == 27 and not world.experiment.has_news(3)
   expect world.experiment.yours == new.experiment.yours and world.guide == new.guide
 }
@@ -224,7 +226,7 @@ test "each of the last ten seconds is counted down for one second" {
   world.take_over()
   var shown = List<Int?>()
   for _ in 0..121 * 60 {
-    shown.push(world.countdown())
+    shown.push(world.attendance.countdown())
     world.step()
   }
 
@@ -237,7 +239,7 @@ test "the demonstration never starts over, and a touch alone doesn't stop it" {
   world.touch()
   run_for(edit world, 18)
   for _ in 18 * 60..400 * 60 {
-    expect world.is_demonstrating() and world.countdown() is none
+    expect world.attendance.is_demonstrating() and world.attendance.countdown() is none
     expect world.experiment.size_of(missing_link) == 16
     world.step()
   }
@@ -307,7 +309,7 @@ test "a shift begins afresh, whatever was going on" {
   if each(true, false) { make_a_mess(edit world) }
   world.open(3)
   world.start_shift()
-  expect not world.is_demonstrating()
+  expect not world.attendance.is_demonstrating()
     and world.open_link() is none
     and world.guide.remark.topic == :calm
   for trial in [world.experiment.yours, world.experiment.generous, world.experiment.direct_only] {
@@ -470,13 +472,13 @@ fn work(
 ) -> Score {
   world.start_shift()
   for tick in 0..90 * 60 {
-    expect world.card is none
+    expect world.results.card is none
     if tick == reserve_at { world.set_reserve(reserve) }
     if tick == drags_at { drag_from_harbor(edit world, other_towns) }
     world.step()
   }
 
-  world.card else panic("there's no card")
+  world.results.card else panic("there's no card")
 }
 
 test "an untouched shift ties with the generous twin, and its card stays until 120 seconds" {
@@ -487,11 +489,15 @@ test "an untouched shift ties with the generous twin, and its card stays until 1
   expect 14 * card.dialed <= 100 * card.yours <= 25 * card.dialed
 
   for _ in 0..30 * 60 {
-    expect world.card == card and world.best == card.yours and world.experiment.demand == 27
+    expect world.results.card == card
+      and world.results.best == card.yours
+      and world.experiment.demand == 27
     world.step()
   }
 
-  expect world.is_demonstrating() and world.card is none and world.best is none
+  expect world.attendance.is_demonstrating()
+    and world.results.card is none
+    and world.results.best is none
 }
 
 test "a reserve alone earns two stars, and changes neither the calls nor the twins' counts" {
@@ -508,11 +514,11 @@ test "three stars take both wire and a reserve, and the best lasts until the exh
   reserve_alone = work(edit world, 3)
   drags_at = each(60, 15 * 60 - 1)
   both = work(edit world, 2, drags_at: drags_at)
-  expect both.stars() == 3 and world.best == both.yours
-  expect work(edit world, 0, drags_at: drags_at).stars() == 0 and world.best == both.yours
+  expect both.stars() == 3 and world.results.best == both.yours
+  expect work(edit world, 0, drags_at: drags_at).stars() == 0 and world.results.best == both.yours
 
   world.start_over()
-  expect work(edit world, 3) == reserve_alone and world.best == reserve_alone.yours
+  expect work(edit world, 3) == reserve_alone and world.results.best == reserve_alone.yours
 }
 
 test "the card is the same after any free play, and after any try at what's locked" {
@@ -524,7 +530,7 @@ test "the card is the same after any free play, and after any try at what's lock
     world.set_demand(60)
   })
 
-  expect messy.card == work(edit plain, 0)
+  expect messy.results.card == work(edit plain, 0)
 }
 
 test "closing the card keeps the best, and a shift that's left has no card and no score" {
@@ -539,7 +545,7 @@ test "closing the card keeps the best, and a shift that's left has no card and n
     run_for(edit world, 41)
   }
 
-  expect world.card is none and world.best == card.yours
+  expect world.results.card is none and world.results.best == card.yours
 }
 
 // ## Advice in a shift
@@ -564,7 +570,7 @@ test "a visitor who does as the guide suggests, once every two seconds, earns th
   }
 
   expect heard == [:allow_detours, :wire_harbor, :reserve, :hold_steady]
-  expect world.card?.stars() == 3
+  expect world.results.card?.stars() == 3
 }
 
 test "in a shift, a suggestion that isn't shown doesn't hold up the next headline" {
@@ -695,12 +701,12 @@ test "a stray drag that's undone costs a shift nothing, and undoing afterward le
   }
 
   run_for(edit world, 90)
-  card = world.card else panic("there's no card")
+  card = world.results.card else panic("there's no card")
   expect card.stars() == 3 and card.yours == 271 and card.dialed == 3514
   world.undo()
   expect other_towns.map(town => world.experiment.size_of(exchanges.link_between(harbor, town)))
     == [20, 20, 20, 20, 20, 16]
-  expect world.card == card and world.best == 271
+  expect world.results.card == card and world.results.best == 271
 }
 
 test "a drag that finds the drum empty isn't a change, and one that it cuts short is undone" {

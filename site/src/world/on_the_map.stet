@@ -76,7 +76,7 @@ pub fn World.link_under_pointer(self) -> Link? {
 
 // The ends of the cord that the visitor or the demonstration is pulling.
 pub fn World.pulled_cord(self) -> (Vec2, Vec2)? {
-  progress = @demonstration?.pull() else return @hand.cord(@map)
+  progress = @attendance.demonstration?.pull() else return @hand.cord(@map)
   gap = @bundle(missing_link)
   (gap.to, gap.to.mix(gap.from, smoothstep(-0.15, 0.9, progress)))
 }

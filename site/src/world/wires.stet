@@ -45,7 +45,7 @@ pub fn World.add_wires(edit self, link: Link, count: Int) {
   if @experiment.size_of(link) == size_before { return }
 
   // The demonstration mustn't patch a trunk between a change and its undoing.
-  @demonstration = none
+  @attendance.stop_demonstration()
   @history.record(Change { link, size_before })
 }
 
