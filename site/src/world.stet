@@ -1,4 +1,5 @@
-// The experiment as it's laid out on the map, and what a visitor's hand does to it.
+// The whole exhibit, as the page holds it. The page changes it only through these methods and those
+// of the parts in world/, so that's where the rules about a visit are claimed.
 import shading { Vec2, smoothstep }
 import ./advice { Advice }
 import ./animation { Animation }
@@ -37,8 +38,7 @@ pub type World {
   open_until: Tick = 0,
   pub readonly animation: Animation,
 }
-  // Nothing else, such as a pointer that hovers or leaves, makes the wait for a touch any
-  // different.
+  // Nothing else, such as a pointer that hovers or leaves, makes the wait longer or shorter.
   claim every method except [step, touch, take_over, start_over, start_shift] {
     @attendance.idle_ticks == old @attendance.idle_ticks
   }
@@ -82,63 +82,15 @@ pub fn World.new(seed: Int) -> World {
   World { seed, experiment: running, guide: Guide(running), animation: Animation(running) }
 }
 
-// Moves the world on by one tick.
+// Moves the world on by one tick. The parts in world/ spell out what each of these claims says.
 pub fn World.step(edit self) {
-  spec before = old @experiment
-  spec is_abandoned = not (old @attendance).is_demonstrating()
-    and old @attendance.idle_ticks + 1 == 120 * ticks_a_second
-
-  // After 120 seconds without a touch, nothing of the visitor's is left.
-  claim if is_abandoned {
-    identical(self, World(old @seed)) and @attendance.is_demonstrating()
-  } else {
-    @experiment.now == before.now + 1
-  }
-
-  // Until then, the controls stay where they're put, apart from a shift's callers.
-  claim if not (old @attendance).is_demonstrating() and not is_abandoned {
-    not @attendance.is_demonstrating()
-      and @attendance.idle_ticks == old @attendance.idle_ticks + 1
-      and @experiment.policy() == before.policy()
-      and (old @shift is not none or @experiment.demand == before.demand)
-      and @experiment.yours.has_wires_of(before.yours)
-  }
-
-  // Until then, neither time nor the end of a shift adds a change or forgets one.
-  claim if is_abandoned {
-    @history.changes.is_empty()
-  } else {
-    @history.changes == old @history.changes
-  }
-
-  // A shift counts each tick's calls once. After 90 seconds it leaves a card, and a quiet evening.
-  claim if old @shift is some(working) {
-    if working.time + 1 < 90 * ticks_a_second {
-      @shift is some(later)
-        and later.time == working.time + 1
-        and later.score.follows(working.score, @experiment)
-        and @results.best == old @results.best
-    } else {
-      @results.card is some(earned)
-        and earned.follows(working.score, @experiment)
-        and @results.best == min(earned.yours, (old @results.best) else earned.yours)
-        and @experiment.demand == 27
-        and @experiment.news_ends.is_empty()
-    }
-  }
-
-  claim if old @shift is not none { @experiment.keeps_calls_of(before) }
-  claim if old @shift is some(working) {
-    next = shift.stepped(working, before)
-    identical(@experiment.attempts, next.attempts)
-      and (@shift is none or identical(@experiment, next))
-  }
-
-  claim if old @shift is none and not is_abandoned {
-    @shift is none and @results.card == old @results.card and @results.best == old @results.best
-  }
-
-  // What the guide says is true of this very tick, unless it's a remark under three seconds old.
+  claim @has_started_over_if_due(old self)
+  claim @has_left_controls_alone(old self)
+  claim @has_kept_changes(old self)
+  claim @has_scored_any_shift(old self)
+  claim @has_kept_to_the_shifts_calls(old self)
+  claim old @shift is none or @experiment.keeps_calls_of(old @experiment)
+  claim @has_kept_results(old self)
   claim @guide.keeps_up_with(@experiment)
 
   if @attendance.is_running_out() {

@@ -31,3 +31,36 @@ pub fn World.leave_shift(edit self) {
 pub fn World.advice(self) -> Advice? { advice.of(@experiment.yours.network, (try @shift).time) }
 
 pub fn World.close_card(edit self) { @results.close_card() }
+
+// ## What a tick does, from the world `before` it
+
+// A shift counts each tick's calls once. After 90 seconds it leaves a card, and a quiet evening.
+spec fn World.has_scored_any_shift(self, before: World) -> Bool {
+  working = before.shift else return true
+  if working.time + 1 < 90 * ticks_a_second {
+    @shift is some(later)
+      and later.time == working.time + 1
+      and later.score.follows(working.score, @experiment)
+      and @results.best == before.results.best
+  } else {
+    @results.card is some(earned)
+      and earned.follows(working.score, @experiment)
+      and @results.best == min(earned.yours, before.results.best else earned.yours)
+      and @experiment.demand == 27
+      and @experiment.news_ends.is_empty()
+  }
+}
+
+// In a shift, nothing happens to the experiment but Shift.step, so every shift has the same calls.
+spec fn World.has_kept_to_the_shifts_calls(self, before: World) -> Bool {
+  working = before.shift else return true
+  next = shift.stepped(working, before.experiment)
+  identical(@experiment.attempts, next.attempts)
+    and (@shift is none or identical(@experiment, next))
+}
+
+// In free play, time starts no shift, and changes neither the card nor the best.
+spec fn World.has_kept_results(self, before: World) -> Bool {
+  if before.shift is not none or before.is_due_to_start_over() { return true }
+  @shift is none and @results == before.results
+}

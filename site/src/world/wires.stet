@@ -154,3 +154,14 @@ pub fn World.undo(edit self) {
   proof drum.follows_resizing(before.experiment.yours.network, @experiment.yours.network, link)
   @show_resized(link)
 }
+
+// ## What a tick does, from the world `before` it
+
+// Until the exhibit starts over, neither time nor the end of a shift adds a change or forgets one.
+spec fn World.has_kept_changes(self, before: World) -> Bool {
+  if before.is_due_to_start_over() {
+    @history.changes.is_empty()
+  } else {
+    @history.changes == before.history.changes
+  }
+}
