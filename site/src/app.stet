@@ -7,7 +7,8 @@ import ./console/strip { Strip }
 import ./console/placard { Placard }
 import ./console/scoreboard { Scoreboard }
 import ./console/shift_panel { ShiftPanel }
-import ./double_press { count_once }
+import ./double_press { OnceButton }
+import ./scrolling
 import ./stage { Stage }
 import ./world { World }
 
@@ -17,13 +18,7 @@ var world = World(1)
 fn start_over(event: PointerEvent) {
   event.stop_propagation()
   @world.start_over()
-  scroll_to_top()
-  count_once(event)
-}
-
-// Depending on the window, it's the page or the console that scrolls.
-fn scroll_to_top() {
-  for id in ["html", "console"] { Window.scroll(id, 0, 0) }
+  scrolling.for_next_visitor()
 }
 
 // The window hears these first, so they count even outside the exhibit, or if a tip swallows one.
@@ -36,7 +31,7 @@ task hear_touches {
 fn tidy_up() {
   if document.active_element is some(focused) { focused.blur() }
   if document.get_selection() is some(selection) { selection.remove_all_ranges() }
-  scroll_to_top()
+  scrolling.for_next_visitor()
 }
 
 fn close_card() {
@@ -44,13 +39,21 @@ fn close_card() {
   Window.focus("shift-button")
 }
 
+// Working anything in the exhibit stops the demonstration.
 view Page() {
-  <main
-    class="exhibit dark"
+  <div
+    class="dark"
+    role="presentation"
     on.pointerdown={@world.take_over()}
     on.click={@world.take_over()}
     on.input={@world.take_over()}
   >
+    <Exhibit/>
+  </div>
+}
+
+view Exhibit() {
+  <main class="exhibit">
     <Stage world={edit @world} on.abandoned={tidy_up()}/>
     <Strip world={edit @world}/>
     <aside id="console" class="console">
@@ -82,7 +85,7 @@ view Page() {
             "Drag between exchanges to add wires. Tap one to spread some news."
           }
         </p>
-        <button class="small" on.click={start_over(event)}>"Start over"</button>
+        <OnceButton class="small" on.press={start_over(value)}>"Start over"</OnceButton>
       </footer>
     </aside>
     <Tooltips/>

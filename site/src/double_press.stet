@@ -14,9 +14,19 @@ var first: Press? = none
 // Whether the pointer's latest press was the second of a double one.
 var is_ignoring = false
 
-// A button calls this once it has done its work, so that the work uses up none of the gap. A key's
-// click has no place, so quick keys all count.
-pub fn count_once(click: PointerEvent) {
+// A button on which a double press counts once. Give it `on.press` in place of `on.click`.
+pub view OnceButton(children: view(), on.press: PointerEvent, ...button) {
+  // The work comes first, so that it uses up none of the gap.
+  fn press(click: PointerEvent) {
+    on.press(click)
+    remember(click)
+  }
+
+  <button on.click={press(event)} ...>children()</button>
+}
+
+// A key's click has no place, so quick keys all count.
+fn remember(click: PointerEvent) {
   if click.click_count == 0 { return }
   @first = Press { x: click.client_x, y: click.client_y, time: Clock.monotonic() }
 }

@@ -1,6 +1,6 @@
 // The card, which gives a finished shift's score.
 import icons { Icon }
-import ../double_press { count_once }
+import ../double_press { OnceButton }
 import ../experiment { Contender }
 import ../score { Score, Stars, target_percent }
 import ./legend
@@ -28,23 +28,8 @@ pub view Card(score: Score, best: Int, on.try_again, on.close) {
     if next_star(@stars) is some(goal) { <p class="goal">{goal}</p> }
     <p class="best">"Your best: {best.with_commas()} turned away"</p>
     <div class="buttons">
-      <button
-        class="primary"
-        on.click={
-          on.try_again()
-          count_once(event)
-        }
-      >
-        "Try again"
-      </button>
-      <button
-        on.click={
-          on.close()
-          count_once(event)
-        }
-      >
-        "Close"
-      </button>
+      <OnceButton class="primary" on.press={on.try_again()}>"Try again"</OnceButton>
+      <OnceButton on.press={on.close()}>"Close"</OnceButton>
     </div>
   </section>
 }

@@ -1,7 +1,7 @@
 // The switches that set how hard people call, and how their calls are routed.
 import icons { Icon }
 import ../callers
-import ../double_press { count_once }
+import ../double_press { OnceButton }
 import ../world { World }
 
 const largest_reserve = 8
@@ -14,27 +14,21 @@ pub view Controls(edit world: World) {
 
   <section class="controls" aria-label="Controls">
     <div class="buttons">
-      <button
+      <OnceButton
         class="primary"
         disabled={@is_working}
-        on.click={
-          @world.set_demand(if @is_rushing { callers.calm } else { callers.rush })
-          count_once(event)
-        }
+        on.press={@world.set_demand(if @is_rushing { callers.calm } else { callers.rush })}
       >
         <Icon name={if @is_rushing { icons.moon } else { icons.bell_ring }}/>
         if @is_rushing { "End the rush" } else { "Start a rush" }
-      </button>
-      <button
+      </OnceButton>
+      <OnceButton
         id="shift-button"
-        on.click={
-          if @is_working { @world.leave_shift() } else { @world.start_shift() }
-          count_once(event)
-        }
+        on.press={if @is_working { @world.leave_shift() } else { @world.start_shift() }}
       >
         <Icon name={if @is_working { icons.door_open } else { icons.headset }}/>
         if @is_working { "Leave the shift" } else { "Work a shift" }
-      </button>
+      </OnceButton>
     </div>
     <label class="slider">
       <span>"Callers"</span>

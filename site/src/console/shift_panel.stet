@@ -5,14 +5,8 @@ import ../drum
 import ../evening
 import ../exchanges
 import ../network { Network }
+import ../scrolling
 import ../shift { Shift }
-
-// On a phone, the strip may have been scrolled under the map. So this goes back to the top, and
-// then down only as far as it takes to show the panel.
-fn bring_into_sight() {
-  Window.scroll("html", 0, 0)
-  Window.scroll_into_view("shift")
-}
 
 pub view ShiftPanel(working: Shift, lines: Network) {
   <section
@@ -21,7 +15,7 @@ pub view ShiftPanel(working: Shift, lines: Network) {
     aria-label="Your shift"
     tabindex="-1"
     autofocus
-    on.mount={bring_into_sight()}
+    on.mount={scrolling.for_shift()}
   >
     <Timetable second={working.time / ticks_a_second}/>
     <dl>

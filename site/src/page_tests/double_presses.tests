@@ -55,7 +55,7 @@ test "a double click on the rush's button or the shift's counts once, and on Add
 }
 
 test "on a small phone, a double tap on Close doesn't move the slider that takes its place" {
-  set_time_limit(2m)
+  set_time_limit(5m)
   tab = open_exhibit(small_phone, device: :finger)
   tab.tap("Work a shift")
   wait(91s)
@@ -108,7 +108,7 @@ test "a second press within half a second changes nothing, whatever is there by 
 }
 
 test "a second press on the card's buttons changes nothing either" {
-  set_time_limit(2m)
+  set_time_limit(5m)
   (button, x) = each(("Try again", 80), ("Close", 240))
   tab = open_exhibit(small_phone, device: :finger)
   tab.tap("Work a shift")

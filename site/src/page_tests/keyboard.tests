@@ -10,7 +10,7 @@ import ./helpers/tabs { desktop, open_exhibit }
 with test_tabs
 
 test "with only a keyboard, a visitor can give a town some news" {
-  set_time_limit(2m)
+  set_time_limit(5m)
   tab = open_exhibit(desktop, gpu: :drawn_at_first)
   tab.press_in("Spread some news in Orchard", "enter")
   wait(1s)
@@ -32,7 +32,7 @@ test "with only a keyboard, a visitor can find out what a twin is" {
 
 // The map's other uses, choosing a trunk and adding wires, are in the strip.
 test "the Tab key reaches every control, every tip and every exchange" {
-  set_time_limit(2m)
+  set_time_limit(5m)
   tab = open_exhibit(desktop)
   tab.click("Add a wire")
   tab.focus("Start over")

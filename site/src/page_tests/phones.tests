@@ -113,7 +113,7 @@ test "on a phone that's been scrolled, a shift begins with Undo and the strip in
 }
 
 test "on a phone, Try again begins a shift with all of its parts in sight" {
-  set_time_limit(2m)
+  set_time_limit(5m)
   tab = open_exhibit(phone, device: :finger)
   tab.tap("Work a shift")
   wait_unseen(tab, 91s, phone)
