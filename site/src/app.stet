@@ -9,7 +9,7 @@ import ./console/scoreboard { Scoreboard }
 import ./console/shift_panel { ShiftPanel }
 import ./double_press { OnceButton }
 import ./scrolling
-import ./stage { Stage }
+import ./stage/stage { Stage }
 import ./world { World }
 
 var world = World(1)

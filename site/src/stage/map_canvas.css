@@ -1,0 +1,2 @@
+canvas { position: absolute; inset: 0; width: 100%; height: 100%; touch-action: none; }
+canvas.touchable { cursor: pointer; }
