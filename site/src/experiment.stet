@@ -32,7 +32,9 @@ pub type Experiment {
   pub readonly direct_only: Trial,
 }
   // No call outlasts its time, in any of the networks.
-  claim every who: Contender { @trial(who).carries_only(@attempts) }
+  claim @yours.carries_only(@attempts)
+    and @generous.carries_only(@attempts)
+    and @direct_only.carries_only(@attempts)
   claim every attempt in @attempts { attempt.starts <= @now < attempt.ends }
   // Until its time is over, a call keeps the very same wires, and one that was refused gets none.
   claim every method {
@@ -59,7 +61,7 @@ pub type Experiment {
   // The comparison is fair: the twins always have their own policies, and the visitor's wires.
   claim @generous.network.policy == Policy { allows_detours: true, reserve: 0 }
   claim not @direct_only.network.policy.allows_detours
-  claim every who: Contender { @trial(who).has_wires_of(@yours) }
+  claim @generous.has_wires_of(@yours) and @direct_only.has_wires_of(@yours)
   // What the visitor has set stays as it is, until its own control changes it.
   claim every method except [set_reserve] {
     @yours.network.policy.reserve == (old @yours).network.policy.reserve
@@ -102,6 +104,7 @@ pub fn Experiment.new(seed: Int, unwired: Link? = missing_link) -> Experiment {
 }
 
 pub fn Experiment.trial(self, who: Contender) -> read Trial {
+  claim if who == :yours { identical(result, @yours) }
   claim if who == :generous {
     result.network.policy.allows_detours and result.network.policy.reserve == 0
   }
@@ -194,7 +197,9 @@ pub fn Experiment.step(edit self) {
   @direct_only.step(now, @attempts, dialed)
 
   @attempts.retain(attempt => attempt.ends > now)
-  prove every who: Contender { @trial(who).carries_only(@attempts + dialed) }
+  prove @yours.carries_only(@attempts + dialed)
+  prove @generous.carries_only(@attempts + dialed)
+  prove @direct_only.carries_only(@attempts + dialed)
   @attempts.append(dialed)
 }
 
