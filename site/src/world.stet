@@ -43,7 +43,7 @@ pub type World {
     @attendance.idle_ticks == old @attendance.idle_ticks
   }
   // The demonstration never works a shift.
-  claim not @attendance.is_demonstrating()
+  claim @attendance.demonstration is none
     or (@shift is none and @results.card is none and @results.best is none)
   // A shift keeps to its timetable whatever is pressed, and is over before its visitor is given up.
   claim if @shift is some(working) {
@@ -68,7 +68,7 @@ pub type World {
   claim every method except [step, start_over] { @results.best == old @results.best }
   claim @results.card is none or @shift is none
   // None of Undo's changes is the demonstration's.
-  claim not @attendance.is_demonstrating() or @history.changes.is_empty()
+  claim @attendance.demonstration is none or @history.changes.is_empty()
   // Nothing else is a change, or resizes a trunk behind Undo's back.
   claim every method except [step, add_wires, patch, release, undo, start_shift, start_over] {
     @history.changes == old @history.changes

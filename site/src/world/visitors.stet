@@ -2,7 +2,7 @@
 part of world
 
 pub fn World.take_over(edit self) {
-  claim not @attendance.is_demonstrating() and @attendance.idle_ticks == 0
+  claim @attendance.demonstration is none and @attendance.idle_ticks == 0
 
   @attendance.stop_demonstration()
   @touch()
@@ -26,13 +26,13 @@ pub fn World.start_over(edit self) {
 // ## What a tick does, from the world `before` it
 
 spec fn World.is_due_to_start_over(self) -> Bool {
-  not @attendance.is_demonstrating() and @attendance.idle_ticks + 1 == 120 * ticks_a_second
+  @attendance.demonstration is none and @attendance.idle_ticks + 1 == 120 * ticks_a_second
 }
 
 // After 120 seconds without a touch, nothing of the visitor's is left.
 spec fn World.has_started_over_if_due(self, before: World) -> Bool {
   if before.is_due_to_start_over() {
-    identical(self, World(before.seed)) and @attendance.is_demonstrating()
+    identical(self, World(before.seed)) and @attendance.demonstration is not none
   } else {
     @experiment.now == before.experiment.now + 1
   }
@@ -40,8 +40,8 @@ spec fn World.has_started_over_if_due(self, before: World) -> Bool {
 
 // Until then, a visitor's controls stay where they're put, apart from a shift's callers.
 spec fn World.has_left_controls_alone(self, before: World) -> Bool {
-  if before.attendance.is_demonstrating() or before.is_due_to_start_over() { return true }
-  not @attendance.is_demonstrating()
+  if before.attendance.demonstration is not none or before.is_due_to_start_over() { return true }
+  @attendance.demonstration is none
     and @attendance.idle_ticks == before.attendance.idle_ticks + 1
     and @experiment.policy() == before.experiment.policy()
     and (before.shift is not none or @experiment.demand == before.experiment.demand)
