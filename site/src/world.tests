@@ -136,6 +136,33 @@ fn topics_over(edit world: World, seconds: Int) -> List<Topic> {
   remarks.map(said => said.topic)
 }
 
+test "the first visit in README.md goes as it says, however quick the visitor is" {
+  var world = World(1)
+  run_for(edit world, each(1, 6, 14))
+  expect world.guide.remark.topic == :missing_trunk
+  drag_through(edit world, [5, 2])
+  run_for(edit world, each(3, 10, 40))
+  expect world.experiment.size_of(missing_link) == 16 and world.guide.remark.topic == :calm
+
+  world.set_demand(callers.rush)
+  expect topics_over(edit world, 30).has(:jammed)
+  (yours, generous, direct_only) = figures(world)
+  expect yours == generous and yours > direct_only
+
+  world.set_reserve(3)
+  expect topics_over(edit world, 30)[1..3] == [:holding_back, :cleared]
+  expect figures(world).0 < figures(world).1
+}
+
+fn figures(world: World) -> (F64, F64, F64) {
+  running = world.experiment
+  (
+    running.yours.tally.percent_blocked(),
+    running.generous.tally.percent_blocked(),
+    running.direct_only.tally.percent_blocked(),
+  )
+}
+
 test "left alone, the exhibit tells its story, and then tells it again" {
   var world = World(1)
   story: List<Topic> = [
