@@ -3,10 +3,10 @@ import browser
 import widgets/tooltips { Tooltips }
 import ./console/card { Card }
 import ./console/controls { Controls }
-import ./console/strip { Strip }
 import ./console/placard { Placard }
 import ./console/scoreboard { Scoreboard }
 import ./console/shift_panel { ShiftPanel }
+import ./console/strip { Strip }
 import ./double_press { OnceButton }
 import ./scrolling
 import ./stage/stage { Stage }

@@ -59,7 +59,6 @@ test "a tap on a name spreads news, and in a shift a drag between names takes wi
 }
 
 test "a cord that's let go off the map lays nothing, but one that comes back does" {
-  set_time_limit(2m)
   tab = open_exhibit(desktop)
   (orchard, placard) = (on_name(tab, 5), middle_of(tab, css(".placard")))
   drag(tab, orchard, placard)
@@ -74,7 +73,6 @@ test "a cord that's let go off the map lays nothing, but one that comes back doe
 }
 
 test "only the mouse's main button spreads news" {
-  set_time_limit(2m)
   tab = open_exhibit(desktop)
   mayfair = on_name(tab, 4)
   tab.point_at(css("canvas"), F64(mayfair.x), F64(mayfair.y))

@@ -50,7 +50,6 @@ test "with a town cut off, the guide asks for wire, on a quiet evening and in a 
 }
 
 test "with a reserve on a quiet evening, the guide asks for a rush" {
-  set_time_limit(2m)
   tab = open_exhibit(phone)
   patch(tab, 5, 2)
   tab.type("Reserve for direct calls", "2")
