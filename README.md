@@ -9,7 +9,7 @@ or three wires of each link for direct calls undoes the tangle.
 
     stet run                           # serves it at http://127.0.0.1:8080
     stet prove --thorough
-    stet test --thorough --scripts     # takes about 12 minutes, since it draws on a software GPU
+    stet test --thorough --scripts     # takes 6 to 13 minutes, since it draws on a software GPU
 
 The **map** has seven exchanges, and each link between two of them has a trunk of wires. A direct call is a gold
 strand, a detour is a violet cord, and a call that's turned away is a red cross. The **strip** under the map has a
@@ -67,7 +67,8 @@ These are proved:
 These are only tested:
 
 - A drag between two exchanges lays a trunk of 16 wires, or adds 4 to one, up to 24. The strip adds or takes out
-  one at a time, and takes out the last wire even if it's busy. There's no redo.
+  one at a time, and takes out the last wire even if it's busy. A button that can do nothing is disabled, and
+  there's no redo.
 - A tap on a trunk fans it out for ten seconds. A tap on an exchange gives its town news, which makes more calls.
 - The whole of a name's plate counts as its exchange. It wins over a trunk, but gives way to another exchange's
   dial, as far as that's drawn.
@@ -83,7 +84,7 @@ These are proved, whatever is done with the controls:
 - The wires in service, waiting and on the drum add up to 360. The drum is never below 0, and time takes nothing
   off it. A wire that's taken out goes onto the drum, but a busy one waits for its call to end first.
 - A wire can be added just when its trunk isn't full, and either the drum has one or that trunk's next wire is
-  waiting. A trunk gets as many of the wires that are asked for as can be had.
+  waiting, which costs nothing to put back. A trunk gets as many of the wires that are asked for as can be had.
 - Whether it's finished or left, free play goes on with your network as it stands, 27 callers, no news and free wire.
 - Only a finished shift leaves a **card**, which counts the calls dialed in it and each network's refusals. The card
   stays as it is until another shift starts, it's closed or the exhibit starts over.
@@ -104,19 +105,21 @@ These are only tested:
 A remark is a topic, which gives the headline and the text, and a suggestion. In a shift, advice toward a good
 score takes the suggestion's place.
 
-These are proved of a remark when it's chosen, and at every tick once it's three seconds old:
+These are proved:
 
-- It doesn't say that there's room while you and the generous twin both lose over 10%, or that routing can't help
-  unless all three lose over 40%.
+- It doesn't choose to say that there's room while you and the generous twin both lose over 10%, or that routing
+  can't help unless all three lose over 40%.
 - "Wire enough, for now" is chosen just when detours are allowed, the callers have stood at 36 or more for 15
   seconds, and all three figures are under 3% before rounding.
 - "Holding a few wires back" suggests watching the violet only with five or more of your calls on detours. With
   fewer, it suggests a smaller reserve if that's 4 or more, and otherwise comparing the figures.
+- At every later tick, the remark that's up still fits in those ways, unless it's under three seconds old.
+- A shift's advice asks for wire only if some can be had.
 
-It's also proved that a shift's advice asks for wire only if some can be had. These are only tested:
+These are only tested:
 
-- A remark is new when what's shown of it changes, and it then stays for at least three seconds. The one that the
-  exhibit or a shift opens with can go at once.
+- A remark is new, and its age starts again, when what's shown of it changes. It then stays for at least three
+  seconds, though a shift begins with a new one, and the one that the exhibit or a shift opens with can go at once.
 - A shift's advice follows the controls and the drum at once, and never asks for what's locked.
 
 ### Between visitors
@@ -133,7 +136,7 @@ These are only tested:
 - The demonstration tells the story over and over, until a press on the exhibit or a change of any control stops
   it. A key that works no control doesn't.
 - A touch is a press of the pointer or of a key anywhere on the page, or a change of any control. Hovering isn't
-  one. Holding the map down keeps the wait from running, though a shift's clock goes on.
+  one. While the map is held down, the wait doesn't run, though a shift's clock does. Letting go begins it again.
 - All of the exhibit's time stands still while its tab is hidden or it has no GPU.
 - The countdown lies over the map, moves no control, and lets a press through.
 - "Start over" and reloading discard everything without asking. Starting over scrolls back to the top. When it
