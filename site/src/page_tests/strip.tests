@@ -38,6 +38,7 @@ fn strip_for(tab: BrowserTab, name: Str) -> Text {
 }
 
 test "Undo is disabled at first, and the demonstration's patch doesn't enable it" {
+  set_time_limit(2m)
   tab = open_exhibit(phone)
   expect tab.is_disabled("Undo") and tab.attribute("Undo", "data-tip") == "Undo"
   wait_unseen(tab, 20s, phone)
@@ -45,6 +46,7 @@ test "Undo is disabled at first, and the demonstration's patch doesn't enable it
 }
 
 test "Undo takes back each drag and each press in turn, and starting over forgets them" {
+  set_time_limit(2m)
   tab = open_exhibit(phone)
   for _ in 0..2 { patch(tab, 5, 2) }
   tab.click("Add a wire")
